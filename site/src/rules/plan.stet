@@ -1,0 +1,107 @@
+// Everything that the trainee has decided: when to fire, what to protect, and which wheel to fail.
+import ./mission { Mission, Observation }
+import ./timing { Span, shift_minutes }
+import ./wheels { Wheel }
+
+// A firing is a burn, and then a wait for the craft to stop shaking.
+pub const firing_minutes = 10
+
+pub fn firing_span(start: Int) -> Span { Span { start, end: start + firing_minutes } }
+
+pub data Failure { wheel: Wheel, minute: Int }
+
+// `firings` has the minutes at which they start, in the order that they were added.
+pub type Plan {
+  pub readonly mission: Mission,
+  pub readonly firings: List<Int> = [],
+  pub readonly failure: Failure? = none,
+}
+  // No firing overlaps a protected observation, whatever is done to the plan.
+  claim every start in @firings {
+    every observation in @mission.observations {
+      not observation.is_protected
+        or start + firing_minutes <= observation.span.start
+        or observation.span.end <= start
+    }
+  }
+  claim every start in @firings { 0 <= start <= shift_minutes - firing_minutes }
+  claim every i, a in @firings {
+    every j, b in @firings { i == j or a + firing_minutes <= b or b + firing_minutes <= a }
+  }
+
+pub fn Plan.new(mission: Mission) -> Plan { Plan { mission } }
+
+// Whether a firing could start then. `moving` is the index of a firing that would get out of its
+// way.
+pub fn Plan.has_room(self, start: Int, moving: Int? = none) -> Bool {
+  if not (0 <= start <= shift_minutes - firing_minutes) { return false }
+  span = firing_span(start)
+  for i, other in @firings {
+    if moving != i and firing_span(other).overlaps(span) { return false }
+  }
+
+  not @mission.observations.any(it => it.is_protected and it.span.overlaps(span))
+}
+
+// Each change below returns false, and does nothing, if it's refused. None reaches into the past.
+pub fn Plan.add(edit self, start: Int, now: Int) -> Bool {
+  claim result == (start >= now and old @has_room(start))
+  claim @firings == if result { old @firings + [start] } else { old @firings }
+
+  if start < now or not @has_room(start) { return false }
+  @firings.push(start)
+  true
+}
+
+pub fn Plan.move(edit self, index: Int, start: Int, now: Int) -> Bool {
+  claim result
+    == (old @can_change(index, now) and start >= now and old @has_room(start, moving: index))
+  claim @firings.size == old @firings.size
+  claim every i, before in old @firings {
+    @firings[i] == if result and i == index { start } else { before }
+  }
+
+  if not @can_change(index, now) or start < now or not @has_room(start, moving: index) {
+    return false
+  }
+
+  @firings[index] = start
+  true
+}
+
+pub fn Plan.cancel(edit self, index: Int, now: Int) -> Bool {
+  claim result == old @can_change(index, now)
+  claim @firings
+    == if result { old @firings[..index] + old @firings[index + 1..] } else { old @firings }
+
+  if not @can_change(index, now) { return false }
+  _ = @firings.remove(index)
+  true
+}
+
+// A firing can be moved or canceled until it has begun.
+pub fn Plan.can_change(self, index: Int, now: Int) -> Bool {
+  @firings.get(index) is some(start) and start >= now
+}
+
+// An observation can't be protected while a firing overlaps it.
+pub fn Plan.set_protected(edit self, index: Int, is_protected: Bool, now: Int) -> Bool {
+  span = (@mission.observations.get(index) else return false).span
+  if span.end <= now { return false }
+  if is_protected and @firings.any(start => firing_span(start).overlaps(span)) { return false }
+  @mission.observations[index].is_protected = is_protected
+  true
+}
+
+// Only one wheel can fail, since two can't point the craft.
+pub fn Plan.fail_wheel(edit self, wheel: Wheel, now: Int) -> Bool {
+  if @failure is not none { return false }
+  @failure = Failure { wheel, minute: now }
+  true
+}
+
+// The wheel that has no power during this minute.
+pub fn Plan.failed_wheel(self, minute: Int) -> Wheel? {
+  failure = try @failure
+  if minute >= failure.minute { failure.wheel } else { none }
+}
