@@ -1,5 +1,6 @@
 // Small missions whose answers can be worked out by hand.
 import ./mission { Mission, Observation }
+import ./plan { Plan }
 import ./timing { Span }
 import ./vector { Vector }
 
@@ -22,4 +23,10 @@ pub fn steady_climb(observations: [Observation]) -> Mission {
     sunlight: Vector { z: 400 },
     observations,
   }
+}
+
+pub fn plan_with(mission: Mission, firings: [Int]) -> Plan {
+  var plan = Plan(mission)
+  for start in firings { expect plan.add(start, 0) }
+  plan
 }

@@ -22,7 +22,7 @@ pub fn Vector.rotated(self, degrees: Int) -> Vector {
   claim result.z == @z
 
   cosine = cosines[degrees.floor_mod(360)]
-  sine = cosines[(degrees - 90).floor_mod(360)]
+  sine = cosines[(degrees.floor_mod(360) + 270) % 360]
   Vector { x: (@x * cosine - @y * sine) / scale, y: (@x * sine + @y * cosine) / scale, z: @z }
 }
 

@@ -1,0 +1,146 @@
+// Flies a plan from the start of the shift to its end. The console's projection and what then
+// happens are both read from this one flight, so they can't disagree.
+import ./craft { Craft }
+import ./plan { Plan, firing_minutes }
+import ./thrusters { Burn, Grams }
+import ./timing { Span, shift_minutes }
+import ./vector { Vector }
+
+// When a wheel reaches its limit, the craft stops all science and unloads by itself, wastefully.
+pub const safe_minutes = 45
+pub const safe_fuel_factor = 2
+
+// A case holds the minute at which it began.
+pub type Mode = steady | firing(since: Int) | safe(since: Int)
+
+// The craft at the start of a minute, what it has spent by then, and its mode during that minute.
+pub data Sample { craft: Craft, mode: Mode, fuel: Grams = 0.0, nudge: Vector = Vector {} }
+
+pub type Flight { pub readonly samples: List<Sample> }
+  claim @samples.size == shift_minutes + 1
+
+pub fn fly(plan: Plan) -> Flight {
+  // Whatever turns are made, only sunlight changes the momentum unless the craft is unloading.
+  claim every minute in 0..shift_minutes {
+    is_conserved(
+      result.samples[minute],
+      result.samples[minute + 1],
+      plan.mission.sunlight_at(minute),
+    )
+  }
+
+  // A firing is only flown when the plan has it.
+  claim every minute, sample in result.samples { is_planned(plan, sample.mode, minute) }
+
+  craft = Craft(plan.mission.heading_at(0), plan.mission.momentum)
+  var samples: List<Sample> = [Sample { craft, mode: next_mode(plan, :steady, craft, 0) }]
+  for minute in 0..shift_minutes { samples.push(step(plan, samples[minute], minute)) }
+  Flight { samples }
+}
+
+spec fn is_conserved(before: Sample, after: Sample, sunlight: Vector) -> Bool {
+  if before.mode == :steady {
+    after.craft.momentum == before.craft.momentum.plus(sunlight) and after.fuel == before.fuel
+  } else {
+    true
+  }
+}
+
+spec fn is_planned(plan: Plan, mode: Mode, minute: Int) -> Bool {
+  if mode is :firing(since) {
+    plan.firings.has(since) and since <= minute < since + firing_minutes
+  } else {
+    true
+  }
+}
+
+fn step(plan: Plan, before: Sample, minute: Int) -> Sample {
+  claim is_conserved(before, result, plan.mission.sunlight_at(minute))
+  claim if is_planned(plan, before.mode, minute) { is_planned(plan, result.mode, minute + 1) }
+
+  burn = burn_in(before.mode, before.craft, minute)
+  next = minute + 1
+  var craft = before.craft
+  craft.push(plan.mission.sunlight_at(minute).plus(burn.impulse))
+  craft.turn(
+    plan.mission.heading_at(next),
+    plan.mission.turn_rate_at(next),
+    plan.failed_wheel(minute),
+  )
+
+  Sample {
+    craft,
+    mode: next_mode(plan, before.mode, craft, next),
+    fuel: before.fuel + burn.fuel,
+    nudge: before.nudge.plus(burn.nudge),
+  }
+}
+
+fn burn_in(mode: Mode, craft: Craft, minute: Int) -> Burn {
+  match mode {
+    :steady => Burn {}
+    :firing(since) => thrusters.burn(craft, minute - since)
+    :safe(since) => {
+      burn = thrusters.burn(craft, minute - since)
+      Burn { ..burn, fuel: burn.fuel * safe_fuel_factor }
+    }
+  }
+}
+
+// A firing that's under way saves a wheel from its limit. One that's due in safe mode is called
+// off.
+fn next_mode(plan: Plan, mode: Mode, craft: Craft, minute: Int) -> Mode {
+  match mode {
+    :firing(since) if minute < since + firing_minutes => mode
+    :safe(since) if minute < since + safe_minutes => mode
+    _ if craft.is_at_limit() => :safe(minute)
+    _ if plan.firings.has(minute) => :firing(minute)
+    else => :steady
+  }
+}
+
+pub fn Flight.at(self, minute: Int) -> Sample { @samples[minute] }
+
+// The first minute, from `now` on, at which a wheel's limit sends the craft into safe mode.
+pub fn Flight.next_limit(self, now: Int) -> Int? {
+  require now >= 0
+  claim if result is some(limit) {
+    now <= limit < shift_minutes and @samples[limit].mode == :safe(limit)
+  }
+
+  claim every minute in now..(result else shift_minutes) { @samples[minute].mode != :safe(minute) }
+
+  for minute in now..shift_minutes {
+    if @samples[minute].mode == :safe(minute) { return minute }
+  }
+
+  none
+}
+
+// A firing or a stay in safe mode, as it's flown. `nudge` is in meters.
+pub data Unloading { span: Span, is_safe_mode: Bool, peak_rpm: Int, fuel: Grams, nudge: F64 }
+
+pub fn Flight.unloadings(self) -> List<Unloading> {
+  var found = List<Unloading>()
+  for minute in 0..shift_minutes {
+    match @samples[minute].mode {
+      :firing(since) if since == minute => found.push(@unloading(minute, firing_minutes))
+      :safe(since) if since == minute => found.push(@unloading(minute, safe_minutes))
+      else => continue
+    }
+  }
+
+  found
+}
+
+fn Flight.unloading(self, start: Int, minutes: Int) -> Unloading {
+  span = Span { start, end: min(start + minutes, shift_minutes) }
+  (first, last) = (@samples[span.start], @samples[span.end])
+  Unloading {
+    span,
+    is_safe_mode: first.mode is :safe(_),
+    peak_rpm: first.craft.speeds.peak(),
+    fuel: last.fuel - first.fuel,
+    nudge: last.nudge.minus(first.nudge).length(),
+  }
+}

@@ -1,0 +1,72 @@
+import ./helpers { look, plan_with, steady_climb }
+import ./mission { Mission }
+import ./missions
+import ./wheels { Speeds }
+
+test "left alone, the wheels climb to their limit and the craft goes into safe mode" {
+  flight = fly(Plan(steady_climb([])))
+  expect flight.at(59).craft.speeds.peak() == 5900 and flight.at(59).mode == :steady
+  expect flight.next_limit(0) == 60
+  expect flight.at(104).mode == :safe(60) and flight.at(105).mode == :steady
+
+  // The burn leaves just its last minute's sunlight.
+  expect flight.at(65).craft.speeds.peak() == 100
+}
+
+test "a firing in the dark stops the wheels, for its warm-up and a gram for each 400 units" {
+  flight = fly(plan_with(Mission { ..steady_climb([]), sunlight: Vector { z: 200 } }, [80]))
+  expect flight.at(80).craft.speeds.peak() == 3700
+  expect flight.at(85).craft.speeds == Speeds {}
+
+  // 74 sunlit minutes have added 14,800 units.
+  expect flight.at(80).fuel == 0.0 and flight.at(90).fuel == 52.0
+  expect flight.at(89).mode == :firing(80) and flight.at(90).mode == :steady
+}
+
+test "a firing that starts a minute before the limit is in time, and one at the limit is too late" {
+  expect fly(plan_with(steady_climb([]), [59])).next_limit(0) != 60
+  late = fly(plan_with(steady_climb([]), [60]))
+  expect late.next_limit(0) == 60
+  expect late.unloadings().all(it => it.is_safe_mode)
+}
+
+test "safe mode costs twice what a firing would" {
+  full = Mission { ..steady_climb([]), momentum: Vector { z: 24_000 }, sunlight: Vector {} }
+  [only] = fly(Plan(full)).unloadings() else panic("expected one unloading")
+  expect only.span == Span { start: 0, end: 45 } and only.peak_rpm == 6000
+  expect only.fuel == 150.0
+}
+
+test "a turn in the dark swings the wheels and leaves the momentum alone" {
+  mission = Mission { ..steady_climb([look(86, 96, tilt: 60)]), sunlight: Vector { x: 60, z: 40 } }
+  flight = fly(Plan(mission))
+  for minute in 74..=106 {
+    expect flight.at(minute).craft.momentum == Vector { x: 4440, z: 2960 }
+  }
+
+  expect flight.at(83).craft.body.z > 2000
+  expect flight.at(90).craft.body.z.abs() <= 5
+}
+
+test "nudges on opposite sides of the Moon cancel" {
+  mission = Mission { ..steady_climb([]), sunlight: Vector { z: 100 } }
+  flight = fly(plan_with(mission, [60, 180, 240]))
+  lengths = [70, 190, 250].map(minute => flight.at(minute).nudge.length())
+  expect lengths[1] > 2.0 * lengths[0]
+  expect lengths[2] < lengths[1] - 30.0
+}
+
+test "a failed wheel stops, and brings the limit nearer" {
+  var plan = Plan(steady_climb([]))
+  expect plan.fail_wheel(:c, 0)
+  flight = fly(plan)
+  expect flight.at(10).craft.speeds == Speeds { b: 2000, d: 2000 }
+  expect flight.next_limit(0) == 30
+}
+
+test "the unloadings account for all of the fuel" {
+  for mission in missions.all {
+    flight = fly(plan_with(mission, [100]))
+    expect flight.unloadings().sum(it => it.fuel) == flight.at(shift_minutes).fuel
+  }
+}
