@@ -34,6 +34,17 @@ pub fn Plan.new(mission: Mission) -> Plan { Plan { mission } }
 // Whether a firing could start then. `moving` is the index of a firing that would get out of its
 // way.
 pub fn Plan.has_room(self, start: Int, moving: Int? = none) -> Bool {
+  spec end = start + firing_minutes
+  spec is_alone = every i, other in @firings {
+    moving == i or end <= other or other + firing_minutes <= start
+  }
+
+  spec is_allowed = every it in @mission.observations {
+    not it.is_protected or end <= it.span.start or it.span.end <= start
+  }
+
+  claim result == (0 <= start and end <= shift_minutes and is_alone and is_allowed)
+
   if not (0 <= start <= shift_minutes - firing_minutes) { return false }
   span = firing_span(start)
   for i, other in @firings {

@@ -1,0 +1,121 @@
+// The console's advice: when to fire before the next limit, or that there's no time to.
+import ./flight { Flight }
+import ./mission { Observation }
+import ./plan { Plan, firing_minutes, firing_span }
+import ./timing { Span, shift_minutes }
+
+// The console aims to fire as the fastest wheel passes this speed.
+pub const caution_rpm = 4800
+
+// It will fire this many minutes away from its aim to save a routine picture.
+const minutes_for_a_picture = 45
+
+// `limit` is the minute at which a wheel will reach its limit, unless something is done.
+pub type Advice =
+  | clear
+  | fire(limit: Int, start: Int)
+  | all_skipped(limit: Int)
+  | no_gap(limit: Int)
+
+// A firing can only help if it starts before the limit. It's no use before an earlier unloading
+// either, since that one leaves the wheels empty anyway.
+spec fn is_gap(plan: Plan, flight: Flight, now: Int, limit: Int, start: Int) -> Bool {
+  now <= start < limit
+    and plan.has_room(start)
+    and every minute in start..limit { flight.samples[minute].mode == :steady }
+}
+
+pub fn advise(plan: Plan, flight: Flight, now: Int, skipped_until: Int) -> Advice {
+  require now >= 0
+
+  // The console is only quiet when no limit is coming, and it speaks of the first that is.
+  claim result.limit() == flight.next_limit(now)
+
+  claim match result {
+    :clear => true
+    :fire(limit, start) => is_gap(plan, flight, now, limit, start) and start >= skipped_until
+    :all_skipped(limit) => (any start in now..limit { is_gap(plan, flight, now, limit, start) })
+      and every start in now..limit {
+        start < skipped_until or not is_gap(plan, flight, now, limit, start)
+      }
+    :no_gap(limit) => every start in now..limit { not is_gap(plan, flight, now, limit, start) }
+  }
+
+  limit = flight.next_limit(now) else return :clear
+  starts = gaps(plan, flight, now, limit)
+  if starts.is_empty() { return :no_gap(limit) }
+
+  aim = caution_minute(flight, limit)
+  best = starts.filter(start => start >= skipped_until).min_by(start => cost(plan, start, aim))
+  :fire(limit, best else return :all_skipped(limit))
+}
+
+pub fn Advice.limit(self) -> Int? {
+  match self {
+    :clear => none
+    :fire(limit, _) | :all_skipped(limit) | :no_gap(limit) => limit
+  }
+}
+
+// The minutes at which a firing could start, and head off the limit.
+pub fn gaps(plan: Plan, flight: Flight, now: Int, limit: Int) -> List<Int> {
+  require 0 <= limit <= shift_minutes
+  claim every start in result { is_gap(plan, flight, now, limit, start) }
+  claim every start in now..limit {
+    result.has(start) or not is_gap(plan, flight, now, limit, start)
+  }
+
+  var starts = List<Int>()
+  for start in max(now, steady_since(flight, limit))..limit {
+    if plan.has_room(start) { starts.push(start) }
+  }
+
+  starts
+}
+
+// When the last unloading before this minute ended, or 0 if there was none.
+fn steady_since(flight: Flight, end: Int) -> Int {
+  require 0 <= end <= shift_minutes
+  claim 0 <= result <= end
+  claim every minute in result..end { flight.samples[minute].mode == :steady }
+  claim result == 0 or flight.samples[result - 1].mode != :steady
+
+  for minute in reverse 0..end {
+    if flight.samples[minute].mode != :steady { return minute + 1 }
+  }
+
+  0
+}
+
+// This doesn't depend on the time now, so a proposal stays put as the clock runs toward it.
+fn caution_minute(flight: Flight, limit: Int) -> Int {
+  for minute in steady_since(flight, limit)..limit {
+    if flight.at(minute).craft.speeds.peak() >= caution_rpm { return minute }
+  }
+
+  limit
+}
+
+// Being late counts double, since it eats into the margin.
+fn cost(plan: Plan, start: Int, aim: Int) -> Int {
+  distance = if start > aim { 2 * (start - aim) } else { aim - start }
+  distance + minutes_for_a_picture * spoiled_by(plan, start).size
+}
+
+pub fn spoiled_by(plan: Plan, start: Int) -> List<Observation> {
+  plan.mission.observations.filter(it => it.span.overlaps(firing_span(start)))
+}
+
+// The indexes of the protected observations that stand in the way of a firing before the limit.
+pub fn blockers(plan: Plan, flight: Flight, now: Int, limit: Int) -> List<Int> {
+  earliest = max(now, steady_since(flight, limit))
+  if earliest >= limit { return [] }
+  reach = Span { start: earliest, end: firing_span(limit - 1).end }
+
+  var found = List<Int>()
+  for index, observation in plan.mission.observations {
+    if observation.is_protected and observation.span.overlaps(reach) { found.push(index) }
+  }
+
+  found
+}
