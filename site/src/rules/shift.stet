@@ -1,0 +1,140 @@
+// A shift in progress: the plan, the clock, and the trainee's answer to the console so far.
+import ./advice { Advice }
+import ./flight { Flight, fly }
+import ./mission { Mission }
+import ./plan { Plan, firing_minutes }
+import ./science { Tally }
+import ./timing { shift_minutes }
+import ./wheels { Wheel }
+
+// `moved_to` is where the trainee has put the proposal, if it's been moved.
+pub type Shift {
+  pub readonly plan: Plan,
+  pub readonly flight: Flight,
+  pub readonly now: Int = 0,
+  skipped_until: Int = 0,
+  moved_to: Int? = none,
+}
+  claim 0 <= @now <= shift_minutes
+
+  // The projection is never out of date.
+  claim @flight == fly(@plan)
+
+pub fn Shift.new(mission: Mission) -> Shift {
+  plan = Plan(mission)
+  Shift { plan, flight: fly(plan) }
+}
+
+pub fn Shift.is_over(self) -> Bool { @now == shift_minutes }
+pub fn Shift.advice(self) -> Advice { advice.advise(@plan, @flight, @now, @skipped_until) }
+pub fn Shift.tally(self) -> Tally { science.tally(@plan.mission.observations, @flight, @now) }
+
+// When the proposed firing starts, wherever the trainee has moved it.
+pub fn Shift.proposal(self) -> Int? {
+  claim if result is some(start) {
+    start >= @now and every it in @plan.mission.observations {
+      not it.is_protected or start + firing_minutes <= it.span.start or it.span.end <= start
+    }
+  }
+
+  :fire(limit, start) = @advice() else return none
+  if @moved_to is some(moved) and advice.gaps(@plan, @flight, @now, limit).has(moved) {
+    moved
+  } else {
+    start
+  }
+}
+
+// The clock can't pass a proposal that hasn't been answered.
+pub fn Shift.is_holding(self) -> Bool { @proposal() == @now }
+
+// The coming limit, if there's no gap before it.
+pub fn Shift.alarm(self) -> Int? {
+  if @advice() is :no_gap(limit) { limit } else { none }
+}
+
+// Runs the clock, but stops early at a proposal or at a new alarm.
+pub fn Shift.run(edit self, minutes: Int) {
+  known_alarm = @alarm()
+  for _ in 0..minutes {
+    if @is_over() or @is_holding() { return }
+    @now += 1
+    if @alarm() is some(limit) and known_alarm != limit { return }
+  }
+}
+
+pub fn Shift.accept(edit self) {
+  claim if old @proposal() is some(start) { @plan.firings == old @plan.firings + [start] }
+
+  if @proposal() is some(start) { _ = @add_firing(start) }
+}
+
+// Passes over the proposal's whole gap, which lasts until the next protected observation.
+pub fn Shift.skip(edit self) {
+  start = @proposal() else return
+  limit = @advice().limit() else return
+  later = @plan.mission.observations.filter(it => it.is_protected and it.span.start > start)
+  @skipped_until = min(later.map(it => it.span.start).min() else limit, limit)
+  @moved_to = none
+}
+
+pub fn Shift.unskip(edit self) { @skipped_until = 0 }
+
+// The minutes to which the proposal can be moved.
+pub fn Shift.proposal_choices(self) -> List<Int> {
+  :fire(limit, _) = @advice() else return []
+  advice.gaps(@plan, @flight, @now, limit)
+}
+
+pub fn Shift.move_proposal(edit self, start: Int) {
+  if @proposal_choices().has(start) { @moved_to = start }
+}
+
+// The minutes at which a new firing could start, or to which the one at `moving` could go.
+pub fn Shift.firing_choices(self, moving: Int? = none) -> List<Int> {
+  var starts = List<Int>()
+  for start in @now..shift_minutes {
+    if @plan.has_room(start, moving: moving) { starts.push(start) }
+  }
+
+  starts
+}
+
+pub fn Shift.add_firing(edit self, start: Int) -> Bool {
+  var plan = @plan
+  if not plan.add(start, @now) { return false }
+  @replan(plan)
+  true
+}
+
+pub fn Shift.move_firing(edit self, index: Int, start: Int) {
+  var plan = @plan
+  if plan.move(index, start, @now) { @replan(plan) }
+}
+
+pub fn Shift.cancel_firing(edit self, index: Int) {
+  var plan = @plan
+  if plan.cancel(index, @now) { @replan(plan) }
+}
+
+pub fn Shift.fail_wheel(edit self, wheel: Wheel) {
+  var plan = @plan
+  if not @is_over() and plan.fail_wheel(wheel, @now) { @replan(plan) }
+}
+
+// This leaves the limit where it is, so the gaps that were skipped stay skipped.
+pub fn Shift.set_protected(edit self, index: Int, is_protected: Bool) -> Bool {
+  var plan = @plan
+  if not plan.set_protected(index, is_protected, @now) { return false }
+  self = Shift { plan, flight: fly(plan), now: @now, skipped_until: @skipped_until }
+  true
+}
+
+// A new plan brings a new limit, about which nothing has been skipped or moved yet.
+fn Shift.replan(edit self, take plan: Plan) { self = Shift { plan, flight: fly(plan), now: @now } }
+
+// The flight as it would be if the proposal were accepted.
+pub fn Shift.preview(self) -> Flight? {
+  var plan = @plan
+  if plan.add(try @proposal(), @now) { fly(plan) } else { none }
+}

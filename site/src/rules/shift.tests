@@ -1,0 +1,103 @@
+import ./helpers { look, steady_climb }
+import ./missions
+
+// The limit comes at minute 60, with gaps from 0 to 10 and from 40 to 59.
+fn two_gaps() -> Shift { Shift(steady_climb([look(20, 40, is_protected: true)])) }
+
+test "the clock holds at a proposal until it's answered" {
+  var shift = two_gaps()
+  shift.run(100)
+  expect shift.now == 48 and shift.is_holding()
+  shift.accept()
+  shift.run(20)
+  expect shift.now == 68 and shift.plan.firings == [48]
+}
+
+test "a proposal can be moved to any gap, and nowhere else" {
+  var shift = two_gaps()
+  shift.move_proposal(10)
+  for refused in [11, 39, 60, -1] { shift.move_proposal(refused) }
+  expect shift.proposal() == 10
+  shift.run(100)
+  expect shift.now == 10
+}
+
+test "skipping goes on to the next gap, and then says that all were skipped" {
+  var shift = two_gaps()
+  shift.move_proposal(5)
+  shift.skip()
+  expect shift.proposal() == 48
+  shift.skip()
+  expect shift.advice() == :all_skipped(60)
+  shift.unskip()
+  expect shift.proposal() == 48
+}
+
+test "a skip says nothing about the limit after this one" {
+  var shift = Shift(steady_climb([look(600, 620, is_protected: true)]))
+  shift.skip()
+  shift.run(720)
+  expect shift.now == 60 and shift.alarm() == 60
+  shift.run(1)
+  expect shift.advice() is :fire(_, _)
+}
+
+test "giving up an observation's protection opens a gap" {
+  var shift = Shift(steady_climb([look(0, 70, is_protected: true)]))
+  expect shift.alarm() == 60
+  expect shift.set_protected(0, false)
+  expect shift.proposal() == 48
+}
+
+type Minute = Int where 0 <= it <= 720
+type Index = Int where 0 <= it <= 15
+type MissionIndex = Int where 0 <= it <= 2
+
+type Step =
+  | run(u8)
+  | accept
+  | skip
+  | move_proposal(Minute)
+  | add(Minute)
+  | move(Index, Minute)
+  | cancel(Index)
+  | protect(Index, Bool)
+  | fail_wheel(Wheel)
+
+fn take_step(edit shift: Shift, step: Step) {
+  match step {
+    :run(minutes) => shift.run(minutes)
+    :accept => shift.accept()
+    :skip => shift.skip()
+    :move_proposal(start) => shift.move_proposal(start)
+    :add(start) => _ = shift.add_firing(start)
+    :move(index, start) => shift.move_firing(index % 3, start)
+    :cancel(index) => shift.cancel_firing(index % 3)
+    :protect(index, is_protected) => _ = shift.set_protected(index, is_protected)
+    :fail_wheel(wheel) => shift.fail_wheel(wheel)
+  }
+}
+
+test "nothing that the trainee does rewrites the past" (index: MissionIndex, steps: [Step; 8]) {
+  set_time_limit(120s)
+  var shift = Shift(missions.all[index])
+  for step in steps {
+    before = copy shift
+    take_step(edit shift, step)
+    now = before.now
+    expect shift.flight.samples[..now] == before.flight.samples[..now]
+    expect shift.flight.at(now).craft == before.flight.at(now).craft
+    expect science.tally(shift.plan.mission.observations, shift.flight, now) == before.tally()
+  }
+}
+
+test "an accepted proposal always heads off its limit" (index: MissionIndex, steps: [Step; 4]) {
+  set_time_limit(120s)
+  var shift = Shift(missions.all[index])
+  for step in steps { take_step(edit shift, step) }
+  :fire(limit, _) = shift.advice() else return
+  preview = shift.preview()
+  shift.accept()
+  expect preview == shift.flight
+  expect (shift.advice().limit() else shift_minutes) > limit
+}
