@@ -16,6 +16,9 @@ pub type Mode = steady | firing(since: Int) | safe(since: Int)
 // The craft at the start of a minute, what it has spent by then, and its mode during that minute.
 pub data Sample { craft: Craft, mode: Mode, fuel: Grams = 0.0, nudge: Vector = Vector {} }
 
+// How far the firings so far have moved the orbit.
+pub fn Sample.nudge_meters(self) -> Int { @nudge.length().round().to_int_clamped() }
+
 pub type Flight { pub readonly samples: List<Sample> }
   claim @samples.size == shift_minutes + 1
 

@@ -1,0 +1,25 @@
+import ./missions
+import ./wheels { Wheel }
+
+fn result_of(kept: Int, fuel: Grams) -> Score {
+  Score { fuel, kept, lost: 0, safe_modes: 0, nudge: 0 }
+}
+
+test "a score is better only if it's no worse in both fuel and pictures" {
+  console = result_of(10, 100.0)
+  expect result_of(10, 99.9).against(console) == :better
+  expect result_of(11, 100.0).against(console) == :better
+  expect result_of(10, 100.0).against(console) == :same
+  expect result_of(11, 100.1).against(console) == :trade
+  expect result_of(9, 99.9).against(console) == :trade
+  expect result_of(10, 100.1).against(console) == :worse
+}
+
+test "the console's advice keeps more pictures than never firing, whichever wheel fails" {
+  for mission in missions.all {
+    for wheel in Wheel.all {
+      failure = Failure { wheel, minute: 200 }
+      expect always_accepting(mission, failure).kept > never_firing(mission, failure).kept
+    }
+  }
+}
