@@ -16,6 +16,13 @@ pub type Mode = steady | firing(since: Int) | safe(since: Int)
 // The craft at the start of a minute, what it has spent by then, and its mode during that minute.
 pub data Sample { craft: Craft, mode: Mode, fuel: Grams = 0.0, nudge: Vector = Vector {} }
 
+pub fn Mode.is_burning(self, minute: Int) -> Bool {
+  match self {
+    :steady => false
+    :firing(since) | :safe(since) => minute - since < thrusters.burn_minutes
+  }
+}
+
 // How far the firings so far have moved the orbit.
 pub fn Sample.nudge_meters(self) -> Int { @nudge.length().round().to_int_clamped() }
 

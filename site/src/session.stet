@@ -1,0 +1,62 @@
+// The page's state: the shift that's being flown, and its clock.
+import ./rules/missions
+import ./rules/shift { Shift }
+import ./rules/timing { shift_minutes }
+
+pub table Pace | label: Str | minutes_a_second: F64 {
+  slow         | "Slow"     | 3.0
+  normal       | "Normal"   | 10.0
+  fast         | "Fast"     | 40.0
+}
+
+pub var shift = Shift(missions.all[0])
+pub var is_running = false
+pub var pace = Pace.normal
+
+// How much of the current minute has gone. Only the drawings use it, to move smoothly.
+pub var fraction = 0.0
+
+// The shift changes every minute, so views read these parts of it, which mostly don't.
+pub live now = @shift.now
+pub live plan = @shift.plan
+pub live mission = @plan.mission
+pub live flight = @shift.flight
+pub live sample = @flight.at(@now)
+pub live is_over = @shift.is_over()
+pub live is_holding = @shift.is_holding()
+
+// Where the camera points, partway through the minute.
+live next_heading = @flight.at(min(@now + 1, shift_minutes)).craft.heading
+
+pub live heading =
+  F64(@sample.craft.heading) + F64(@next_heading - @sample.craft.heading) * @fraction
+
+task keep_time {
+  run while @is_running and not @is_holding
+
+  var last_frame = await Window.next_frame()
+  loop {
+    frame = await Window.next_frame()
+
+    // A hidden tab gets no frames, so a long gap counts as a short one.
+    elapsed = @fraction + min(frame - last_frame, 250.0) / 1000.0 * @pace.minutes_a_second
+    last_frame = frame
+    @fraction = elapsed - elapsed.floor()
+    if elapsed >= 1.0 { run_for(elapsed.floor().to_int_clamped()) }
+  }
+}
+
+fn run_for(minutes: Int) {
+  @shift.run(minutes)
+  if @is_holding or @is_over { @fraction = 0.0 }
+  if @is_over { @is_running = false }
+}
+
+pub fn toggle_clock() { @is_running = not @is_running and not @is_over }
+pub fn set_pace(chosen: Pace) { @pace = chosen }
+
+// Goes straight to whatever next needs the trainee.
+pub fn jump_ahead() {
+  @fraction = 0.0
+  run_for(shift_minutes)
+}
