@@ -1,5 +1,6 @@
 // A lunar orbiter's console, on which a trainee decides when to unload the reaction wheels.
 import ./views/clock { Clock }
+import ./views/dials { Wheels }
 import ./views/orbit { Orbit }
 
 view Page() {
@@ -12,7 +13,7 @@ view Page() {
         </p>
       </hgroup>
     </header>
-    <div class="deck"><Orbit/></div>
+    <div class="deck"><Orbit/><Wheels/></div>
     <section class="panel" aria-label="Timeline"><Clock/></section>
   </main>
 }

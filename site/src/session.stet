@@ -2,6 +2,7 @@
 import ./rules/missions
 import ./rules/shift { Shift }
 import ./rules/timing { shift_minutes }
+import ./rules/wheels { Wheel }
 
 pub table Pace | label: Str | minutes_a_second: F64 {
   slow         | "Slow"     | 3.0
@@ -60,3 +61,5 @@ pub fn jump_ahead() {
   @fraction = 0.0
   run_for(shift_minutes)
 }
+
+pub fn fail_wheel(wheel: Wheel) { @shift.fail_wheel(wheel) }

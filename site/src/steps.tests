@@ -1,0 +1,22 @@
+// Steps that the page tests share.
+import test_tabs { BrowserTab, css, open_tab, wait }
+
+// At this frame rate and the normal pace, each frame is one minute of the shift.
+pub fn open_console() -> BrowserTab {
+  tab = open_tab("/")
+  tab.set_frame_rate(10)
+  tab
+}
+
+pub fn text_of(tab: BrowserTab, selector: Literal) -> Text { tab.texts(css(selector)).join(" | ") }
+
+pub fn run_until(tab: BrowserTab, time: Str) {
+  tab.click("Run")
+  for _ in 0..2000 {
+    if text_of(tab, ".time") == time { break }
+    wait(50ms)
+  }
+
+  tab.click("Pause")
+  expect text_of(tab, ".time") == time
+}
