@@ -13,6 +13,7 @@
   --sun: #ffdf8e;
   --protected: #e9e2cc;
   --routine: #4a5b7d;
+  --hatching: repeating-linear-gradient(135deg, #e9e2cc1c 0 1.5px, #e9e2cc08 1.5px 7px);
 
   /* The console is always dark, so the look's own surfaces are set to match it. */
   --foreground: #e9edf6;

@@ -1,7 +1,9 @@
 // A lunar orbiter's console, on which a trainee decides when to unload the reaction wheels.
-import ./views/clock { Clock }
+import widgets/toasts
+import widgets/tooltips
 import ./views/dials { Wheels }
 import ./views/orbit { Orbit }
+import ./views/timeline { Timeline }
 
 view Page() {
   <main class="dark">
@@ -14,6 +16,8 @@ view Page() {
       </hgroup>
     </header>
     <div class="deck"><Orbit/><Wheels/></div>
-    <section class="panel" aria-label="Timeline"><Clock/></section>
+    <Timeline/>
+    <toasts.ToastList/>
+    <tooltips.Tooltips/>
   </main>
 }

@@ -1,4 +1,5 @@
 // The page's state: the shift that's being flown, and its clock.
+import ./rules/flight { fly_with_firing }
 import ./rules/missions
 import ./rules/shift { Shift }
 import ./rules/timing { shift_minutes }
@@ -24,7 +25,14 @@ pub live mission = @plan.mission
 pub live flight = @shift.flight
 pub live sample = @flight.at(@now)
 pub live is_over = @shift.is_over()
-pub live is_holding = @shift.is_holding()
+pub live advice = @shift.advice()
+pub live limit = @advice.limit()
+pub live proposal = @shift.proposal()
+pub live is_holding = @proposal == @now
+pub live unloadings = @flight.unloadings()
+
+// The flight as it would be if the proposal were accepted.
+pub live preview = @proposal.map(start => fly_with_firing(@plan, start))
 
 // Where the camera points, partway through the minute.
 live next_heading = @flight.at(min(@now + 1, shift_minutes)).craft.heading
@@ -63,3 +71,8 @@ pub fn jump_ahead() {
 }
 
 pub fn fail_wheel(wheel: Wheel) { @shift.fail_wheel(wheel) }
+
+// Returns false if a firing is in the way.
+pub fn set_protected(index: Int, is_protected: Bool) -> Bool {
+  @shift.set_protected(index, is_protected)
+}

@@ -17,12 +17,12 @@ test "the dials show each wheel's share of the momentum" {
 
 test "the arrows add up to the total" {
   tab = open_console()
-  expect tab.attribute(css(".tip"), "cx") == "14.3" and tab.attribute(css(".tip"), "cy") == "-6.6"
+  expect tab.attribute(css(".tip"), "cx") == "18.2" and tab.attribute(css(".tip"), "cy") == "-8.4"
 
   // The arrows are drawn along the craft's axes, and then turned by its heading.
   expect tab.attribute(css(".momentum g"), "transform") == "rotate(-270)"
-  expect tab.attribute(css(".arrow.wheel-d"), "x2") == "-6.6"
-  expect tab.attribute(css(".arrow.wheel-d"), "y2") == "-14.3"
+  expect tab.attribute(css(".arrow.wheel-d"), "x2") == "-8.4"
+  expect tab.attribute(css(".arrow.wheel-d"), "y2") == "-18.2"
 }
 
 // 74 sunlit minutes bring the momentum to (5856, 2680, 5064).

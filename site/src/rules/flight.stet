@@ -48,6 +48,15 @@ pub fn fly(plan: Plan) -> Flight {
   Flight { samples }
 }
 
+// What would happen if a firing were added, where the plan has room for it.
+pub fn fly_with_firing(plan: Plan, start: Int) -> Flight {
+  require plan.has_room(start)
+
+  var changed = copy plan
+  _ = changed.add(start, 0)
+  fly(changed)
+}
+
 spec fn is_conserved(before: Sample, after: Sample, sunlight: Vector) -> Bool {
   if before.mode == :steady {
     after.craft.momentum == before.craft.momentum.plus(sunlight) and after.fuel == before.fuel

@@ -132,9 +132,3 @@ pub fn Shift.set_protected(edit self, index: Int, is_protected: Bool) -> Bool {
 
 // A new plan brings a new limit, about which nothing has been skipped or moved yet.
 fn Shift.replan(edit self, take plan: Plan) { self = Shift { plan, flight: fly(plan), now: @now } }
-
-// The flight as it would be if the proposal were accepted.
-pub fn Shift.preview(self) -> Flight? {
-  var plan = @plan
-  if plan.add(try @proposal(), @now) { fly(plan) } else { none }
-}

@@ -96,7 +96,7 @@ test "an accepted proposal always heads off its limit" (index: MissionIndex, ste
   var shift = Shift(missions.all[index])
   for step in steps { take_step(edit shift, step) }
   :fire(limit, _) = shift.advice() else return
-  preview = shift.preview()
+  preview = shift.proposal().map(start => flight.fly_with_firing(shift.plan, start))
   shift.accept()
   expect preview == shift.flight
   expect (shift.advice().limit() else shift_minutes) > limit

@@ -7,7 +7,7 @@ import ../session
 
 // A wheel holds 0.01 N·m·s for each rpm, and leans at 45 degrees.
 const newton_meter_seconds = 0.00707
-const pixels_a_unit = 0.0055
+const pixels_a_unit = 0.007
 
 live craft = session.sample.craft
 

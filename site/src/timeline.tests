@@ -1,0 +1,47 @@
+import test_tabs { BrowserTab, css }
+import ./steps { open_console, run_until, text_of }
+
+with test_tabs
+
+// A trace's points, each of which is a minute and a negated speed, as in "0,-1900".
+fn points(tab: BrowserTab, selector: Literal) -> List<Text> {
+  path = tab.attribute(css(selector), "d") else panic("the trace has no path")
+  path.words().list()[1..].map(point => "{point}")
+}
+
+test "the projection runs from the wheels' speeds now to the flagged limit" {
+  tab = open_console()
+  expect points(tab, ".projected .wheel-b").first() == "0,-1900"
+  expect points(tab, ".projected .wheel-d").first() == "0,700"
+  expect text_of(tab, ".limit-flag") == "A at limit 02:35"
+  expect points(tab, ".projected .wheel-a").last() == "155,-6000"
+}
+
+test "the speeds that were projected are the ones that the dials then show" {
+  tab = open_console()
+  projected = points(tab, ".projected .wheel-c")[80]
+  run_until(tab, "01:20")
+  shown = text_of(tab, ".wheel-c .rpm").replace(",", "").to_int() else panic("not a speed")
+  expect projected == "80,{-shown}"
+  expect tab.attribute(css("#flown rect"), "width") == "80"
+}
+
+test "the preview leaves the projection at the proposal, and stops the wheels" {
+  tab = open_console()
+  preview = points(tab, ".previewed .wheel-a")
+  expect preview[0] == points(tab, ".projected .wheel-a")[102]
+
+  // What's left is a minute of sunlight, which has just come back.
+  expect preview[5] == "107,12"
+}
+
+test "an observation can be protected and given up, until it ends" {
+  tab = open_console()
+  expect tab.count(css(".keep-out")) == 8
+  tab.click("Protect Copernicus")
+  expect tab.count(css(".keep-out")) == 9
+  tab.click("Protect Shackleton")
+  expect tab.count(css(".keep-out")) == 8
+  run_until(tab, "00:38")
+  expect tab.is_disabled("Protect Copernicus") and tab.count(css(".observation.kept")) == 1
+}
