@@ -1,6 +1,7 @@
 // A lunar orbiter's console, on which a trainee decides when to unload the reaction wheels.
 import widgets/toasts
 import widgets/tooltips
+import ./views/console { ConsolePanel }
 import ./views/dials { Wheels }
 import ./views/orbit { Orbit }
 import ./views/timeline { Timeline }
@@ -15,7 +16,7 @@ view Page() {
         </p>
       </hgroup>
     </header>
-    <div class="deck"><Orbit/><Wheels/></div>
+    <div class="deck"><Orbit/><Wheels/><ConsolePanel/></div>
     <Timeline/>
     <toasts.ToastList/>
     <tooltips.Tooltips/>

@@ -55,6 +55,14 @@ task keep_time {
   }
 }
 
+live alarm = @shift.alarm()
+
+task stop_for_alarm {
+  restart on @alarm
+
+  if @alarm is not none { @is_running = false }
+}
+
 fn run_for(minutes: Int) {
   @shift.run(minutes)
   if @is_holding or @is_over { @fraction = 0.0 }
@@ -75,4 +83,14 @@ pub fn fail_wheel(wheel: Wheel) { @shift.fail_wheel(wheel) }
 // Returns false if a firing is in the way.
 pub fn set_protected(index: Int, is_protected: Bool) -> Bool {
   @shift.set_protected(index, is_protected)
+}
+
+pub fn accept() { @shift.accept() }
+pub fn skip() { @shift.skip() }
+pub fn unskip() { @shift.unskip() }
+
+// Changing a time pauses the clock, so that it doesn't run off while the trainee is choosing.
+pub fn move_proposal(start: Int) {
+  @is_running = false
+  @shift.move_proposal(start)
 }

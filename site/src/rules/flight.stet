@@ -137,7 +137,7 @@ pub fn Flight.next_limit(self, now: Int) -> Int? {
 }
 
 // A firing or a stay in safe mode, as it's flown. `nudge` is in meters.
-pub data Unloading { span: Span, is_safe_mode: Bool, peak_rpm: Int, fuel: Grams, nudge: F64 }
+pub data Unloading { span: Span, is_safe_mode: Bool, peak_rpm: Int, fuel: Grams, nudge: Int }
 
 pub fn Flight.unloadings(self) -> List<Unloading> {
   var found = List<Unloading>()
@@ -152,7 +152,7 @@ pub fn Flight.unloadings(self) -> List<Unloading> {
   found
 }
 
-fn Flight.unloading(self, start: Int, minutes: Int) -> Unloading {
+pub fn Flight.unloading(self, start: Int, minutes: Int) -> Unloading {
   span = Span { start, end: min(start + minutes, shift_minutes) }
   (first, last) = (@samples[span.start], @samples[span.end])
   Unloading {
@@ -160,6 +160,6 @@ fn Flight.unloading(self, start: Int, minutes: Int) -> Unloading {
     is_safe_mode: first.mode is :safe(_),
     peak_rpm: first.craft.speeds.peak(),
     fuel: last.fuel - first.fuel,
-    nudge: last.nudge.minus(first.nudge).length(),
+    nudge: last.nudge.minus(first.nudge).length().round().to_int_clamped(),
   }
 }

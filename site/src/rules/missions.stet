@@ -45,7 +45,7 @@ fn first_watch() -> Mission {
 fn landing_sites() -> Mission {
   Mission {
     title: "Landing sites",
-    briefing: "The schedule is packed and the Sun pushes harder. Some firings will cost a routine picture, unless you let the wheels run close to their limit.",
+    briefing: "The schedule is packed and the Sun pushes harder. Few gaps are clear, so expect to give up a routine picture or two.",
     momentum: Vector { x: -1800, y: 2200, z: -2000 },
     sunlight: Vector { x: -34, y: 50, z: -44 },
     observations: [

@@ -1,0 +1,81 @@
+import test_tabs { css, wait }
+import ./steps { open_console, run_until, text_of }
+
+with test_tabs
+
+test "the console proposes a firing, and says what it would cost" {
+  tab = open_console()
+  expect text_of(tab, ".headline") == "01:42–01:52"
+  expect text_of(tab, ".reason") == "Wheel A reaches its limit at 02:35. This heads it off."
+  expect text_of(tab, ".costs dd") == "48.6 g | 144 m | No pictures | 06:01"
+}
+
+test "the clock holds at a proposal, and runs on when it's accepted" {
+  tab = open_console()
+  tab.click("Fast")
+  tab.click("Run")
+  wait(5s)
+  expect text_of(tab, ".time") == "01:42"
+  expect tab.is_visible("The clock is holding for your answer")
+  tab.click("Normal")
+  tab.click("Accept")
+  wait(200ms)
+  expect text_of(tab, ".doing") == "Firing thrusters" and tab.count(css(".plume")) == 1
+  wait(1s)
+  expect text_of(tab, ".totals .fuel") == "48.6 g" and tab.is_visible("Orbit nudged 144 m")
+}
+
+test "a double click answers only one proposal" {
+  tab = open_console()
+  tab.double_click("Accept")
+  expect text_of(tab, ".headline") == "04:58–05:08"
+}
+
+test "a proposal that's moved later jumps over a protected observation, and stops at the limit" {
+  tab = open_console()
+  tab.click("Later")
+  expect text_of(tab, ".headline") == "01:47–01:57"
+  expect text_of(tab, ".costs dd").starts_with("51.3 g")
+
+  // Plato is protected from 02:02 to 02:28.
+  var times = List<Text>()
+  while not tab.is_disabled("Later") {
+    tab.click("Later")
+    times.push(text_of(tab, ".headline"))
+  }
+
+  expect times == ["01:52–02:02", "02:28–02:38", "02:33–02:43", "02:34–02:44"]
+  expect text_of(tab, ".spoils") == "Clavius"
+}
+
+test "skipping every gap brings a warning, which can be taken back" {
+  tab = open_console()
+  tab.click("Skip")
+  expect text_of(tab, ".headline") == "02:28–02:38"
+  tab.click("Skip")
+  expect text_of(tab, ".headline") == "You skipped the last gap"
+  tab.click("Propose it again")
+  expect text_of(tab, ".headline") == "01:42–01:52"
+}
+
+test "a limit that's let through ends in safe mode, which loses pictures" {
+  tab = open_console()
+  tab.click("Skip")
+  tab.click("Skip")
+  tab.click("Next decision")
+  expect text_of(tab, ".time") == "02:35" and text_of(tab, ".doing") == "Safe mode"
+  expect tab.is_visible("There's no time left to fit a firing in.")
+  run_until(tab, "03:45")
+
+  // Clavius and Daedalus both overlap the 45 minutes.
+  expect tab.texts(css(".totals dd"))[1..] == ["4", "2", "12"]
+}
+
+test "accepting every proposal keeps every picture" {
+  tab = open_console()
+  for _ in 0..3 { tab.click("Accept") }
+  expect text_of(tab, ".headline") == "No limit ahead"
+  tab.click("Next decision")
+  expect text_of(tab, ".totals dd") == "161.2 g | 18 | 0 | 0"
+  expect tab.is_disabled("Run") and tab.is_disabled("Fail wheel A")
+}

@@ -1,0 +1,90 @@
+// What the console has to say, above the running totals.
+import icons { Icon }
+import ../rules/advice { blockers }
+import ../rules/flight { safe_fuel_factor, safe_minutes }
+import ../rules/timing { clock_text }
+import ../session
+import ./proposal { Proposal }
+
+pub view ConsolePanel() {
+  <section
+    class="console panel"
+    class.is-alarm={session.advice is :no_gap(_) | :all_skipped(_)}
+    class.is-holding={session.is_holding}
+    aria-label="Console"
+  >
+    <div class="advice" tabindex="-1" aria-live="polite">
+      match session.advice {
+        :clear => <AllClear/>
+        :fire(limit, _) => <Proposal warning={warning(limit)}/>
+        :all_skipped(limit) => <AllSkipped limit={limit}/>
+        :no_gap(limit) => <NoGap limit={limit}/>
+      }
+    </div>
+    <Totals/>
+  </section>
+}
+
+fn warning(limit: Int) -> Text {
+  wheel = session.flight.at(limit).craft.speeds.fastest()
+  "Wheel {wheel.label} reaches its limit at {clock_text(limit)}."
+}
+
+const safe_mode_cost =
+  "Safe mode then stops science for {safe_minutes} minutes, at {safe_fuel_factor}× the fuel."
+
+view AllClear() {
+  <h2 class="eyebrow">"Console"</h2>
+  <p class="headline all-clear">"No limit ahead"</p>
+  <p>"As planned, the wheels stay within their limit for the rest of the shift."</p>
+  <p class="muted">
+    "Run the clock, move a firing to save fuel, or fail a wheel and see what changes."
+  </p>
+}
+
+view AllSkipped(limit: Int) {
+  <h2 class="eyebrow">"Warning"</h2>
+  <p class="headline">"You skipped the last gap"</p>
+  <p class="reason">"{warning(limit)} {safe_mode_cost}"</p>
+  <div class="answers">
+    <button on.click={if event.click_count <= 1 { session.unskip() }}>
+      <Icon name={icons.undo_2}/>"Propose it again"
+    </button>
+  </div>
+}
+
+view NoGap(limit: Int) {
+  live in_the_way = blockers(session.plan, session.flight, session.now, limit)
+
+  <h2 class="eyebrow">"Warning"</h2>
+  <p class="headline">"No gap before the limit"</p>
+  <p class="reason">"{warning(limit)} {safe_mode_cost}"</p>
+  if @in_the_way.is_empty() {
+    <p class="muted">"There's no time left to fit a firing in."</p>
+  } else {
+    <p class="muted">"Run on into it, or make room by unprotecting an observation."</p>
+    <div class="answers">
+      for index in @in_the_way {
+        observation = session.mission.observations.get(index) else continue
+        <button
+          class="small"
+          aria-label="Unprotect {observation.name}"
+          on.click={_ = session.set_protected(index, false)}
+        >
+          <Icon name={icons.lock_open}/>{observation.name}
+        </button>
+      }
+    </div>
+  }
+}
+
+view Totals() {
+  live tally = session.shift.tally()
+
+  <dl class="totals">
+    <div><dt>"Fuel spent"</dt><dd class="figure fuel">"{session.sample.fuel} g"</dd></div>
+    <div><dt>"Kept"</dt><dd class="figure kept">{@tally.kept}</dd></div>
+    <div><dt>"Lost"</dt><dd class="figure" class.lost={@tally.lost > 0}>{@tally.lost}</dd></div>
+    <div><dt>"To come"</dt><dd class="figure">{@tally.to_come}</dd></div>
+  </dl>
+}

@@ -1,0 +1,64 @@
+// The proposed firing, what it would cost, and the buttons that answer it.
+import icons { Icon }
+import ../rules/advice { spoiled_by }
+import ../rules/choices { stepped }
+import ../rules/flight { Flight }
+import ../rules/plan { firing_minutes, firing_span }
+import ../rules/timing { clock_text }
+import ../session
+
+const step_minutes = 5
+
+pub view Proposal(warning: Str) {
+  start = session.proposal else return
+  preview = session.preview else return
+
+  <h2 class="eyebrow">
+    if session.is_holding { "The clock is holding for your answer" } else { "Proposed firing" }
+  </h2>
+  <p class="headline figure">{firing_span(start).text()}</p>
+  <p class="reason">"{warning} This heads it off."</p>
+  <Costs start={start} preview={preview}/>
+
+  // The second click of a double click would answer the next proposal before it had been read.
+  <div class="answers">
+    <button class="primary" on.click={if event.click_count <= 1 { session.accept() }}>
+      "Accept"
+    </button>
+    <Step start={start} distance={-step_minutes}><Icon name={icons.chevron_left}/>"Earlier"</Step>
+    <Step start={start} distance={step_minutes}>"Later"<Icon name={icons.chevron_right}/></Step>
+    <button class="ghost" on.click={if event.click_count <= 1 { session.skip() }}>
+      "Skip"
+    </button>
+  </div>
+}
+
+view Costs(start: Int, preview: Flight) {
+  live firing = preview.unloading(start, firing_minutes)
+  live spoiled = spoiled_by(session.plan, start).map(observation => observation.name)
+  live next_limit = preview.next_limit(start).map(minute => clock_text(minute))
+
+  <dl class="costs">
+    <div><dt>"Fuel"</dt><dd>"{@firing.fuel} g"</dd></div>
+    <div><dt>"Orbit nudge"</dt><dd>"{@firing.nudge} m"</dd></div>
+    <div>
+      <dt>"Spoils"</dt>
+      <dd class.spoils={not @spoiled.is_empty()}>
+        if @spoiled.is_empty() { "No pictures" } else { {@spoiled.join(", ")} }
+      </dd>
+    </div>
+    <div><dt>"Next limit"</dt><dd>{@next_limit else "None this shift"}</dd></div>
+  </dl>
+}
+
+view Step(start: Int, distance: Int, children: view()) {
+  live target = stepped(session.shift.proposal_choices(), start, distance)
+
+  <button
+    class="step"
+    disabled={@target is none}
+    on.click={if @target is some(minute) { session.move_proposal(minute) }}
+  >
+    children()
+  </button>
+}
