@@ -94,3 +94,17 @@ pub fn move_proposal(start: Int) {
   @is_running = false
   @shift.move_proposal(start)
 }
+
+// Returns false if there's no room for one.
+pub fn add_firing(start: Int) -> Bool {
+  @is_running = false
+  @shift.add_firing(start)
+}
+
+pub fn move_firing(index: Int, start: Int) {
+  @is_running = false
+  @shift.move_firing(index, start)
+}
+
+pub fn cancel_firing(index: Int) { @shift.cancel_firing(index) }
+pub fn pause() { @is_running = false }

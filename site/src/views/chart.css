@@ -1,4 +1,4 @@
-.chart { position: relative; height: 216px; background: #131b2c }
+.chart { position: relative; height: var(--chart-height); background: #131b2c }
 svg { position: absolute; inset: 0; width: 100%; height: 100% }
 path { fill: none; vector-effect: non-scaling-stroke }
 

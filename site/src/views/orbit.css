@@ -20,6 +20,8 @@ footer {
 .path { fill: none; stroke: #8fa6d655 }
 .mark { fill: none; stroke: var(--routine); stroke-width: 5 }
 .mark.protected { stroke: var(--protected) }
+.mark.burn { stroke: var(--fire); stroke-width: 7 }
+.mark.tentative { stroke-dasharray: 3 3 }
 
 .boom { stroke: #c3cbdb; stroke-width: 1.5 }
 .array { fill: #27509c; stroke: #9db8ee; stroke-width: 0.8 }

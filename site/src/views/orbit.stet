@@ -1,5 +1,6 @@
 // The orbiter going round the Moon, with its next lap marked along its path.
 import ../rules/activity { Activity, activity }
+import ../rules/plan { firing_span }
 import ../rules/timing { Span, degrees_a_minute, orbit_count, orbit_minutes }
 import ../session
 import ./scenery { Scenery, moon_radius, view_box }
@@ -47,6 +48,12 @@ view Marks() {
     if observation.span.overlaps(@ahead) {
       <path class="mark" class.protected={observation.is_protected} d={arc(observation.span)}/>
     }
+  }
+  for start in session.plan.firings {
+    if firing_span(start).overlaps(@ahead) { <path class="mark burn" d={arc(firing_span(start))}/> }
+  }
+  if session.proposal is some(start) and firing_span(start).overlaps(@ahead) {
+    <path class="mark burn tentative" d={arc(firing_span(start))}/>
   }
 }
 

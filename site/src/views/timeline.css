@@ -1,4 +1,4 @@
-.timeline { padding-block: 12px 8px }
+.timeline { --chart-height: 208px; padding-block: 12px 8px }
 header { display: flex; flex-wrap: wrap; align-items: center; justify-content: space-between; gap: 8px 16px }
 
 .scroller { margin-top: 8px; padding: 0 10px 4px 54px; overflow-x: auto }
@@ -27,6 +27,8 @@ header { display: flex; flex-wrap: wrap; align-items: center; justify-content: s
   box-shadow: 0 0 8px #ffffff88;
   pointer-events: none;
 }
+
+.add { position: absolute; right: calc(100% + 4px); gap: 1px; width: 50px; min-height: 28px; padding: 0; color: var(--fire) }
 
 .legend {
   display: flex;

@@ -1,9 +1,11 @@
 // The whole shift from left to right: the observations, the wheels' speeds and the firings.
+import icons { Icon }
 import ../rules/timing { clock_text, shift_minutes }
 import ../session
 import ./axis { percent }
 import ./chart { Chart }
 import ./clock { Clock }
+import ./firings { Firings, add_near }
 import ./schedule { Schedule }
 
 pub view Timeline() {
@@ -18,10 +20,23 @@ pub view Timeline() {
         </div>
         <div class="lane"><span class="lane-name">"Science"</span><Schedule/></div>
         <Chart/>
+        <div class="lane"><AddButton/><Firings/></div>
         <div class="cursor" style.left="{percent(F64(session.now) + session.fraction)}%"></div>
       </div>
     </div>
   </section>
+}
+
+view AddButton() {
+  <button
+    class="add small ghost"
+    aria-label="Add a firing"
+    data-tip="Add a firing of your own now, or click in this row for a later one"
+    disabled={session.is_over}
+    on.click={if event.click_count <= 1 { add_near(session.now) }}
+  >
+    <Icon name={icons.plus}/>"Fire"
+  </button>
 }
 
 view Legend() {

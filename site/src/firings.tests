@@ -1,0 +1,104 @@
+import test_tabs { BrowserTab, css, wait }
+import ./steps { open_console, run_until, text_of }
+
+with test_tabs
+
+const proposed = "Proposed firing time"
+
+// Puts the pointer over the row of firings, at a minute of the shift.
+fn point_at_minute(tab: BrowserTab, minute: F64) {
+  tab.point_at(css("#firings"), tab.bounding_box(css("#firings")).width * minute / 720.0, 14.0)
+}
+
+fn grab_at(tab: BrowserTab, minute: F64) {
+  point_at_minute(tab, minute)
+  tab.pointer_down()
+}
+
+test "a dragged proposal follows the pointer, and stops short of a protected observation" {
+  tab = open_console()
+  grab_at(tab, 107.0)
+  point_at_minute(tab, 87.0)
+  expect text_of(tab, ".headline") == "01:22–01:32" and text_of(tab, ".spoils") == "Pleiades"
+
+  // Shackleton is protected from 00:52 to 01:12.
+  point_at_minute(tab, 55.0)
+  expect text_of(tab, ".headline") == "00:42–00:52"
+  tab.pointer_up()
+  point_at_minute(tab, 20.0)
+  tab.click("Accept")
+  expect text_of(tab, ".accepted") == "00:42"
+}
+
+test "Escape puts a dragged firing back" {
+  tab = open_console()
+  tab.click("Accept")
+  grab_at(tab, 104.0)
+  point_at_minute(tab, 44.0)
+  expect text_of(tab, ".accepted") == "00:42"
+  tab.press("escape")
+  point_at_minute(tab, 20.0)
+  tab.pointer_up()
+  expect text_of(tab, ".accepted") == "01:42"
+}
+
+test "a click in the row adds a firing, but not in the past" {
+  tab = open_console()
+  tab.click("Next decision")
+  grab_at(tab, 10.0)
+  tab.pointer_up()
+  expect tab.count(css(".accepted")) == 0 and tab.has_text(css("body"), "That time has passed")
+  grab_at(tab, 205.2)
+  tab.pointer_up()
+  expect text_of(tab, ".accepted") == "03:20"
+}
+
+test "the keys move a firing, and pause the clock" {
+  tab = open_console()
+  tab.click("Run")
+  tab.press_in(proposed, "left")
+  tab.press_in(proposed, "shift+left")
+  expect text_of(tab, ".headline") == "01:31–01:41" and tab.is_visible("Run")
+  tab.press_in(proposed, "end")
+  expect tab.attribute(proposed, "aria-valuetext") == "02:34–02:44"
+}
+
+test "canceling a firing brings its proposal back, and leaves the later one" {
+  tab = open_console()
+  tab.click("Accept")
+  tab.click("Accept")
+  tab.click("Cancel the firing at 01:42")
+  expect text_of(tab, ".accepted") == "04:58" and text_of(tab, ".headline") == "01:42–01:52"
+  tab.press_in("Time of firing 1", "delete")
+  expect tab.count(css(".accepted")) == 0
+}
+
+test "a firing that has begun can't be moved or canceled" {
+  tab = open_console()
+  tab.click("Add a firing")
+  expect tab.is_visible("Cancel the firing at 00:00") and tab.is_visible("Time of firing 1")
+  run_until(tab, "00:01")
+  expect not tab.is_visible("Cancel the firing at 00:00") and not tab.is_visible("Time of firing 1")
+}
+
+test "an observation can't be protected over an accepted firing, and a proposal gets out of its way" {
+  tab = open_console()
+  tab.click("Earlier")
+  expect text_of(tab, ".spoils") == "Pleiades"
+  tab.click("Protect Pleiades")
+  expect text_of(tab, ".headline") == "01:42–01:52"
+  tab.click("Protect Pleiades")
+  tab.click("Earlier")
+  tab.click("Accept")
+  tab.click("Protect Pleiades")
+  expect tab.attribute("Protect Pleiades", "aria-pressed") == "false"
+  expect tab.has_text(css("body"), "Pleiades can't be protected while a firing overlaps it.")
+}
+
+test "a firing that's moved past the limit is shown as called off" {
+  tab = open_console()
+  tab.click("Accept")
+  for _ in 0..3 { tab.press_in("Time of firing 1", "shift+right") }
+  expect text_of(tab, ".called-off") == "02:38"
+  expect text_of(tab, ".limit-flag") == "A at limit 02:35"
+}

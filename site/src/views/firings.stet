@@ -1,0 +1,79 @@
+// The timeline's row of firings: those that were accepted, and the one that's proposed.
+import icons { Icon }
+import widgets/toasts
+import ../rules/choices { nearest }
+import ../rules/plan { firing_minutes, firing_span }
+import ../rules/timing { clock_text, shift_minutes }
+import ../session
+import ./axis { Stretch }
+import ./handle { Handle }
+
+pub view Firings() {
+  <div id="firings" on.click={if event.target_is_self { add_at(event) }}>
+    for index, start in session.plan.firings key index { <Accepted index={index} start={start}/> }
+    if session.proposal is some(start) { <Proposed start={start}/> }
+  </div>
+}
+
+fn add_at(event: PointerEvent) {
+  if event.click_count > 1 { return }
+  minute = (event.x / event.width * F64(shift_minutes)).round().to_int_clamped()
+  if minute < session.now {
+    toasts.show("That time has passed. Choose one to the right of the white line.", kind: :warning)
+  } else {
+    add_near(minute - firing_minutes / 2)
+  }
+}
+
+pub fn add_near(minute: Int) {
+  start = nearest(session.shift.firing_choices(), minute)
+  if start is not some(chosen) or not session.add_firing(chosen) {
+    toasts.show("There's no room left for another firing.", kind: :warning)
+  }
+}
+
+view Proposed(start: Int) {
+  <Stretch class="firing proposed" span={firing_span(start)}>
+    <div class="tag">
+      <Handle
+        label="Proposed firing time"
+        start={start}
+        choices={session.shift.proposal_choices()}
+        on.move={session.move_proposal(value)}
+        on.dismiss={session.skip()}
+      />
+    </div>
+  </Stretch>
+}
+
+view Accepted(index: Int, start: Int) {
+  live is_called_off = session.flight.at(start).mode != :firing(start)
+  live can_change = session.plan.can_change(index, session.now)
+
+  <Stretch class="firing accepted" class.called-off={@is_called_off} span={firing_span(start)}>
+    <div
+      class="tag"
+      class.done={not @can_change}
+      data-tip={if @is_called_off { "Safe mode calls this firing off." } else { none }}
+    >
+      if @can_change {
+        <Handle
+          label="Time of firing {index + 1}"
+          start={start}
+          choices={session.shift.firing_choices(moving: index)}
+          on.move={session.move_firing(index, value)}
+          on.dismiss={session.cancel_firing(index)}
+        />
+        <button
+          class="plain"
+          aria-label="Cancel the firing at {clock_text(start)}"
+          on.click={session.cancel_firing(index)}
+        >
+          <Icon name={icons.x}/>
+        </button>
+      } else {
+        <span class="figure">{clock_text(start)}</span>
+      }
+    </div>
+  </Stretch>
+}

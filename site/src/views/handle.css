@@ -1,0 +1,2 @@
+.handle { padding: 0 7px; border-radius: 6px; cursor: grab; touch-action: none; user-select: none }
+.handle.held { cursor: grabbing }
