@@ -1,9 +1,6 @@
-main { display: grid; gap: 12px; max-width: 1560px; margin: 0 auto; padding: 14px 20px 40px }
-main > * { min-width: 0 }
+main { max-width: 1560px; margin: 0 auto; padding: 12px 20px 40px }
 
-.masthead { display: flex; flex-wrap: wrap; align-items: center; gap: 8px 16px }
-hgroup { margin-inline-end: auto }
-h1 { margin: 0; font-size: 1.35rem; letter-spacing: -0.01em }
-hgroup p { margin: 0; color: var(--muted-foreground); font-size: 0.88rem }
+.mission { display: grid; grid-template-columns: minmax(0, 1fr); gap: 12px; margin-top: 10px; padding: 0 }
+.briefing { margin: 0; padding-left: 10px; border-left: 3px solid var(--fire); font-size: 0.92rem }
 
 .deck { display: grid; grid-template-columns: 1.1fr 1.1fr 1fr; gap: 12px }

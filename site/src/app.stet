@@ -1,23 +1,58 @@
 // A lunar orbiter's console, on which a trainee decides when to unload the reaction wheels.
+import widgets/dialog
+import widgets/shortcuts { Command }
+import widgets/tabs
 import widgets/toasts
 import widgets/tooltips
+import ./session
 import ./views/console { ConsolePanel }
 import ./views/dials { Wheels }
+import ./views/help { Help }
+import ./views/masthead { Masthead }
 import ./views/orbit { Orbit }
 import ./views/timeline { Timeline }
 
+type Shortcut = run | next | accept | skip | help
+
+const commands: List<Command<Shortcut>> = [
+  Command { id: Shortcut.run, label: "Run or pause", keys: "r" },
+  Command { id: Shortcut.next, label: "Go to the next decision", keys: "n" },
+  Command { id: Shortcut.accept, label: "Accept the proposal", keys: "a" },
+  Command { id: Shortcut.skip, label: "Skip the proposal", keys: "s" },
+  Command { id: Shortcut.help, label: "Show this help", keys: "?" },
+]
+
+var listener = shortcuts.Listener()
+var shows_help = false
+
+fn press(event: KeyEvent) {
+  if event.repeat { return }
+  match @listener.press(event, commands) else return {
+    :run => session.toggle_clock()
+    :next => session.jump_ahead()
+    :accept => session.accept()
+    :skip => session.skip()
+    :help => open_help()
+  }
+}
+
+fn open_help() {
+  session.pause()
+  @shows_help = true
+}
+
 view Page() {
-  <main class="dark">
-    <header class="masthead">
-      <hgroup>
-        <h1>"Unloading the Spinning Wheels"</h1>
-        <p>
-          "Sunlight winds the wheels up. Slowing them costs fuel and pictures. You choose when."
-        </p>
-      </hgroup>
-    </header>
-    <div class="deck"><Orbit/><Wheels/><ConsolePanel/></div>
-    <Timeline/>
+  <main class="dark" on.keydown={press(event)}>
+    <Masthead on.help={open_help()}/>
+    <tabs.Panel id="missions" class="mission">
+      <p class="briefing">{session.mission.briefing}</p>
+      <div class="deck"><Orbit/><Wheels/><ConsolePanel/></div>
+      <Timeline key={session.mission_index}/>
+    </tabs.Panel>
+    if @shows_help {
+      <Help on.close={@shows_help = false}><shortcuts.Sheet commands={commands}/></Help>
+    }
+    <dialog.ConfirmDialog/>
     <toasts.ToastList/>
     <tooltips.Tooltips/>
   </main>

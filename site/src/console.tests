@@ -64,7 +64,7 @@ test "a limit that's let through ends in safe mode, which loses pictures" {
   tab.click("Skip")
   tab.click("Next decision")
   expect text_of(tab, ".time") == "02:35" and text_of(tab, ".doing") == "Safe mode"
-  expect tab.is_visible("There's no time left to fit a firing in.")
+  expect tab.is_visible("There's no time left to fit another firing in.")
   run_until(tab, "03:45")
 
   // Clavius and Daedalus both overlap the 45 minutes.

@@ -102,3 +102,13 @@ test "a firing that's moved past the limit is shown as called off" {
   expect text_of(tab, ".called-off") == "02:38"
   expect text_of(tab, ".limit-flag") == "A at limit 02:35"
 }
+
+test "the console points out a firing that's too late, when it's all that blocks the gap" {
+  tab = open_console()
+  tab.click("Skip")
+  tab.click("Next decision")
+  tab.click("Accept")
+  for _ in 0..7 { tab.press_in("Time of firing 1", "right") }
+  expect text_of(tab, ".headline") == "No gap before the limit"
+  expect tab.is_visible("Your firing at 02:35 comes too late. Move it earlier, or cancel it.")
+}

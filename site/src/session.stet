@@ -11,7 +11,12 @@ pub table Pace | label: Str | minutes_a_second: F64 {
   fast         | "Fast"     | 40.0
 }
 
+pub var mission_index = 0
 pub var shift = Shift(missions.all[0])
+
+// The other missions' shifts wait here, so that switching between them loses nothing.
+var parked = Map<Int, Shift>()
+
 pub var is_running = false
 pub var pace = Pace.normal
 
@@ -108,3 +113,17 @@ pub fn move_firing(index: Int, start: Int) {
 
 pub fn cancel_firing(index: Int) { @shift.cancel_firing(index) }
 pub fn pause() { @is_running = false }
+
+pub fn open_mission(index: Int) {
+  @parked[@mission_index] = @shift
+  @mission_index = index
+  take_over(@parked.get(index) else Shift(missions.all[index]))
+}
+
+pub fn start_over() { take_over(Shift(missions.all[@mission_index])) }
+
+fn take_over(take next: Shift) {
+  @shift = next
+  @is_running = false
+  @fraction = 0.0
+}

@@ -8,7 +8,7 @@ pub const burn_minutes = 5
 
 // Heating and pressurizing the thrusters costs the same for any firing, so fewer firings are
 // cheaper.
-const warm_up: Grams = 15.0
+pub const warm_up: Grams = 15.0
 const momentum_per_decigram = 40
 const decigrams_per_meter = 2
 

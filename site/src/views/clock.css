@@ -1,3 +1,3 @@
 .clock { display: flex; flex-wrap: wrap; align-items: center; gap: 8px }
-.run { min-width: 6.2em }
+.run { min-width: 6.2em; background: var(--foreground); color: var(--background); font-weight: 600 }
 .time { padding-inline: 8px; font-size: 1.5rem; font-weight: 600 }

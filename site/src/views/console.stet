@@ -2,8 +2,10 @@
 import icons { Icon }
 import ../rules/advice { blockers }
 import ../rules/flight { safe_fuel_factor, safe_minutes }
+import ../rules/plan { firing_span }
 import ../rules/timing { clock_text }
 import ../session
+import ./answer { Answer }
 import ./proposal { Proposal }
 
 pub view ConsolePanel() {
@@ -47,32 +49,34 @@ view AllSkipped(limit: Int) {
   <p class="headline">"You skipped the last gap"</p>
   <p class="reason">"{warning(limit)} {safe_mode_cost}"</p>
   <div class="answers">
-    <button on.click={if event.click_count <= 1 { session.unskip() }}>
-      <Icon name={icons.undo_2}/>"Propose it again"
-    </button>
+    <Answer on.answer={session.unskip()}><Icon name={icons.undo_2}/>"Propose it again"</Answer>
   </div>
 }
 
 view NoGap(limit: Int) {
   live in_the_way = blockers(session.plan, session.flight, session.now, limit)
+  live too_late = session.plan.firings.first_where(start => firing_span(limit).has(start))
 
   <h2 class="eyebrow">"Warning"</h2>
   <p class="headline">"No gap before the limit"</p>
   <p class="reason">"{warning(limit)} {safe_mode_cost}"</p>
+  if @too_late is some(start) and session.now < limit {
+    <p>"Your firing at {clock_text(start)} comes too late. Move it earlier, or cancel it."</p>
+  }
   if @in_the_way.is_empty() {
-    <p class="muted">"There's no time left to fit a firing in."</p>
+    <p class="muted">"There's no time left to fit another firing in."</p>
   } else {
-    <p class="muted">"Run on into it, or make room by unprotecting an observation."</p>
+    <p class="muted">"Let it happen, or unprotect one of these to make room."</p>
     <div class="answers">
       for index in @in_the_way {
         observation = session.mission.observations.get(index) else continue
-        <button
+        <Answer
           class="small"
           aria-label="Unprotect {observation.name}"
-          on.click={_ = session.set_protected(index, false)}
+          on.answer={_ = session.set_protected(index, false)}
         >
           <Icon name={icons.lock_open}/>{observation.name}
-        </button>
+        </Answer>
       }
     </div>
   }

@@ -17,6 +17,7 @@
 .tag {
   position: absolute;
   left: 50%;
+  z-index: 1;
   display: flex;
   translate: -50%;
   border: 1.5px solid transparent;
@@ -27,9 +28,9 @@
   font-weight: 700;
   line-height: 25px;
 }
-.tag:focus-within, .tag:hover { z-index: 2 }
+.tag:focus-within, .tag:hover { z-index: 3 }
 .tag button { display: grid; place-items: center; width: 22px; min-height: 0; padding: 0; color: inherit }
 .tag span { padding: 0 7px }
 .tag.done { background: #5b3a18; color: #ffd5aa; cursor: default }
-.proposed .tag { z-index: 1; border: 1.5px dashed var(--fire); background: #251a10; color: var(--fire) }
+.proposed .tag { z-index: 2; border: 1.5px dashed var(--fire); background: #251a10; color: var(--fire) }
 .called-off .tag { background: var(--accent); color: var(--muted-foreground); text-decoration: line-through }

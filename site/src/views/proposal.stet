@@ -6,6 +6,7 @@ import ../rules/flight { Flight }
 import ../rules/plan { firing_minutes, firing_span }
 import ../rules/timing { clock_text }
 import ../session
+import ./answer { Answer }
 
 const step_minutes = 5
 
@@ -20,16 +21,11 @@ pub view Proposal(warning: Str) {
   <p class="reason">"{warning} This heads it off."</p>
   <Costs start={start} preview={preview}/>
 
-  // The second click of a double click would answer the next proposal before it had been read.
   <div class="answers">
-    <button class="primary" on.click={if event.click_count <= 1 { session.accept() }}>
-      "Accept"
-    </button>
+    <Answer class="primary" on.answer={session.accept()}>"Accept"</Answer>
     <Step start={start} distance={-step_minutes}><Icon name={icons.chevron_left}/>"Earlier"</Step>
     <Step start={start} distance={step_minutes}>"Later"<Icon name={icons.chevron_right}/></Step>
-    <button class="ghost" on.click={if event.click_count <= 1 { session.skip() }}>
-      "Skip"
-    </button>
+    <Answer class="ghost" on.answer={session.skip()}>"Skip"</Answer>
   </div>
 }
 

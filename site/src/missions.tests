@@ -1,0 +1,72 @@
+import test_tabs { css, wait }
+import ./steps { open_console, text_of }
+
+with test_tabs
+
+test "the console says when there's no gap, and stops the clock for it" {
+  tab = open_console()
+  tab.click("The long stare")
+  tab.click("Accept")
+  tab.click("Run")
+  tab.click("Accept")
+  expect text_of(tab, ".headline") == "No gap before the limit"
+  expect text_of(tab, ".reason").contains("reaches its limit at 06:10.")
+  expect tab.is_visible("Run") and not tab.is_visible("Accept")
+
+  // The trainee can still choose to run on.
+  tab.click("Run")
+  wait(1s)
+  expect tab.is_visible("Pause")
+}
+
+test "unprotecting one of the observations in the way brings a proposal over it" {
+  tab = open_console()
+  tab.click("The long stare")
+  tab.click("Accept")
+  tab.click("Accept")
+  expect text_of(tab, ".answers button")
+    == "Impact site | Impact flash | Rising plume | Dust at dawn | Fresh crater"
+  tab.click("Unprotect Rising plume")
+  expect text_of(tab, ".spoils") == "Rising plume"
+}
+
+test "each mission keeps its shift while another is open" {
+  tab = open_console()
+  tab.click("Next decision")
+  tab.click("Accept")
+  tab.click("Run")
+  tab.click("Landing sites")
+  wait(1s)
+  expect text_of(tab, ".time") == "00:00" and tab.count(css(".accepted")) == 0
+  tab.click("First watch")
+  expect text_of(tab, ".time") == "01:42" and text_of(tab, ".accepted") == "01:42"
+}
+
+test "starting over asks first, if there's anything to lose" {
+  tab = open_console()
+  tab.click("Start over")
+  expect not tab.is_visible("Start this shift over?")
+  tab.click("Fail wheel A")
+  tab.click("Start over")
+  expect tab.is_visible("Start this shift over?")
+  tab.press("escape")
+  expect tab.is_visible("Failed")
+  tab.click("Start over")
+  tab.click("Throw them away")
+  expect not tab.is_visible("Failed")
+}
+
+test "the keys in the help do what it says" {
+  tab = open_console()
+  tab.press("s")
+  tab.press("n")
+  expect text_of(tab, ".time") == "02:28"
+  tab.press("a")
+  expect text_of(tab, ".accepted") == "02:28"
+  tab.press("r")
+  expect tab.is_visible("Pause")
+  tab.press("?")
+  expect tab.is_visible("Accept the proposal")
+  tab.click("Got it")
+  expect tab.is_visible("Run") and not tab.is_visible("Accept the proposal")
+}
