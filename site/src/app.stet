@@ -6,10 +6,12 @@ import widgets/toasts
 import widgets/tooltips
 import ./session
 import ./views/console { ConsolePanel }
+import ./views/darkroom { Darkroom }
 import ./views/dials { Wheels }
 import ./views/help { Help }
 import ./views/masthead { Masthead }
 import ./views/orbit { Orbit }
+import ./views/pictures { Pictures }
 import ./views/timeline { Timeline }
 
 type Shortcut = run | next | accept | skip | help
@@ -48,10 +50,12 @@ view Page() {
       <p class="briefing">{session.mission.briefing}</p>
       <div class="deck"><Orbit/><Wheels/><ConsolePanel/></div>
       <Timeline key={session.mission_index}/>
+      <div class="results"><Pictures/></div>
     </tabs.Panel>
     if @shows_help {
       <Help on.close={@shows_help = false}><shortcuts.Sheet commands={commands}/></Help>
     }
+    <Darkroom/>
     <dialog.ConfirmDialog/>
     <toasts.ToastList/>
     <tooltips.Tooltips/>

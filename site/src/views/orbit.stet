@@ -3,6 +3,7 @@ import ../rules/activity { Activity, activity }
 import ../rules/plan { firing_span }
 import ../rules/timing { Span, degrees_a_minute, orbit_count, orbit_minutes }
 import ../session
+import ./pictures { Latest }
 import ./scenery { Scenery, moon_radius, view_box }
 
 // At this height the drawn shadow covers the same minutes as the simulated one.
@@ -32,6 +33,7 @@ pub view Orbit() {
       <h2 class="eyebrow">"Orbit {@lap} of {orbit_count}"</h2>
       <p class="doing" class.alarm={@doing == :safe_mode}>{@doing.text()}</p>
     </header>
+    <Latest/>
     <footer>
       <span class="lighting">
         if timing.is_sunlit(session.now) { "In sunlight" } else { "In shadow" }

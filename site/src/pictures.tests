@@ -1,0 +1,28 @@
+import test_tabs { css }
+import ./steps { open_console, text_of }
+
+with test_tabs
+
+test "a frame is blank until its observation ends" {
+  tab = open_console()
+  expect tab.count(css(".photo")) == 0 and tab.count(css("li .blank")) == 18
+  tab.click("Next decision")
+  expect tab.texts(css("li .fate"))[..4] == ["Kept", "Kept", "Kept", "Due at 02:28"]
+  expect tab.count(css("li .photo")) == 3 and text_of(tab, ".latest b") == "Pleiades"
+}
+
+test "each picture says how it was lost, and the totals agree with the sheet" {
+  tab = open_console()
+  tab.click("Earlier")
+  tab.click("Accept")
+  while tab.is_visible("Skip") { tab.click("Skip") }
+  while text_of(tab, ".doing") != "Safe mode" { tab.click("Next decision") }
+  while tab.is_visible("Accept") or text_of(tab, ".time") != "12:00" {
+    tab.click(if tab.is_visible("Accept") { "Accept" } else { "Next decision" })
+  }
+
+  expect text_of(tab, "li .lost b") == "Pleiades | Hadley Rille"
+  expect text_of(tab, "li .lost .fate") == "Lost to a firing | Lost to safe mode"
+  expect tab.count(css("li .fate.kept")) == 16
+  expect tab.texts(css(".totals dd"))[1..] == ["16", "2", "0"]
+}

@@ -1,0 +1,1 @@
+.photo { display: block; width: 100% }
