@@ -5,6 +5,7 @@ import widgets/tabs
 import widgets/toasts
 import widgets/tooltips
 import ./session
+import ./views/comparison { Comparison }
 import ./views/console { ConsolePanel }
 import ./views/darkroom { Darkroom }
 import ./views/dials { Wheels }
@@ -50,7 +51,7 @@ view Page() {
       <p class="briefing">{session.mission.briefing}</p>
       <div class="deck"><Orbit/><Wheels/><ConsolePanel/></div>
       <Timeline key={session.mission_index}/>
-      <div class="results"><Pictures/></div>
+      <div class="results"><Pictures/><Comparison/></div>
     </tabs.Panel>
     if @shows_help {
       <Help on.close={@shows_help = false}><shortcuts.Sheet commands={commands}/></Help>

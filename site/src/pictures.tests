@@ -1,5 +1,5 @@
 import test_tabs { css }
-import ./steps { open_console, text_of }
+import ./steps { accept_to_the_end, open_console, text_of }
 
 with test_tabs
 
@@ -17,9 +17,7 @@ test "each picture says how it was lost, and the totals agree with the sheet" {
   tab.click("Accept")
   while tab.is_visible("Skip") { tab.click("Skip") }
   while text_of(tab, ".doing") != "Safe mode" { tab.click("Next decision") }
-  while tab.is_visible("Accept") or text_of(tab, ".time") != "12:00" {
-    tab.click(if tab.is_visible("Accept") { "Accept" } else { "Next decision" })
-  }
+  accept_to_the_end(tab)
 
   expect text_of(tab, "li .lost b") == "Pleiades | Hadley Rille"
   expect text_of(tab, "li .lost .fate") == "Lost to a firing | Lost to safe mode"

@@ -20,3 +20,9 @@ pub fn run_until(tab: BrowserTab, time: Str) {
   tab.click("Pause")
   expect text_of(tab, ".time") == time
 }
+
+pub fn accept_to_the_end(tab: BrowserTab) {
+  while text_of(tab, ".time") != "12:00" {
+    tab.click(if tab.is_visible("Accept") { "Accept" } else { "Next decision" })
+  }
+}

@@ -1,3 +1,4 @@
+import ./helpers { plan_with }
 import ./missions
 import ./wheels { Wheel }
 
@@ -21,5 +22,21 @@ test "the console's advice keeps more pictures than never firing, whichever whee
       failure = Failure { wheel, minute: 200 }
       expect always_accepting(mission, failure).kept > never_firing(mission, failure).kept
     }
+  }
+}
+
+// The help says that the console can be beaten. These plans were found by a search.
+test "each mission has a plan that beats the console" {
+  var unprotected = Plan(missions.all[2])
+  expect unprotected.set_protected(6, false, 0)
+  plans = [
+    plan_with(missions.all[0], [6, 258, 466]),
+    plan_with(missions.all[1], [50, 202, 400, 558]),
+    plan_with(unprotected.mission, [74, 278, 482, 550]),
+  ]
+
+  for index, plan in plans {
+    console = always_accepting(missions.all[index], none)
+    expect score(plan.mission, fly(plan)).against(console) == :better
   }
 }

@@ -6,6 +6,7 @@ import ../rules/plan { firing_span }
 import ../rules/timing { clock_text }
 import ../session
 import ./answer { Answer }
+import ./debrief { Debrief }
 import ./proposal { Proposal }
 
 pub view ConsolePanel() {
@@ -17,6 +18,7 @@ pub view ConsolePanel() {
   >
     <div class="advice" tabindex="-1" aria-live="polite">
       match session.advice {
+        :clear if session.is_over => <Debrief/>
         :clear => <AllClear/>
         :fire(limit, _) => <Proposal warning={warning(limit)}/>
         :all_skipped(limit) => <AllSkipped limit={limit}/>

@@ -1,0 +1,55 @@
+import test_tabs { BrowserTab, css }
+import ./steps { accept_to_the_end, open_console, text_of }
+
+with test_tabs
+
+// A row of the comparison: the plan's name, its fuel, and its pictures kept and lost.
+fn row(tab: BrowserTab, index: Int) -> Text {
+  tab.texts(css(".comparison td"))[index * 5..index * 5 + 4].join(" | ")
+}
+
+test "the comparison follows the plan as it's made" {
+  tab = open_console()
+  expect row(tab, 0) == "Your plan | 353.4 | 14 | 4"
+  expect row(tab, 1) == "Always accept | 161.2 | 18 | 0"
+  expect row(tab, 2) == "Never fire | 353.4 | 14 | 4"
+  for _ in 0..3 { tab.click("Accept") }
+  expect row(tab, 0) == "Your plan | 161.2 | 18 | 0"
+}
+
+// The axes run from 0 to 400 g over 34 to 440, and from 13 to 18 pictures over 170 to 24.
+test "the dots are where the table's figures put them" {
+  tab = open_console()
+  expect tab.attribute(css(".by-console"), "transform") == "translate(197.6 24)"
+  expect tab.attribute(css(".by-nobody"), "transform") == "translate(392.7 140.8)"
+}
+
+test "the other plans don't get the benefit of what the trainee unprotects" {
+  tab = open_console()
+  tab.click("The long stare")
+  tab.click("Protect Rising plume")
+  expect row(tab, 1) == "Always accept | 303.3 | 14 | 2"
+  accept_to_the_end(tab)
+  expect text_of(tab, ".headline") == "You beat the console"
+}
+
+test "the other plans suffer the same failure" {
+  tab = open_console()
+  tab.click("Next decision")
+  tab.click("Fail wheel C")
+  expect tab.is_visible("The other two also lose wheel C at 01:42.")
+  expect row(tab, 1) != "Always accept | 161.2 | 18 | 0"
+  accept_to_the_end(tab)
+  expect text_of(tab, ".headline") == "Level with the console"
+}
+
+test "the debrief says when the console did better" {
+  tab = open_console()
+  tab.click("Earlier")
+  accept_to_the_end(tab)
+  expect text_of(tab, ".headline") == "The console did better"
+  expect text_of(tab, ".reason")
+    == "You kept 17 pictures on 162.6 g. Accepting every proposal keeps 18 pictures on 161.2 g."
+  tab.click("Fly it again")
+  expect text_of(tab, ".time") == "00:00" and tab.count(css(".accepted")) == 0
+}

@@ -1,0 +1,44 @@
+// Sets the trainee's fuel and pictures beside the alternatives.
+import fields
+import extra/data_table { column }
+import ../results { Contender }
+import ../rules/thrusters { Grams }
+import ../rules/timing { clock_text }
+import ../session
+import ./plot { Plot }
+
+data Row { name: Text, fuel: Grams, kept: Int, lost: Int, nudge: Int }
+Row is fields.Fields
+
+fn row_of(contender: Contender) -> Row {
+  score = contender.score
+  Row {
+    name: contender.name,
+    fuel: score.fuel,
+    kept: score.kept,
+    lost: score.lost,
+    nudge: score.nudge,
+  }
+}
+
+pub view Comparison() {
+  live columns = [
+    column("name", "Plan"),
+    column("fuel", "Fuel, g"),
+    column("kept", "Kept"),
+    column("lost", "Lost"),
+    column("nudge", "Nudge, m"),
+  ]
+  live table = data_table.table(results.contenders.map(it => row_of(it)), row => row.name, @columns)
+
+  <section class="comparison panel" aria-label="Fuel against pictures">
+    <h2 class="eyebrow">"Fuel against pictures, by the end of the shift"</h2>
+    <Plot/>
+    <data_table.Table table={@table} label="Plans compared" cards={false}/>
+    if session.plan.failure is some(failure) {
+      <small>
+        "The other two also lose wheel {failure.wheel.label} at {clock_text(failure.minute)}."
+      </small>
+    }
+  </section>
+}

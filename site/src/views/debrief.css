@@ -1,0 +1,2 @@
+.verdict-better { color: var(--good) }
+.verdict-trade, .verdict-worse { color: var(--fire) }

@@ -1,0 +1,66 @@
+// Fuel spent against pictures kept, with a dot for each way of flying the shift.
+import ../results { Contender }
+import ../session
+
+const left = 34.0
+const right = 440.0
+const top = 24.0
+const bottom = 170.0
+
+live scores = results.contenders.map(contender => contender.score)
+live most_grams = ((@scores.map(it => it.fuel.units).max() else 0) / 1000 + 1) * 100
+live most_kept = session.mission.observations.size
+live least_kept = max((@scores.map(it => it.kept).min() else 0) - 1, 0)
+
+fn x_of(grams: F64) -> F64 {
+  (left + (right - left) * grams / F64(@most_grams)).round_to(1)
+}
+
+fn y_of(kept: Int) -> F64 {
+  (bottom - (bottom - top) * F64(kept - @least_kept) / F64(@most_kept - @least_kept)).round_to(1)
+}
+
+pub view Plot() {
+  <svg
+    viewBox="0 0 464 206"
+    role="img"
+    aria-label="Fuel spent against pictures kept, as in the table below"
+  >
+    <Axes/>
+    for contender in results.contenders.reversed() key contender.name {
+      <Dot contender={contender}/>
+    }
+  </svg>
+}
+
+view Axes() {
+  live gram_step = (@most_grams / 100).ceil_div(8) * 100
+  live picture_step = (@most_kept - @least_kept).ceil_div(5)
+
+  for step in 0..=@most_grams / @gram_step {
+    x = x_of(F64(step * @gram_step))
+    <path class="grid" d="M {x} {top} V {bottom}"/>
+    <text x={x} y={bottom + 15.0}>{step * @gram_step}</text>
+  }
+  for step in 0..=(@most_kept - @least_kept) / @picture_step {
+    kept = @most_kept - step * @picture_step
+    <path class="grid" d="M {left} {y_of(kept)} H {right}"/>
+    <text x={left - 12.0} y={y_of(kept) + 4.0}>{kept}</text>
+  }
+  <text x={(left + right) / 2.0} y="203">"Fuel spent, in grams"</text>
+  <text transform="translate(9 {(top + bottom) / 2.0}) rotate(-90)">"Pictures kept"</text>
+  <text class="hint" x={left + 6.0} y={top + 15.0}>"↖ better"</text>
+}
+
+// The trainee's is a ring with its name above, so that it can be told from a dot in the same place.
+view Dot(contender: Contender) {
+  live x = x_of(F64(contender.score.fuel.units) / 10.0)
+  live is_trainee = contender.pilot == :trainee
+
+  <g class="dot by-{contender.pilot.name}" transform="translate({@x} {y_of(contender.score.kept)})">
+    <circle r={if @is_trainee { 8 } else { 5 }}/>
+    <text y={if @is_trainee { -13 } else { 21 }}>
+      {contender.name}
+    </text>
+  </g>
+}
