@@ -1,11 +1,15 @@
 // How the trainee's plan comes out, beside the other ways of flying the same shift.
+import storage
+import ./rules/logbook { Attempt, Entry, Logbook }
 import ./rules/missions
 import ./rules/score { Score, always_accepting, never_firing, score }
+import ./rules/timing { clock_text }
 import ./session
 
-pub type Pilot = trainee | console | nobody
+pub type Pilot = trainee | console | nobody | earlier
 
-pub data Contender { name: Text, pilot: Pilot, score: Score }
+// `label` is what's written by its dot on the plot.
+pub data Contender { name: Text, label: Text, pilot: Pilot, score: Score }
 
 // The others fly the mission as it was handed over, and suffer the same failure at the same time.
 live original = missions.all[session.mission_index]
@@ -15,12 +19,37 @@ pub live trainee = score(session.mission, session.flight)
 pub live console = always_accepting(@original, @failure)
 live nobody = never_firing(@original, @failure)
 
+live logbook = storage.slot("logbook", Logbook {})
+live attempt = Attempt { mission: @original.title, failure: @failure, score: @trainee }
+
+// A shift that has just ended is in the logbook too, and is only shown once.
+live earlier = @logbook.value.entries_for(@original.title)
+  .filter(entry => not session.is_over or entry.attempt != @attempt)
+
 pub live contenders: List<Contender> = [
+  named(if session.is_over { "You" } else { "Your plan" }, :trainee, @trainee),
+  named("Always accept", :console, @console),
+  named("Never fire", :nobody, @nobody),
+] + @earlier.map(entry => from_logbook(entry))
+
+task record_attempt {
+  restart on session.is_over, session.mission_index
+
+  if not session.is_over { return }
+  finished = @attempt
+  @logbook.change(it => it.record(finished))
+}
+
+fn named(name: Str, pilot: Pilot, result: Score) -> Contender {
+  Contender { name, label: name, pilot, score: result }
+}
+
+fn from_logbook(entry: Entry) -> Contender {
+  handicap = entry.attempt.failure.map(it => ", no {it.wheel.label} from {clock_text(it.minute)}")
   Contender {
-    name: if session.is_over { "You" } else { "Your plan" },
-    pilot: :trainee,
-    score: @trainee,
-  },
-  Contender { name: "Always accept", pilot: :console, score: @console },
-  Contender { name: "Never fire", pilot: :nobody, score: @nobody },
-]
+    name: "Try {entry.number}{handicap else ""}",
+    label: "{entry.number}",
+    pilot: :earlier,
+    score: entry.attempt.score,
+  }
+}

@@ -37,7 +37,7 @@ test "the other plans suffer the same failure" {
   tab = open_console()
   tab.click("Next decision")
   tab.click("Fail wheel C")
-  expect tab.is_visible("The other two also lose wheel C at 01:42.")
+  expect tab.is_visible("Always accept and Never fire also lose wheel C at 01:42.")
   expect row(tab, 1) != "Always accept | 161.2 | 18 | 0"
   accept_to_the_end(tab)
   expect text_of(tab, ".headline") == "Level with the console"
@@ -52,4 +52,23 @@ test "the debrief says when the console did better" {
     == "You kept 17 pictures on 162.6 g. Accepting every proposal keeps 18 pictures on 161.2 g."
   tab.click("Fly it again")
   expect text_of(tab, ".time") == "00:00" and tab.count(css(".accepted")) == 0
+}
+
+test "a finished shift is kept for comparison, once, even after a reload" {
+  tab = open_console()
+  tab.click("Earlier")
+  accept_to_the_end(tab)
+  expect tab.count(css(".dot")) == 3
+  tab.click("Landing sites")
+  expect tab.count(css(".dot")) == 3
+  tab.click("First watch")
+  tab.reload()
+  expect tab.count(css(".dot")) == 4 and row(tab, 3) == "Try 1 | 162.6 | 17 | 1"
+}
+
+test "a logbook that can't be read is ignored" {
+  tab = open_console()
+  tab.store(:local, "logbook", "nonsense")
+  tab.reload()
+  expect tab.count(css(".dot")) == 3
 }

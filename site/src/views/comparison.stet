@@ -37,7 +37,7 @@ pub view Comparison() {
     <data_table.Table table={@table} label="Plans compared" cards={false}/>
     if session.plan.failure is some(failure) {
       <small>
-        "The other two also lose wheel {failure.wheel.label} at {clock_text(failure.minute)}."
+        "Always accept and Never fire also lose wheel {failure.wheel.label} at {clock_text(failure.minute)}."
       </small>
     }
   </section>

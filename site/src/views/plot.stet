@@ -1,5 +1,5 @@
 // Fuel spent against pictures kept, with a dot for each way of flying the shift.
-import ../results { Contender }
+import ../results { Contender, Pilot }
 import ../session
 
 const left = 34.0
@@ -55,12 +55,15 @@ view Axes() {
 // The trainee's is a ring with its name above, so that it can be told from a dot in the same place.
 view Dot(contender: Contender) {
   live x = x_of(F64(contender.score.fuel.units) / 10.0)
-  live is_trainee = contender.pilot == :trainee
 
   <g class="dot by-{contender.pilot.name}" transform="translate({@x} {y_of(contender.score.kept)})">
-    <circle r={if @is_trainee { 8 } else { 5 }}/>
-    <text y={if @is_trainee { -13 } else { 21 }}>
-      {contender.name}
-    </text>
+    <circle r={if contender.pilot is :trainee | :earlier { 8 } else { 5 }}/>
+    <text y={label_offset(contender.pilot)}>{contender.label}</text>
   </g>
+}
+
+table label_offset(pilot: Pilot) -> Int {
+  :trainee => -13
+  :earlier => 4
+  else     => 21
 }
