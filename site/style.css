@@ -50,3 +50,7 @@
 }
 
 .figure { font-family: var(--font-figures); font-variant-numeric: tabular-nums }
+
+/* A data table paints its rows in the page's color, and here they sit on a panel. */
+.comparison, .unloadings { --background: var(--card) }
+.unloadings .eyebrow { margin-bottom: 8px }

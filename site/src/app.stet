@@ -14,6 +14,7 @@ import ./views/masthead { Masthead }
 import ./views/orbit { Orbit }
 import ./views/pictures { Pictures }
 import ./views/timeline { Timeline }
+import ./views/unloadings { Unloadings }
 
 type Shortcut = run | next | accept | skip | help
 
@@ -52,6 +53,7 @@ view Page() {
       <div class="deck"><Orbit/><Wheels/><ConsolePanel/></div>
       <Timeline key={session.mission_index}/>
       <div class="results"><Pictures/><Comparison/></div>
+      <Unloadings/>
     </tabs.Panel>
     if @shows_help {
       <Help on.close={@shows_help = false}><shortcuts.Sheet commands={commands}/></Help>

@@ -72,3 +72,13 @@ test "a logbook that can't be read is ignored" {
   tab.reload()
   expect tab.count(css(".dot")) == 3
 }
+
+test "the list of unloadings has what was flown, and what the plan leads to" {
+  tab = open_console()
+  tab.click("Accept")
+  tab.click("Next decision")
+  cells = tab.texts(css(".unloadings td"))
+  expect cells[..6] == ["01:42–01:52", "Firing", "5,362", "48.6", "144", "No pictures"]
+  expect cells[6..9] == ["06:01–06:46", "Safe mode, unless you act", "6,000"]
+  expect cells[11] == "Hadley Rille" and cells[17] == "Orion, Peary" and cells.size == 18
+}

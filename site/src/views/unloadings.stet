@@ -1,0 +1,57 @@
+// Where the fuel goes: a row for each firing, and for each stay in safe mode.
+import fields
+import extra/data_table { column }
+import ../rules/flight { Unloading }
+import ../rules/thrusters { Grams }
+import ../session
+
+data Row { time: Text, event: Text, peak_rpm: Int, fuel: Grams, nudge: Int, overlaps: Text }
+Row is fields.Fields
+
+fn row_of(unloading: Unloading) -> Row {
+  overlapped = session.mission.observations.filter(it => it.span.overlaps(unloading.span))
+  Row {
+    time: unloading.span.text(),
+    event: event_name(unloading.is_safe_mode, unloading.span.start < session.now),
+    peak_rpm: unloading.peak_rpm,
+    fuel: unloading.fuel,
+    nudge: unloading.nudge,
+    overlaps: if overlapped.is_empty() {
+      "No pictures"
+    } else {
+      overlapped.map(it => it.name).join(", ")
+    },
+  }
+}
+
+table event_name(is_safe_mode: Bool, has_begun: Bool) -> Str {
+  false | true  => "Firing"
+  false | false => "Planned firing"
+  true  | true  => "Safe mode"
+  true  | false => "Safe mode, unless you act"
+}
+
+pub view Unloadings() {
+  live columns = [
+    column("time", "Time"),
+    column("event", "Event"),
+    column("peak_rpm", "Fastest wheel, rpm"),
+    column("fuel", "Fuel, g"),
+    column("nudge", "Nudge, m"),
+    column("overlaps", "Spoils", cell_class: "wrap"),
+  ]
+  live table = data_table.table(session.unloadings.map(it => row_of(it)), row => row.time, @columns)
+
+  <section class="unloadings panel" aria-label="Unloadings">
+    <h2 class="eyebrow">"Where the fuel goes"</h2>
+    <data_table.Table table={@table} label="Unloadings" empty="Nothing is due to be unloaded.">
+      view cell(row, field) {
+        if field == "peak_rpm" {
+          {row.peak_rpm.with_commas()}
+        } else {
+          {@table.cell_text(row, field)}
+        }
+      }
+    </data_table.Table>
+  </section>
+}
