@@ -31,3 +31,13 @@ test "the orbit shows where the craft is and what it's doing" {
   expect tab.texts(css(".time")) == ["01:42"] and tab.is_visible("In shadow")
   expect tab.attribute(css(".orbiter"), "transform") == "rotate(-396) translate(150) rotate(-268)"
 }
+
+test "the page fits a phone, where the timeline scrolls to follow the clock" {
+  tab = open_tab("/")
+  tab.resize(360, 740)
+  for _ in 0..2 { tab.click("Accept") }
+  tab.click("Next decision")
+  wait(100ms)
+  expect not tab.overflows_horizontally(css("html"))
+  expect 0.0 < tab.bounding_box(css(".cursor")).x < 200.0
+}

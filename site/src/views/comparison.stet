@@ -27,7 +27,7 @@ pub view Comparison() {
     column("fuel", "Fuel, g"),
     column("kept", "Kept"),
     column("lost", "Lost"),
-    column("nudge", "Nudge, m"),
+    column("nudge", "Nudge, m", cell_class: "wide-only"),
   ]
   live table = data_table.table(results.contenders.map(it => row_of(it)), row => row.name, @columns)
 

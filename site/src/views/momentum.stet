@@ -36,12 +36,12 @@ pub view Momentum() {
     <div>
       <dl>
         <div class="total">
-          <dt>"Total momentum"</dt><dd class="figure">{amount(@craft.momentum)}</dd>
+          <dt>"Momentum"</dt><dd class="figure">{amount(@craft.momentum)}</dd>
         </div>
         <div>
           <dt>"In the wheels"</dt><dd class="figure">{amount(@craft.speeds.momentum())}</dd>
         </div>
-        <div><dt>"In the turning body"</dt><dd class="figure">{amount(@craft.body)}</dd></div>
+        <div><dt>"In the body"</dt><dd class="figure">{amount(@craft.body)}</dd></div>
       </dl>
       <p>{@cause}</p>
     </div>

@@ -21,8 +21,13 @@ b { overflow: hidden; color: var(--foreground); font-weight: 600; text-overflow:
 .lost .print { outline-color: var(--alarm) }
 .lost .fate { color: var(--alarm) }
 
-.latest { position: absolute; top: 14px; right: 14px; width: 96px }
+.latest { position: absolute; top: 14px; right: 14px; width: min(96px, 19%) }
 .latest figcaption { font-size: 0.72rem; text-align: end }
+
+@media (max-width: 760px) {
+  .sheet-of-frames { grid-template-columns: repeat(3, minmax(0, 1fr)) }
+  figcaption { font-size: 0.74rem }
+}
 
 @media (prefers-reduced-motion: no-preference) {
   .print:not(.blank) { animation: develop 600ms ease-out }

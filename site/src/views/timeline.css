@@ -2,7 +2,7 @@
 header { display: flex; flex-wrap: wrap; align-items: center; justify-content: space-between; gap: 8px 16px }
 
 .scroller { margin-top: 8px; padding: 0 10px 4px 54px; overflow-x: auto }
-.rows { position: relative; display: grid; gap: 4px; min-width: 860px }
+.rows { position: relative; display: grid; gap: 4px }
 
 .hours { position: relative; height: 16px; color: var(--muted-foreground); font-size: 0.72rem }
 .hours span { position: absolute; padding-left: 4px; border-left: 1px solid var(--input) }

@@ -8,11 +8,23 @@ import ./clock { Clock }
 import ./firings { Firings, add_near }
 import ./schedule { Schedule }
 
+// In pixels. On a narrower screen the timeline scrolls sideways.
+const least_width = 860
+const minutes_between_scrolls = 15
+
 pub view Timeline() {
+  live period = session.now / minutes_between_scrolls
+
+  task follow_the_clock {
+    restart on @period
+
+    Window.scroll("timeline-scroller", session.now * least_width / shift_minutes - 30, 0)
+  }
+
   <section class="timeline panel" aria-label="Timeline">
     <header><Clock/><Legend/></header>
-    <div class="scroller">
-      <div class="rows">
+    <div id="timeline-scroller" class="scroller">
+      <div class="rows" style.min-width="{least_width}px">
         <div class="hours figure">
           for minute in 0..shift_minutes by 60 {
             <span style.left="{percent(F64(minute))}%">{clock_text(minute)}</span>

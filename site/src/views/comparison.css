@@ -1,0 +1,1 @@
+small { display: block; margin-top: 8px; color: var(--muted-foreground) }
