@@ -41,3 +41,10 @@ test "the page fits a phone, where the timeline scrolls to follow the clock" {
   expect not tab.overflows_horizontally(css("html"))
   expect 0.0 < tab.bounding_box(css(".cursor")).x < 200.0
 }
+
+test "the page survives someone pressing things at random" {
+  set_time_limit(120s)
+  tab = open_tab("/")
+  tab.set_frame_rate(4)
+  tab.run_random_steps(150)
+}

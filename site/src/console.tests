@@ -17,6 +17,7 @@ test "the clock holds at a proposal, and runs on when it's accepted" {
   wait(5s)
   expect text_of(tab, ".time") == "01:42"
   expect tab.is_visible("The clock is holding for your answer")
+  expect tab.is_visible("Holding: accept, move or skip the firing")
   tab.click("Normal")
   tab.click("Accept")
   wait(200ms)
@@ -65,7 +66,10 @@ test "a limit that's let through ends in safe mode, which loses pictures" {
   tab.click("Next decision")
   expect text_of(tab, ".time") == "02:35" and text_of(tab, ".doing") == "Safe mode"
   expect tab.is_visible("There's no time left to fit another firing in.")
+  run_until(tab, "02:40")
+  expect text_of(tab, ".in-safe-mode") == "In safe mode, with no science until 03:20"
   run_until(tab, "03:45")
+  expect tab.count(css(".in-safe-mode")) == 0
 
   // Clavius and Daedalus both overlap the 45 minutes.
   expect tab.texts(css(".totals dd"))[1..] == ["4", "2", "12"]

@@ -43,6 +43,7 @@ test "a failed wheel runs down, and no second one can be failed" {
   tab = open_console()
   tab.click("Fail wheel B")
   expect text_of(tab, ".dead") == "Failed" and tab.is_disabled("Fail wheel A")
+  expect text_of(tab, ".failure") == "B failed"
   run_until(tab, "00:01")
   expect text_of(tab, ".wheel-b .rpm") == "1,520"
   run_until(tab, "00:35")

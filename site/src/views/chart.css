@@ -36,6 +36,17 @@ path { fill: none; vector-effect: non-scaling-stroke }
   font-size: 0.72rem;
 }
 
+.failure {
+  position: absolute;
+  top: 0;
+  bottom: 0;
+  padding: 14px 0 0 5px;
+  border-left: 1px dashed;
+  color: var(--wheel);
+  font-size: 0.76rem;
+  white-space: nowrap;
+}
+
 .limit-flag {
   position: absolute;
   width: 11px;

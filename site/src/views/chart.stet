@@ -46,6 +46,11 @@ pub view Chart() {
     for rpm in [limit_rpm, 0, -limit_rpm] {
       <span class="tick figure" style.top="{height_of(rpm)}%">{rpm.with_commas()}</span>
     }
+    if session.plan.failure is some(failure) {
+      <div class="failure wheel-{failure.wheel.name}" style.left="{percent(F64(failure.minute))}%">
+        "{failure.wheel.label} failed"
+      </div>
+    }
     if session.limit is some(minute) { <LimitFlag minute={minute}/> }
   </div>
 }

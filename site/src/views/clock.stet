@@ -23,5 +23,8 @@ pub view Clock() {
         </button>
       }
     </div>
+    if session.is_holding {
+      <span class="holding">"Holding: accept, move or skip the firing"</span>
+    }
   </div>
 }

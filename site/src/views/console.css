@@ -7,6 +7,7 @@
 .advice :global(.headline) { font-size: 1.5rem; font-weight: 700; line-height: 1.2 }
 .advice :global(.answers) { display: flex; flex-wrap: wrap; gap: 6px; margin-top: auto }
 .is-alarm .headline { color: var(--alarm) }
+.in-safe-mode { padding: 3px 8px; border-radius: 6px; background: #451a20; color: #ffc4c4 }
 .all-clear { color: var(--good) }
 
 .totals {

@@ -17,6 +17,7 @@ pub view ConsolePanel() {
     aria-label="Console"
   >
     <div class="advice" tabindex="-1" aria-live="polite">
+      <SafeModeNotice/>
       match session.advice {
         :clear if session.is_over => <Debrief/>
         :clear => <AllClear/>
@@ -36,6 +37,15 @@ fn warning(limit: Int) -> Text {
 
 const safe_mode_cost =
   "Safe mode then stops science for {safe_minutes} minutes, at {safe_fuel_factor}× the fuel."
+
+// In its first minute, the warning below is still about this same limit.
+view SafeModeNotice() {
+  if session.sample.mode is :safe(since) and since < session.now and not session.is_over {
+    <p class="in-safe-mode">
+      "In safe mode, with no science until {clock_text(since + safe_minutes)}"
+    </p>
+  }
+}
 
 view AllClear() {
   <h2 class="eyebrow">"Console"</h2>

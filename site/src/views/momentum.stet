@@ -11,12 +11,18 @@ const pixels_a_unit = 0.007
 
 live craft = session.sample.craft
 
-live cause = if session.sample.mode.is_burning(session.now) {
-  "The thrusters are carrying momentum away."
-} else if timing.is_sunlit(session.now) {
-  "Sunlight is adding to the total. Turns only pass it around."
-} else {
-  "Nothing pushes in the shadow. The wheels trade momentum, and the total holds."
+live cause = explain(
+  session.sample.mode.is_burning(session.now),
+  session.mission.turn_rate_at(session.now) != 0,
+  timing.is_sunlit(session.now),
+)
+
+table explain(is_burning: Bool, is_turning: Bool, is_sunlit: Bool) -> Str {
+  true  | _     | _     => "The thrusters are carrying momentum away."
+  false | true  | true  => "Body and wheels trade spin, and add as arrows. Only sunlight changes the total."
+  false | true  | false => "Body and wheels trade spin, and add as arrows. In the shadow, the total holds."
+  false | false | true  => "Sunlight is adding momentum, and the wheels soak it up."
+  false | false | false => "Nothing pushes in the shadow. The wheels trade momentum, and the total holds."
 }
 
 pub view Momentum() {

@@ -10,7 +10,10 @@ const bottom = 170.0
 live scores = results.contenders.map(contender => contender.score)
 live most_grams = ((@scores.map(it => it.fuel.units).max() else 0) / 1000 + 1) * 100
 live most_kept = session.mission.observations.size
-live least_kept = max((@scores.map(it => it.kept).min() else 0) - 1, 0)
+live fewest_kept = @scores.map(it => it.kept).min() else 0
+
+// This leaves room for a name under the lowest dot.
+live least_kept = @fewest_kept - max((@most_kept - @fewest_kept).ceil_div(4), 1)
 
 fn x_of(grams: F64) -> F64 {
   (left + (right - left) * grams / F64(@most_grams)).round_to(1)
@@ -44,6 +47,7 @@ view Axes() {
   }
   for step in 0..=(@most_kept - @least_kept) / @picture_step {
     kept = @most_kept - step * @picture_step
+    if kept < 0 { continue }
     <path class="grid" d="M {left} {y_of(kept)} H {right}"/>
     <text x={left - 12.0} y={y_of(kept) + 4.0}>{kept}</text>
   }
