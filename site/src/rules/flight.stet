@@ -5,6 +5,7 @@ import ./plan { Plan, firing_minutes }
 import ./thrusters { Burn, Grams }
 import ./timing { Span, shift_minutes }
 import ./vector { Vector }
+import ./wheels { limit_rpm }
 
 // When a wheel reaches its limit, the craft stops all science and unloads by itself, wastefully.
 pub const safe_minutes = 45
@@ -42,6 +43,9 @@ pub fn fly(plan: Plan) -> Flight {
   // A firing is only flown when the plan has it.
   claim every minute, sample in result.samples { is_planned(plan, sample.mode, minute) }
 
+  // No limit goes unnoticed, and no safe mode begins without one.
+  claim every minute, sample in result.samples { heeds_limit(sample, minute) }
+
   craft = Craft(plan.mission.heading_at(0), plan.mission.momentum)
   var samples: List<Sample> = [Sample { craft, mode: next_mode(plan, :steady, craft, 0) }]
   for minute in 0..shift_minutes { samples.push(step(plan, samples[minute], minute)) }
@@ -73,9 +77,20 @@ spec fn is_planned(plan: Plan, mode: Mode, minute: Int) -> Bool {
   }
 }
 
+spec fn heeds_limit(sample: Sample, minute: Int) -> Bool {
+  match sample.mode {
+    :steady => sample.craft.speeds.peak() < limit_rpm
+    :firing(since) => since < minute or sample.craft.speeds.peak() < limit_rpm
+    :safe(since) => since < minute or (since == minute and sample.craft.speeds.peak() == limit_rpm)
+  }
+}
+
 fn step(plan: Plan, before: Sample, minute: Int) -> Sample {
   claim is_conserved(before, result, plan.mission.sunlight_at(minute))
   claim if is_planned(plan, before.mode, minute) { is_planned(plan, result.mode, minute + 1) }
+  claim if heeds_limit(before, minute) and is_planned(plan, before.mode, minute) {
+    heeds_limit(result, minute + 1)
+  }
 
   burn = burn_in(before.mode, before.craft, minute)
   next = minute + 1

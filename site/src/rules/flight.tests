@@ -1,7 +1,7 @@
 import ./helpers { look, plan_with, steady_climb }
 import ./mission { Mission }
 import ./missions
-import ./wheels { Speeds }
+import ./wheels { Speeds, Wheel }
 
 test "left alone, the wheels climb to their limit and the craft goes into safe mode" {
   flight = fly(Plan(steady_climb([])))
@@ -68,5 +68,49 @@ test "the unloadings account for all of the fuel" {
   for mission in missions.all {
     flight = fly(plan_with(mission, [100]))
     expect flight.unloadings().sum(it => it.fuel) == flight.at(shift_minutes).fuel
+  }
+}
+
+// A plain version in floating point, for four working wheels. It takes only the modes from the
+// flight, since a rounding either way can move a limit by a minute.
+fn model_speeds(mission: Mission, flight: Flight) -> List<[F64; 4]> {
+  var held = [F64(mission.momentum.x), F64(mission.momentum.y), F64(mission.momentum.z)]
+  sunlight = [F64(mission.sunlight.x), F64(mission.sunlight.y), F64(mission.sunlight.z)]
+  var speeds = List<[F64; 4]>()
+  for minute in 0..720 {
+    tilt = F64(mission.tilt_at(minute))
+    spin = 160.0 * (tilt - F64(mission.tilt_at(minute - 1)))
+    var row = [0.0; 4]
+    for wheel in 0..4 {
+      angle = (270.0 + 3.0 * F64(minute) + tilt + 90.0 * F64(wheel)).to_radians()
+      row[wheel] = (held[2] - spin) / 4.0 + (held[0] * angle.cos() + held[1] * angle.sin()) / 2.0
+    }
+
+    speeds.push(row)
+    for axis in 0..3 {
+      if flight.at(minute).mode is :firing(since) | :safe(since) and minute - since < 5 {
+        held[axis] -= held[axis] / F64(5 - (minute - since))
+      }
+
+      if not (74 <= minute % 120 < 106) { held[axis] += sunlight[axis] }
+    }
+  }
+
+  speeds
+}
+
+type Start = Int where 0 <= it <= 710
+
+test "the wheels' speeds match a plain model's, to within rounding" (starts: List<Start>) {
+  for mission in missions.all {
+    var plan = Plan(mission)
+    for start in starts { _ = plan.add(start, 0) }
+    flight = fly(plan)
+    for minute, row in model_speeds(mission, flight) {
+      for wheel in Wheel.all {
+        expected = row[Int(wheel)].clamp(-6000.0, 6000.0)
+        expect (F64(flight.at(minute).craft.speeds.of(wheel)) - expected).abs() < 4.0
+      }
+    }
   }
 }
