@@ -14,8 +14,10 @@
   --protected: #e9e2cc;
   --routine: #4a5b7d;
   --hatching: repeating-linear-gradient(135deg, #e9e2cc1c 0 1.5px, #e9e2cc08 1.5px 7px);
+}
 
-  /* The console is always dark, so the look's own surfaces are set to match it. */
+/* The console is always dark, so the look's own surfaces are set to match it. */
+:root.dark {
   --foreground: #e9edf6;
   --muted-foreground: #9ba7bf;
   --background: #060910;

@@ -46,7 +46,7 @@ fn open_help() {
 }
 
 view Page() {
-  <main class="dark" on.keydown={press(event)}>
+  <main on.keydown={press(event)}>
     <Masthead on.help={open_help()}/>
     <tabs.Panel id="missions" class="mission">
       <p class="briefing">{session.mission.briefing}</p>

@@ -9,7 +9,8 @@ import ./axis { Stretch }
 import ./handle { Handle }
 
 pub view Firings() {
-  <div id="firings" on.click={if event.target_is_self { add_at(event) }}>
+  // Clicking in the row is for a pointer. With a keyboard, the button beside it adds a firing.
+  <div id="firings" role="presentation" on.click={if event.target_is_self { add_at(event) }}>
     for index, start in session.plan.firings key index { <Accepted index={index} start={start}/> }
     if session.proposal is some(start) { <Proposed start={start}/> }
   </div>
