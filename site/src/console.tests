@@ -17,7 +17,7 @@ test "the clock holds at a proposal, and runs on when it's accepted" {
   wait(5s)
   expect text_of(tab, ".time") == "01:42"
   expect tab.is_visible("The clock is holding for your answer")
-  expect tab.is_visible("Holding: accept, move or skip the firing")
+  expect tab.is_visible("Holding for your answer")
   tab.click("Normal")
   tab.click("Accept")
   wait(200ms)

@@ -62,6 +62,7 @@ task keep_time {
 
 live alarm = @shift.alarm()
 
+// The clock stops once for each alarm, so that it's read. The trainee is then free to run on.
 task stop_for_alarm {
   restart on @alarm
 

@@ -31,6 +31,7 @@ pub fn Shift.tally(self) -> Tally { science.tally(@plan.mission.observations, @f
 
 // When the proposed firing starts, wherever the trainee has moved it.
 pub fn Shift.proposal(self) -> Int? {
+  claim (result is not none) == (@advice() is :fire(_, _))
   claim if result is some(start) {
     start >= @now and every it in @plan.mission.observations {
       not it.is_protected or start + firing_minutes <= it.span.start or it.span.end <= start
@@ -122,11 +123,11 @@ pub fn Shift.fail_wheel(edit self, wheel: Wheel) {
   if not @is_over() and plan.fail_wheel(wheel, @now) { @replan(plan) }
 }
 
-// This leaves the limit where it is, so the gaps that were skipped stay skipped.
+// This leaves the limit where it is, so what was skipped or moved stays that way.
 pub fn Shift.set_protected(edit self, index: Int, is_protected: Bool) -> Bool {
   var plan = @plan
   if not plan.set_protected(index, is_protected, @now) { return false }
-  self = Shift { plan, flight: fly(plan), now: @now, skipped_until: @skipped_until }
+  self = Shift { ..self, plan, flight: fly(plan) }
   true
 }
 

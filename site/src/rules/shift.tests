@@ -22,6 +22,13 @@ test "a proposal can be moved to any gap, and nowhere else" {
   expect shift.now == 10
 }
 
+test "a moved proposal stays put when protection changes, unless that's in its way" {
+  var shift = Shift(steady_climb([look(5, 15), look(20, 40)]))
+  shift.move_proposal(25)
+  expect shift.set_protected(0, true) and shift.proposal() == 25
+  expect shift.set_protected(1, true) and shift.proposal() == 48
+}
+
 test "skipping goes on to the next gap, and then says that all were skipped" {
   var shift = two_gaps()
   shift.move_proposal(5)

@@ -40,12 +40,14 @@ path { fill: none; vector-effect: non-scaling-stroke }
   position: absolute;
   top: 0;
   bottom: 0;
-  padding: 14px 0 0 5px;
+  display: flex;
+  align-items: end;
   border-left: 1px dashed;
   color: var(--wheel);
   font-size: 0.76rem;
   white-space: nowrap;
 }
+.failure span { padding: 0 5px; border-radius: 0 4px 0 0; background: var(--card) }
 
 .limit-flag {
   position: absolute;

@@ -48,7 +48,7 @@ pub view Chart() {
     }
     if session.plan.failure is some(failure) {
       <div class="failure wheel-{failure.wheel.name}" style.left="{percent(F64(failure.minute))}%">
-        "{failure.wheel.label} failed"
+        <span>"{failure.wheel.label} failed"</span>
       </div>
     }
     if session.limit is some(minute) { <LimitFlag minute={minute}/> }

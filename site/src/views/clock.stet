@@ -24,7 +24,7 @@ pub view Clock() {
       }
     </div>
     if session.is_holding {
-      <span class="holding">"Holding: accept, move or skip the firing"</span>
+      <span class="holding">"Holding for your answer"</span>
     }
   </div>
 }
