@@ -15,6 +15,9 @@ test "the comparison follows the plan as it's made" {
   expect row(tab, 2) == "Never fire | 353.4 | 14 | 4"
   for _ in 0..3 { tab.click("Accept") }
   expect row(tab, 0) == "Your plan | 161.2 | 18 | 0"
+  nudge = tab.texts(css(".comparison td"))[4]
+  tab.click("Next decision")
+  expect text_of(tab, ".nudge") == "Orbit nudged {nudge} m"
 }
 
 // The axes run from 0 to 400 g over 34 to 440, and from 13 to 18 pictures over 170 to 24.
@@ -39,6 +42,9 @@ test "the other plans suffer the same failure" {
   tab.click("Fail wheel C")
   expect tab.is_visible("Always accept and Never fire also lose wheel C at 01:42.")
   expect row(tab, 1) != "Always accept | 161.2 | 18 | 0"
+
+  // The trainee hasn't accepted anything yet, so those two plans are the same.
+  expect row(tab, 2) == row(tab, 0).replace("Your plan", "Never fire")
   accept_to_the_end(tab)
   expect text_of(tab, ".headline") == "Level with the console"
 }

@@ -23,7 +23,10 @@ pub view Orbit() {
     <div class="layer"><Scenery/></div>
     <svg class="layer" viewBox={view_box} role="img" aria-label="The orbiter above the Moon">
       <circle class="planned-path" r={orbit_radius}/>
-      <g transform="translate({shifted(session.sample.nudge.x)} {-shifted(session.sample.nudge.y)})">
+      <g
+        class="nudged"
+        transform="translate({shifted(session.sample.nudge.x)} {-shifted(session.sample.nudge.y)})"
+      >
         <circle class="path" r={orbit_radius}/>
         <Marks/>
         <Orbiter/>
@@ -43,7 +46,7 @@ pub view Orbit() {
   </section>
 }
 
-fn shifted(meters: Int) -> F64 { F64(meters) * pixels_a_meter }
+fn shifted(meters: Int) -> F64 { (F64(meters) * pixels_a_meter).round_to(2) }
 
 view Marks() {
   for observation in session.mission.observations key observation.name {
