@@ -29,7 +29,16 @@ pub type Plan {
     every j, b in @firings { i == j or a + firing_minutes <= b or b + firing_minutes <= a }
   }
 
-pub fn Plan.new(mission: Mission) -> Plan { Plan { mission } }
+pub fn Plan.new(mission: Mission) -> Plan {
+  claim result.mission == mission and result.firings.is_empty() and result.failure is none
+
+  Plan { mission }
+}
+
+// Every observation is protected or not as it was, and the same wheel fails at the same time.
+pub spec fn differs_only_in_firings(after: Plan, before: Plan) -> Bool {
+  after.mission == before.mission and after.failure == before.failure
+}
 
 // Whether a firing could start then. `moving` is the index of a firing that would get out of its
 // way.
@@ -58,6 +67,7 @@ pub fn Plan.has_room(self, start: Int, moving: Int? = none) -> Bool {
 pub fn Plan.add(edit self, start: Int, now: Int) -> Bool {
   claim result == (start >= now and old @has_room(start))
   claim @firings == if result { old @firings + [start] } else { old @firings }
+  claim differs_only_in_firings(self, old self)
 
   if start < now or not @has_room(start) { return false }
   @firings.push(start)
@@ -72,6 +82,8 @@ pub fn Plan.move(edit self, index: Int, start: Int, now: Int) -> Bool {
     @firings[i] == if result and i == index { start } else { before }
   }
 
+  claim differs_only_in_firings(self, old self)
+
   if not @can_change(index, now) or start < now or not @has_room(start, moving: index) {
     return false
   }
@@ -84,6 +96,7 @@ pub fn Plan.cancel(edit self, index: Int, now: Int) -> Bool {
   claim result == old @can_change(index, now)
   claim @firings
     == if result { old @firings[..index] + old @firings[index + 1..] } else { old @firings }
+  claim differs_only_in_firings(self, old self)
 
   if not @can_change(index, now) { return false }
   _ = @firings.remove(index)
@@ -92,11 +105,44 @@ pub fn Plan.cancel(edit self, index: Int, now: Int) -> Bool {
 
 // A firing can be moved or canceled until it has begun.
 pub fn Plan.can_change(self, index: Int, now: Int) -> Bool {
+  claim result == (0 <= index < @firings.size and @firings[index] >= now)
+
   @firings.get(index) is some(start) and start >= now
 }
 
-// An observation can't be protected while a firing overlaps it.
+// An observation can't be changed once it has ended, or protected while a firing overlaps it.
+pub spec fn Plan.can_set_protected(self, index: Int, is_protected: Bool, now: Int) -> Bool {
+  observation = @mission.observations.get(index) else return false
+  span = observation.span
+  is_clear = every start in @firings { start + firing_minutes <= span.start or span.end <= start }
+  now < span.end and (is_clear or not is_protected)
+}
+
+// Nothing is different but the protection of the observation at `index`.
+pub spec fn differs_only_in_protection(
+  after: Plan,
+  before: Plan,
+  index: Int,
+  is_protected: Bool,
+) -> Bool {
+  after.firings == before.firings
+    and after.failure == before.failure
+    and Mission { ..after.mission, observations: before.mission.observations } == before.mission
+    and after.mission.observations.size == before.mission.observations.size
+    and every i, it in before.mission.observations {
+      after.mission.observations[i]
+        == if i == index { Observation { ..it, is_protected } } else { it }
+    }
+}
+
 pub fn Plan.set_protected(edit self, index: Int, is_protected: Bool, now: Int) -> Bool {
+  claim result == old @can_set_protected(index, is_protected, now)
+  claim if result {
+    differs_only_in_protection(self, old self, index, is_protected)
+  } else {
+    self == old self
+  }
+
   span = (@mission.observations.get(index) else return false).span
   if span.end <= now { return false }
   if is_protected and @firings.any(start => firing_span(start).overlaps(span)) { return false }
@@ -106,6 +152,10 @@ pub fn Plan.set_protected(edit self, index: Int, is_protected: Bool, now: Int) -
 
 // Only one wheel can fail, since two can't point the craft.
 pub fn Plan.fail_wheel(edit self, wheel: Wheel, now: Int) -> Bool {
+  claim result == (old @failure is none)
+  claim @failure == if result { Failure { wheel, minute: now } } else { old @failure }
+  claim @mission == old @mission and @firings == old @firings
+
   if @failure is not none { return false }
   @failure = Failure { wheel, minute: now }
   true
@@ -113,6 +163,10 @@ pub fn Plan.fail_wheel(edit self, wheel: Wheel, now: Int) -> Bool {
 
 // The wheel that has no power during this minute.
 pub fn Plan.failed_wheel(self, minute: Int) -> Wheel? {
+  claim every wheel: Wheel {
+    (result == wheel) == (@failure is some(it) and it.wheel == wheel and it.minute <= minute)
+  }
+
   failure = try @failure
   if minute >= failure.minute { failure.wheel } else { none }
 }

@@ -2,7 +2,7 @@
 import ./advice { Advice }
 import ./flight { Flight, fly }
 import ./mission { Mission }
-import ./plan { Plan, firing_minutes }
+import ./plan { Failure, Plan, differs_only_in_firings, differs_only_in_protection, firing_minutes }
 import ./science { Tally }
 import ./timing { shift_minutes }
 import ./wheels { Wheel }
@@ -21,6 +21,8 @@ pub type Shift {
   claim @flight == fly(@plan)
 
 pub fn Shift.new(mission: Mission) -> Shift {
+  claim result.plan == Plan(mission) and result.now == 0
+
   plan = Plan(mission)
   Shift { plan, flight: fly(plan) }
 }
@@ -66,12 +68,16 @@ pub fn Shift.run(edit self, minutes: Int) {
 
 pub fn Shift.accept(edit self) {
   claim if old @proposal() is some(start) { @plan.firings == old @plan.firings + [start] }
+  claim if old @proposal() is none { self == old self }
+  claim differs_only_in_firings(@plan, old @plan) and @now == old @now
 
   if @proposal() is some(start) { _ = @add_firing(start) }
 }
 
 // Passes over the proposal's whole gap, which lasts until the next protected observation.
 pub fn Shift.skip(edit self) {
+  claim @plan == old @plan and @now == old @now
+
   start = @proposal() else return
   limit = @advice().limit() else return
   later = @plan.mission.observations.filter(it => it.is_protected and it.span.start > start)
@@ -79,7 +85,11 @@ pub fn Shift.skip(edit self) {
   @moved_to = none
 }
 
-pub fn Shift.unskip(edit self) { @skipped_until = 0 }
+pub fn Shift.unskip(edit self) {
+  claim @plan == old @plan and @now == old @now
+
+  @skipped_until = 0
+}
 
 // The minutes to which the proposal can be moved.
 pub fn Shift.proposal_choices(self) -> List<Int> {
@@ -88,6 +98,8 @@ pub fn Shift.proposal_choices(self) -> List<Int> {
 }
 
 pub fn Shift.move_proposal(edit self, start: Int) {
+  claim @plan == old @plan and @now == old @now
+
   if @proposal_choices().has(start) { @moved_to = start }
 }
 
@@ -102,6 +114,10 @@ pub fn Shift.firing_choices(self, moving: Int? = none) -> List<Int> {
 }
 
 pub fn Shift.add_firing(edit self, start: Int) -> Bool {
+  claim result == (start >= old @now and old @plan.has_room(start))
+  claim if result { @plan.firings == old @plan.firings + [start] } else { self == old self }
+  claim differs_only_in_firings(@plan, old @plan) and @now == old @now
+
   var plan = @plan
   if not plan.add(start, @now) { return false }
   @replan(plan)
@@ -109,22 +125,58 @@ pub fn Shift.add_firing(edit self, start: Int) -> Bool {
 }
 
 pub fn Shift.move_firing(edit self, index: Int, start: Int) {
+  spec is_allowed = old @plan.can_change(index, @now)
+    and start >= old @now
+    and old @plan.has_room(start, moving: index)
+
+  claim if not is_allowed { self == old self }
+  claim @plan.firings.size == old @plan.firings.size
+  claim every i, before in old @plan.firings {
+    @plan.firings[i] == if is_allowed and i == index { start } else { before }
+  }
+
+  claim differs_only_in_firings(@plan, old @plan) and @now == old @now
+
   var plan = @plan
   if plan.move(index, start, @now) { @replan(plan) }
 }
 
 pub fn Shift.cancel_firing(edit self, index: Int) {
+  claim if old @plan.can_change(index, @now) {
+    @plan.firings == old @plan.firings[..index] + old @plan.firings[index + 1..]
+  } else {
+    self == old self
+  }
+
+  claim differs_only_in_firings(@plan, old @plan) and @now == old @now
+
   var plan = @plan
   if plan.cancel(index, @now) { @replan(plan) }
 }
 
 pub fn Shift.fail_wheel(edit self, wheel: Wheel) {
+  claim if old @now < shift_minutes and old @plan.failure is none {
+    @plan.failure == Failure { wheel, minute: @now }
+  } else {
+    self == old self
+  }
+
+  claim @plan.mission == old @plan.mission and @plan.firings == old @plan.firings
+  claim @now == old @now
+
   var plan = @plan
   if not @is_over() and plan.fail_wheel(wheel, @now) { @replan(plan) }
 }
 
 // This leaves the limit where it is, so what was skipped or moved stays that way.
 pub fn Shift.set_protected(edit self, index: Int, is_protected: Bool) -> Bool {
+  claim result == old @plan.can_set_protected(index, is_protected, @now)
+  claim if result {
+    differs_only_in_protection(@plan, old @plan, index, is_protected) and @now == old @now
+  } else {
+    self == old self
+  }
+
   var plan = @plan
   if not plan.set_protected(index, is_protected, @now) { return false }
   self = Shift { ..self, plan, flight: fly(plan) }
