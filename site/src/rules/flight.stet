@@ -2,7 +2,7 @@
 // happens are both read from this one flight, so they can't disagree.
 import ./craft { Craft }
 import ./plan { Plan, firing_minutes }
-import ./thrusters { Burn, Grams }
+import ./thrusters { Burn, Grams, burn_minutes, warm_up }
 import ./timing { Span, shift_minutes }
 import ./vector { Vector }
 import ./wheels { limit_rpm }
@@ -20,7 +20,7 @@ pub data Sample { craft: Craft, mode: Mode, fuel: Grams = 0.0, nudge: Vector = V
 pub fn Mode.is_burning(self, minute: Int) -> Bool {
   match self {
     :steady => false
-    :firing(since) | :safe(since) => minute - since < thrusters.burn_minutes
+    :firing(since) | :safe(since) => minute - since < burn_minutes
   }
 }
 
@@ -42,6 +42,30 @@ pub fn fly(plan: Plan) -> Flight {
 
   // A firing is only flown when the plan has it.
   claim every minute, sample in result.samples { is_planned(plan, sample.mode, minute) }
+
+  // Each planned firing is flown for all of its minutes, unless it's due to start in safe mode.
+  claim every start in plan.firings {
+    result.samples[start].mode is :safe(_)
+      or lasts(result.samples, :firing(start), start, firing_minutes)
+  }
+
+  // Safe mode goes back to a minute at which it began, and lasts no more or less than its time.
+  claim every minute, sample in result.samples {
+    if sample.mode is :safe(since) {
+      0 <= since <= minute < since + safe_minutes
+        and lasts(result.samples, sample.mode, since, safe_minutes)
+    }
+  }
+
+  // An unloading isn't just a name for a mode: it burns fuel, and gets rid of the momentum.
+  claim every minute in 0..shift_minutes {
+    does_its_burn(
+      result.samples[minute],
+      result.samples[minute + 1],
+      minute,
+      plan.mission.sunlight_at(minute),
+    )
+  }
 
   // No limit goes unnoticed, and no safe mode begins without one.
   claim every minute, sample in result.samples { heeds_limit(sample, minute) }
@@ -69,11 +93,33 @@ spec fn is_conserved(before: Sample, after: Sample, sunlight: Vector) -> Bool {
   }
 }
 
+// The first minute costs at least the warm-up, the burn's last leaves only that minute's sunlight,
+// and after that the craft just settles.
+spec fn does_its_burn(before: Sample, after: Sample, minute: Int, sunlight: Vector) -> Bool {
+  :firing(since) | :safe(since) = before.mode else return true
+  if minute == since {
+    after.fuel >= before.fuel + warm_up
+  } else if minute == since + burn_minutes - 1 {
+    after.fuel >= before.fuel and after.craft.momentum == sunlight
+  } else if minute >= since + burn_minutes {
+    after.fuel == before.fuel and after.craft.momentum == before.craft.momentum.plus(sunlight)
+  } else {
+    after.fuel >= before.fuel
+  }
+}
+
 spec fn is_planned(plan: Plan, mode: Mode, minute: Int) -> Bool {
   if mode is :firing(since) {
     plan.firings.has(since) and since <= minute < since + firing_minutes
   } else {
     true
+  }
+}
+
+// The craft is in this mode for so many minutes, or until the samples end.
+spec fn lasts(samples: [Sample], mode: Mode, start: Int, minutes: Int) -> Bool {
+  every minute, sample in samples {
+    if start <= minute < start + minutes { sample.mode == mode }
   }
 }
 
@@ -87,6 +133,7 @@ spec fn heeds_limit(sample: Sample, minute: Int) -> Bool {
 
 fn step(plan: Plan, before: Sample, minute: Int) -> Sample {
   claim is_conserved(before, result, plan.mission.sunlight_at(minute))
+  claim does_its_burn(before, result, minute, plan.mission.sunlight_at(minute))
   claim if is_planned(plan, before.mode, minute) { is_planned(plan, result.mode, minute + 1) }
   claim if heeds_limit(before, minute) and is_planned(plan, before.mode, minute) {
     heeds_limit(result, minute + 1)
@@ -133,7 +180,11 @@ fn next_mode(plan: Plan, mode: Mode, craft: Craft, minute: Int) -> Mode {
   }
 }
 
-pub fn Flight.at(self, minute: Int) -> Sample { @samples[minute] }
+pub fn Flight.at(self, minute: Int) -> Sample {
+  claim 0 <= minute <= shift_minutes and result == @samples[minute]
+
+  @samples[minute]
+}
 
 // The first minute, from `now` on, at which a wheel's limit sends the craft into safe mode.
 pub fn Flight.next_limit(self, now: Int) -> Int? {
