@@ -19,6 +19,27 @@ test "the console says when there's no gap, and stops the clock for it" {
   expect tab.is_visible("Pause")
 }
 
+// The second alarm comes before its limit because Nobile is protected from 05:04, and the last
+// because a firing has to end by 12:00.
+test "a running clock stops as the last gap before each limit goes by, right to the end" {
+  tab = open_console()
+  tab.click("Landing sites")
+  tab.click("Fast")
+  for (stop, limit) in [
+    ("02:00", "02:00"), ("04:55", "05:01"), ("08:38", "08:38"), ("11:51", "11:55"),
+  ] {
+    tab.click("Run")
+    for _ in 0..12 {
+      while tab.is_visible("Skip") { tab.click("Skip") }
+      wait(1s)
+    }
+
+    expect text_of(tab, ".time") == stop and tab.is_visible("Run")
+    expect text_of(tab, ".headline") == "No gap before the limit"
+    expect text_of(tab, ".reason").contains("reaches its limit at {limit}.")
+  }
+}
+
 test "unprotecting one of the observations in the way brings a proposal over it" {
   tab = open_console()
   tab.click("The long stare")

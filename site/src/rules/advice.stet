@@ -19,10 +19,14 @@ pub type Advice =
 
 // A firing can only help if it starts before the limit. It's no use before an earlier unloading
 // either, since that one leaves the wheels empty anyway.
-spec fn is_gap(plan: Plan, flight: Flight, now: Int, limit: Int, start: Int) -> Bool {
+pub spec fn is_gap(plan: Plan, flight: Flight, now: Int, limit: Int, start: Int) -> Bool {
   now <= start < limit
     and plan.has_room(start)
     and every minute in start..limit { flight.samples[minute].mode == :steady }
+}
+
+pub spec fn has_no_gap(plan: Plan, flight: Flight, now: Int, limit: Int) -> Bool {
+  every start in now..limit { not is_gap(plan, flight, now, limit, start) }
 }
 
 pub fn advise(plan: Plan, flight: Flight, now: Int, skipped_until: Int) -> Advice {
@@ -38,7 +42,7 @@ pub fn advise(plan: Plan, flight: Flight, now: Int, skipped_until: Int) -> Advic
       and every start in now..limit {
         start < skipped_until or not is_gap(plan, flight, now, limit, start)
       }
-    :no_gap(limit) => every start in now..limit { not is_gap(plan, flight, now, limit, start) }
+    :no_gap(limit) => has_no_gap(plan, flight, now, limit)
   }
 
   limit = flight.next_limit(now) else return :clear

@@ -1,5 +1,5 @@
 // A shift in progress: the plan, the clock, and the trainee's answer to the console so far.
-import ./advice { Advice }
+import ./advice { Advice, has_no_gap, is_gap }
 import ./flight { Flight, fly }
 import ./mission { Mission }
 import ./plan { Failure, Plan, differs_only_in_firings, differs_only_in_protection, firing_minutes }
@@ -28,7 +28,16 @@ pub fn Shift.new(mission: Mission) -> Shift {
 }
 
 pub fn Shift.is_over(self) -> Bool { @now == shift_minutes }
-pub fn Shift.advice(self) -> Advice { advice.advise(@plan, @flight, @now, @skipped_until) }
+
+pub fn Shift.advice(self) -> Advice {
+  claim result.limit() == @flight.next_limit(@now)
+  claim if result.limit() is some(limit) {
+    (result == :no_gap(limit)) == has_no_gap(@plan, @flight, @now, limit)
+  }
+
+  advice.advise(@plan, @flight, @now, @skipped_until)
+}
+
 pub fn Shift.tally(self) -> Tally { science.tally(@plan.mission.observations, @flight, @now) }
 
 // When the proposed firing starts, wherever the trainee has moved it.
@@ -38,6 +47,10 @@ pub fn Shift.proposal(self) -> Int? {
     start >= @now and every it in @plan.mission.observations {
       not it.is_protected or start + firing_minutes <= it.span.start or it.span.end <= start
     }
+  }
+
+  claim if result is some(start) {
+    @flight.next_limit(@now) is some(limit) and is_gap(@plan, @flight, @now, limit, start)
   }
 
   :fire(limit, start) = @advice() else return none
@@ -53,6 +66,12 @@ pub fn Shift.is_holding(self) -> Bool { @proposal() == @now }
 
 // The coming limit, if there's no gap before it.
 pub fn Shift.alarm(self) -> Int? {
+  claim if @flight.next_limit(@now) is some(limit) and has_no_gap(@plan, @flight, @now, limit) {
+    result == limit
+  } else {
+    result is none
+  }
+
   if @advice() is :no_gap(limit) { limit } else { none }
 }
 
