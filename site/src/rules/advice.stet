@@ -29,6 +29,11 @@ pub spec fn has_no_gap(plan: Plan, flight: Flight, now: Int, limit: Int) -> Bool
   every start in now..limit { not is_gap(plan, flight, now, limit, start) }
 }
 
+spec fn is_preferred(plan: Plan, aim: Int, start: Int, other: Int) -> Bool {
+  cost(plan, start, aim) < cost(plan, other, aim)
+    or (cost(plan, start, aim) == cost(plan, other, aim) and start <= other)
+}
+
 pub fn advise(plan: Plan, flight: Flight, now: Int, skipped_until: Int) -> Advice {
   require now >= 0
 
@@ -43,6 +48,15 @@ pub fn advise(plan: Plan, flight: Flight, now: Int, skipped_until: Int) -> Advic
         start < skipped_until or not is_gap(plan, flight, now, limit, start)
       }
     :no_gap(limit) => has_no_gap(plan, flight, now, limit)
+  }
+
+  // Of the gaps that haven't been skipped, it picks the cheapest, and the earliest of those.
+  claim if result is :fire(limit, start) {
+    every other in max(now, skipped_until)..limit {
+      if is_gap(plan, flight, now, limit, other) {
+        is_preferred(plan, caution_minute(flight, limit), start, other)
+      }
+    }
   }
 
   limit = flight.next_limit(now) else return :clear
@@ -67,6 +81,10 @@ pub fn gaps(plan: Plan, flight: Flight, now: Int, limit: Int) -> List<Int> {
   claim every start in result { is_gap(plan, flight, now, limit, start) }
   claim every start in now..limit {
     result.has(start) or not is_gap(plan, flight, now, limit, start)
+  }
+
+  claim every i, earlier in result {
+    every j, later in result { j <= i or earlier < later }
   }
 
   var starts = List<Int>()

@@ -75,10 +75,46 @@ pub fn Shift.alarm(self) -> Int? {
   if @advice() is :no_gap(limit) { limit } else { none }
 }
 
+// The shift as it would be at another minute, with nothing answered in between.
+spec fn Shift.at(self, minute: Int) -> Shift {
+  require 0 <= minute <= shift_minutes
+
+  Shift { ..self, now: minute }
+}
+
+spec fn Shift.has_new_alarm(self, earlier: Shift) -> Bool {
+  @alarm() is not none and @alarm() != earlier.alarm()
+}
+
 // Runs the clock, but stops early at a proposal or at a new alarm.
 pub fn Shift.run(edit self, minutes: Int) {
+  // Only the clock changes, and it goes forward by no more than was asked.
+  claim self == (old self).at(@now) and old @now <= @now <= old @now + max(minutes, 0)
+
+  // It passes no minute at which a proposal is due, or an alarm is new.
+  claim every minute in old @now..@now {
+    (old self).at(minute).proposal() != minute and not (old self).at(minute).has_new_alarm(old self)
+  }
+
+  // Nothing else stops it early, but the end of the shift.
+  claim @now >= old @now + minutes
+    or @now == shift_minutes
+    or @proposal() == @now
+    or @has_new_alarm(old self)
+
+  // A proposal waits for its answer: it's never passed, changed or withdrawn as time goes by.
+  claim if old @proposal() is some(start) { @proposal() == start and @now <= start }
+
   known_alarm = @alarm()
-  for _ in 0..minutes {
+  for passed in 0..minutes {
+    invariant @now == old @now + passed and self == (old self).at(@now)
+    invariant every minute in old @now..@now {
+      (old self).at(minute).proposal() != minute
+        and not (old self).at(minute).has_new_alarm(old self)
+    }
+
+    invariant not @has_new_alarm(old self)
+
     if @is_over() or @is_holding() { return }
     @now += 1
     if @alarm() is some(limit) and known_alarm != limit { return }
@@ -95,6 +131,7 @@ pub fn Shift.accept(edit self) {
 
 // Passes over the proposal's whole gap, which lasts until the next protected observation.
 pub fn Shift.skip(edit self) {
+  claim if old @proposal() is some(skipped) { (@proposal() else shift_minutes) > skipped }
   claim @plan == old @plan and @now == old @now
 
   start = @proposal() else return
@@ -105,6 +142,7 @@ pub fn Shift.skip(edit self) {
 }
 
 pub fn Shift.unskip(edit self) {
+  claim @advice() is not :all_skipped(_)
   claim @plan == old @plan and @now == old @now
 
   @skipped_until = 0
@@ -117,6 +155,12 @@ pub fn Shift.proposal_choices(self) -> List<Int> {
 }
 
 pub fn Shift.move_proposal(edit self, start: Int) {
+  claim if old @advice() is :fire(limit, _) and is_gap(@plan, @flight, @now, limit, start) {
+    @proposal() == start
+  } else {
+    self == old self
+  }
+
   claim @plan == old @plan and @now == old @now
 
   if @proposal_choices().has(start) { @moved_to = start }
