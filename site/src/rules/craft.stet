@@ -19,7 +19,8 @@ pub type Craft {
   claim @speeds.peak() <= limit_rpm
 
 pub fn Craft.new(heading: Int, momentum: Vector) -> Craft {
-  claim result.momentum == momentum
+  claim result.momentum == momentum and result.heading == heading
+  claim result.holds_just_its_turn(0)
 
   var craft = Craft { heading, momentum, body: momentum }
   craft.turn(heading, 0, none)
@@ -27,6 +28,18 @@ pub fn Craft.new(heading: Int, momentum: Vector) -> Craft {
 }
 
 pub fn Craft.is_at_limit(self) -> Bool { @speeds.peak() >= limit_rpm }
+
+// The body isn't a place to hide momentum that the wheels have room for, along any axis. All that
+// it keeps is what it needs to turn at this rate, and a little rounding.
+pub spec fn Craft.holds_just_its_turn(self, rate: Int) -> Bool {
+  @speeds.peak() == limit_rpm
+    or (@body.x.abs() <= 3 and @body.y.abs() <= 3 and (@body.z - rate * inertia).abs() <= 5)
+}
+
+// A failed wheel can only slow down, until it stops.
+pub spec fn Craft.has_run_down(self, wheel: Wheel, before: Craft) -> Bool {
+  @speeds.of(wheel) == 0 or @speeds.of(wheel).abs() < before.speeds.of(wheel).abs()
+}
 
 // Takes a push from outside, which the body holds until the next turn hands it to the wheels.
 pub fn Craft.push(edit self, impulse: Vector) {
@@ -42,14 +55,8 @@ pub fn Craft.push(edit self, impulse: Vector) {
 pub fn Craft.turn(edit self, heading: Int, rate: Int, failed: Wheel?) {
   claim @momentum == old @momentum
   claim @heading == heading
-
-  // The body isn't a place to hide momentum that the wheels have room for.
-  claim @is_at_limit() or (@body.z - rate * inertia).abs() <= 5
-
-  // A failed wheel can only run down.
-  claim if failed is some(wheel) {
-    @speeds.of(wheel) == 0 or @speeds.of(wheel).abs() < old @speeds.of(wheel).abs()
-  }
+  claim @holds_just_its_turn(rate)
+  claim if failed is some(wheel) { @has_run_down(wheel, old self) }
 
   var wanted = wheels.share(@momentum.minus(Vector { z: rate * inertia }).rotated(-heading))
   if failed is some(wheel) {
@@ -59,6 +66,9 @@ pub fn Craft.turn(edit self, heading: Int, rate: Int, failed: Wheel?) {
   @heading = heading
   @speeds = wanted.limited()
   @body = @momentum.minus(@speeds.momentum().rotated(heading))
+  prove if not @is_at_limit() { @body.x.abs() <= 3 and @body.y.abs() <= 3 } by {
+    vector.rotates_back(@momentum.minus(Vector { z: rate * inertia }), heading, @speeds.momentum())
+  }
 }
 
 // Friction takes a fifth of an unpowered wheel's speed each minute.

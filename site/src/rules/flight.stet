@@ -40,6 +40,13 @@ pub fn fly(plan: Plan) -> Flight {
     )
   }
 
+  // The craft starts with the mission's momentum, and then makes the mission's turns.
+  claim result.samples[0].craft.momentum == plan.mission.momentum
+  claim result.samples[0].craft.holds_just_its_turn(0)
+  claim every minute in 0..shift_minutes {
+    makes_its_turn(plan, result.samples[minute].craft, result.samples[minute + 1].craft, minute)
+  }
+
   // A firing is only flown when the plan has it.
   claim every minute, sample in result.samples { is_planned(plan, sample.mode, minute) }
 
@@ -93,6 +100,16 @@ spec fn is_conserved(before: Sample, after: Sample, sunlight: Vector) -> Bool {
   }
 }
 
+spec fn makes_its_turn(plan: Plan, before: Craft, after: Craft, minute: Int) -> Bool {
+  after.heading == plan.mission.heading_at(minute + 1)
+    and after.holds_just_its_turn(plan.mission.turn_rate_at(minute + 1))
+    and if plan.failure is some(failure) and failure.minute <= minute {
+      after.has_run_down(failure.wheel, before)
+    } else {
+      true
+    }
+}
+
 // The first minute costs at least the warm-up, the burn's last leaves only that minute's sunlight,
 // and after that the craft just settles.
 spec fn does_its_burn(before: Sample, after: Sample, minute: Int, sunlight: Vector) -> Bool {
@@ -133,6 +150,7 @@ spec fn heeds_limit(sample: Sample, minute: Int) -> Bool {
 
 fn step(plan: Plan, before: Sample, minute: Int) -> Sample {
   claim is_conserved(before, result, plan.mission.sunlight_at(minute))
+  claim makes_its_turn(plan, before.craft, result.craft, minute)
   claim does_its_burn(before, result, minute, plan.mission.sunlight_at(minute))
   claim if is_planned(plan, before.mode, minute) { is_planned(plan, result.mode, minute + 1) }
   claim if heeds_limit(before, minute) and is_planned(plan, before.mode, minute) {
