@@ -1,11 +1,13 @@
 // Flies a plan from the start of the shift to its end. The console's projection and what then
 // happens are both read from this one flight, so they can't disagree.
 import ./craft { Craft }
-import ./plan { Plan, firing_minutes }
+import ./plan { Plan, differs_only_in_protection, firing_minutes }
 import ./thrusters { Burn, Grams, burn_minutes, warm_up }
 import ./timing { Span, shift_minutes }
 import ./vector { Vector }
 import ./wheels { limit_rpm }
+
+part proofs/flight
 
 // When a wheel reaches its limit, the craft stops all science and unloads by itself, wastefully.
 pub const safe_minutes = 45
@@ -77,9 +79,17 @@ pub fn fly(plan: Plan) -> Flight {
   // No limit goes unnoticed, and no safe mode begins without one.
   claim every minute, sample in result.samples { heeds_limit(sample, minute) }
 
-  craft = Craft(plan.mission.heading_at(0), plan.mission.momentum)
-  var samples: List<Sample> = [Sample { craft, mode: next_mode(plan, :steady, craft, 0) }]
-  for minute in 0..shift_minutes { samples.push(step(plan, samples[minute], minute)) }
+  // Each minute follows from the one before, which is what lets two flights be compared.
+  claim follows(plan, result)
+
+  var samples: List<Sample> = [first_sample(plan)]
+  for minute in 0..shift_minutes {
+    invariant samples.size == minute + 1
+    invariant every past in 0..minute { leads_to(plan, samples[past], past, samples[past + 1]) }
+
+    samples.push(step(plan, samples[minute], minute))
+  }
+
   Flight { samples }
 }
 
@@ -90,6 +100,50 @@ pub fn fly_with_firing(plan: Plan, start: Int) -> Flight {
   var changed = copy plan
   _ = changed.add(start, 0)
   fly(changed)
+}
+
+// Two flights are the same up to the start of this minute, though only one may fire in it.
+pub spec fn have_same_past(a: Flight, b: Flight, now: Int) -> Bool {
+  require 0 <= now <= shift_minutes
+
+  (every minute in 0..now { a.samples[minute] == b.samples[minute] })
+    and Sample { ..a.samples[now], mode: b.samples[now].mode } == b.samples[now]
+}
+
+// What's planned from now on makes no difference to what has been flown.
+pub proof fn keeps_the_past(a: Plan, b: Plan, now: Int) {
+  require 0 <= now <= shift_minutes and a.mission == b.mission
+  require every minute in 0..now { decide_alike(a, b, minute) }
+  claim have_same_past(fly(a), fly(b), now)
+
+  fly_alike(a, b, fly(a), fly(b), now)
+}
+
+// Protection only limits where a firing may go.
+pub proof fn ignores_protection(a: Plan, b: Plan, index: Int, is_protected: Bool) {
+  require differs_only_in_protection(a, b, index, is_protected)
+  claim fly(a) == fly(b)
+
+  fly_alike(a, b, fly(a), fly(b), shift_minutes)
+}
+
+pub spec fn decide_alike(a: Plan, b: Plan, minute: Int) -> Bool {
+  a.firings.has(minute) == b.firings.has(minute)
+    and a.failed_wheel(minute) == b.failed_wheel(minute)
+}
+
+spec fn follows(plan: Plan, flight: Flight) -> Bool {
+  first_sample(plan) returns _
+    and flight.samples[0] == first_sample(plan)
+    and every minute in 0..shift_minutes {
+      leads_to(plan, flight.samples[minute], minute, flight.samples[minute + 1])
+    }
+}
+
+spec fn leads_to(plan: Plan, before: Sample, minute: Int, after: Sample) -> Bool {
+  require 0 <= minute < shift_minutes
+
+  step(plan, before, minute) returns _ and after == step(plan, before, minute)
 }
 
 spec fn is_conserved(before: Sample, after: Sample, sunlight: Vector) -> Bool {
@@ -146,6 +200,11 @@ spec fn heeds_limit(sample: Sample, minute: Int) -> Bool {
     :firing(since) => since < minute or sample.craft.speeds.peak() < limit_rpm
     :safe(since) => since < minute or (since == minute and sample.craft.speeds.peak() == limit_rpm)
   }
+}
+
+fn first_sample(plan: Plan) -> Sample {
+  craft = Craft(plan.mission.heading_at(0), plan.mission.momentum)
+  Sample { craft, mode: next_mode(plan, :steady, craft, 0) }
 }
 
 fn step(plan: Plan, before: Sample, minute: Int) -> Sample {

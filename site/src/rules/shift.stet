@@ -1,6 +1,6 @@
 // A shift in progress: the plan, the clock, and the trainee's answer to the console so far.
 import ./advice { Advice, has_no_gap, is_gap }
-import ./flight { Flight, fly }
+import ./flight { Flight, decide_alike, fly, have_same_past }
 import ./mission { Mission }
 import ./plan { Failure, Plan, differs_only_in_firings, differs_only_in_protection, firing_minutes }
 import ./science { Tally }
@@ -18,7 +18,7 @@ pub type Shift {
   claim 0 <= @now <= shift_minutes
 
   // The projection is never out of date.
-  claim @flight == fly(@plan)
+  claim fly(@plan) returns _ and @flight == fly(@plan)
 
 pub fn Shift.new(mission: Mission) -> Shift {
   claim result.plan == Plan(mission) and result.now == 0
@@ -117,14 +117,22 @@ pub fn Shift.run(edit self, minutes: Int) {
 
     if @is_over() or @is_holding() { return }
     @now += 1
+    proof proposal_stays_put(old self, @now)
     if @alarm() is some(limit) and known_alarm != limit { return }
+  }
+}
+
+proof fn proposal_stays_put(shift: Shift, later: Int) {
+  require shift.now <= later <= shift_minutes
+  claim if shift.proposal() is some(start) and later <= start {
+    shift.at(later).proposal() == start
   }
 }
 
 pub fn Shift.accept(edit self) {
   claim if old @proposal() is some(start) { @plan.firings == old @plan.firings + [start] }
   claim if old @proposal() is none { self == old self }
-  claim differs_only_in_firings(@plan, old @plan) and @now == old @now
+  claim differs_only_in_firings(@plan, old @plan) and @keeps_past_of(old self)
 
   if @proposal() is some(start) { _ = @add_firing(start) }
 }
@@ -179,7 +187,7 @@ pub fn Shift.firing_choices(self, moving: Int? = none) -> List<Int> {
 pub fn Shift.add_firing(edit self, start: Int) -> Bool {
   claim result == (start >= old @now and old @plan.has_room(start))
   claim if result { @plan.firings == old @plan.firings + [start] } else { self == old self }
-  claim differs_only_in_firings(@plan, old @plan) and @now == old @now
+  claim differs_only_in_firings(@plan, old @plan) and @keeps_past_of(old self)
 
   var plan = @plan
   if not plan.add(start, @now) { return false }
@@ -198,7 +206,7 @@ pub fn Shift.move_firing(edit self, index: Int, start: Int) {
     @plan.firings[i] == if is_allowed and i == index { start } else { before }
   }
 
-  claim differs_only_in_firings(@plan, old @plan) and @now == old @now
+  claim differs_only_in_firings(@plan, old @plan) and @keeps_past_of(old self)
 
   var plan = @plan
   if plan.move(index, start, @now) { @replan(plan) }
@@ -211,7 +219,7 @@ pub fn Shift.cancel_firing(edit self, index: Int) {
     self == old self
   }
 
-  claim differs_only_in_firings(@plan, old @plan) and @now == old @now
+  claim differs_only_in_firings(@plan, old @plan) and @keeps_past_of(old self)
 
   var plan = @plan
   if plan.cancel(index, @now) { @replan(plan) }
@@ -225,7 +233,7 @@ pub fn Shift.fail_wheel(edit self, wheel: Wheel) {
   }
 
   claim @plan.mission == old @plan.mission and @plan.firings == old @plan.firings
-  claim @now == old @now
+  claim @keeps_past_of(old self)
 
   var plan = @plan
   if not @is_over() and plan.fail_wheel(wheel, @now) { @replan(plan) }
@@ -235,16 +243,33 @@ pub fn Shift.fail_wheel(edit self, wheel: Wheel) {
 pub fn Shift.set_protected(edit self, index: Int, is_protected: Bool) -> Bool {
   claim result == old @plan.can_set_protected(index, is_protected, @now)
   claim if result {
-    differs_only_in_protection(@plan, old @plan, index, is_protected) and @now == old @now
+    differs_only_in_protection(@plan, old @plan, index, is_protected)
+      and @flight == old @flight
+      and @now == old @now
   } else {
     self == old self
   }
 
   var plan = @plan
   if not plan.set_protected(index, is_protected, @now) { return false }
+  spec before = @plan
   self = Shift { ..self, plan, flight: fly(plan) }
+  proof flight.ignores_protection(@plan, before, index, is_protected)
   true
 }
 
 // A new plan brings a new limit, about which nothing has been skipped or moved yet.
-fn Shift.replan(edit self, take plan: Plan) { self = Shift { plan, flight: fly(plan), now: @now } }
+fn Shift.replan(edit self, take plan: Plan) {
+  proved require plan.mission == @plan.mission
+  proved require every minute in 0..@now { decide_alike(plan, @plan, minute) }
+  claim @plan == old plan and @keeps_past_of(old self)
+  claim @skipped_until == 0 and @moved_to is none
+
+  self = Shift { plan, flight: fly(plan), now: @now }
+  proof flight.keeps_the_past(@plan, old @plan, @now)
+}
+
+// The clock hasn't moved, and all that was flown before now is as it was.
+spec fn Shift.keeps_past_of(self, earlier: Shift) -> Bool {
+  @now == earlier.now and have_same_past(@flight, earlier.flight, @now)
+}
