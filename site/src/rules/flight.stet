@@ -1,7 +1,7 @@
 // Flies a plan from the start of the shift to its end. The console's projection and what then
 // happens are both read from this one flight, so they can't disagree.
 import ./craft { Craft }
-import ./plan { Plan, differs_only_in_protection, firing_minutes }
+import ./plan { Plan, differs_only_in_firings, differs_only_in_protection, firing_minutes }
 import ./thrusters { Burn, Grams, burn_minutes, warm_up }
 import ./timing { Span, shift_minutes }
 import ./vector { Vector }
@@ -96,6 +96,11 @@ pub fn fly(plan: Plan) -> Flight {
 // What would happen if a firing were added, where the plan has room for it.
 pub fn fly_with_firing(plan: Plan, start: Int) -> Flight {
   require plan.has_room(start)
+  claim every changed: Plan {
+    if changed.firings == plan.firings + [start] and differs_only_in_firings(changed, plan) {
+      result == fly(changed)
+    }
+  }
 
   var changed = copy plan
   _ = changed.add(start, 0)
@@ -188,7 +193,7 @@ spec fn is_planned(plan: Plan, mode: Mode, minute: Int) -> Bool {
 }
 
 // The craft is in this mode for so many minutes, or until the samples end.
-spec fn lasts(samples: [Sample], mode: Mode, start: Int, minutes: Int) -> Bool {
+pub spec fn lasts(samples: [Sample], mode: Mode, start: Int, minutes: Int) -> Bool {
   every minute, sample in samples {
     if start <= minute < start + minutes { sample.mode == mode }
   }

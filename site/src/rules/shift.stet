@@ -1,6 +1,6 @@
 // A shift in progress: the plan, the clock, and the trainee's answer to the console so far.
 import ./advice { Advice, has_no_gap, is_gap }
-import ./flight { Flight, decide_alike, fly, have_same_past }
+import ./flight { Flight, decide_alike, fly, fly_with_firing, have_same_past, lasts }
 import ./mission { Mission }
 import ./plan { Failure, Plan, differs_only_in_firings, differs_only_in_protection, firing_minutes }
 import ./science { Tally }
@@ -129,12 +129,28 @@ proof fn proposal_stays_put(shift: Shift, later: Int) {
   }
 }
 
+// This doesn't promise that the limit is put off, which is for `advice.relief` to say.
 pub fn Shift.accept(edit self) {
   claim if old @proposal() is some(start) { @plan.firings == old @plan.firings + [start] }
   claim if old @proposal() is none { self == old self }
   claim differs_only_in_firings(@plan, old @plan) and @keeps_past_of(old self)
 
-  if @proposal() is some(start) { _ = @add_firing(start) }
+  // The firing is flown in full, nothing before it changes, and no safe mode begins until it's
+  // over.
+  claim if old @proposal() is some(start) {
+    lasts(@flight.samples, :firing(start), start, firing_minutes)
+      and have_same_past(@flight, old @flight, start)
+      and every minute in @now..start + firing_minutes {
+        @flight.samples[minute].mode != :safe(minute)
+      }
+  }
+
+  // The preview that the trainee was shown is what's now flown.
+  claim if old @proposal() is some(start) { @flight == fly_with_firing(old @plan, start) }
+
+  start = @proposal() else return
+  _ = @add_firing(start)
+  proof flight.keeps_the_past(@plan, old @plan, start)
 }
 
 // Passes over the proposal's whole gap, which lasts until the next protected observation.
