@@ -10,6 +10,33 @@ test "the console proposes a firing, and says what it would cost" {
   expect text_of(tab, ".costs dd") == "48.6 g | 144 m | No pictures | 06:01"
 }
 
+test "a proposal says when a wheel will touch its limit all the same, and no safe mode follows" {
+  tab = open_console()
+  run_until(tab, "01:30")
+  tab.click("Fail wheel C")
+  expect text_of(tab, ".headline") == "01:41–01:51"
+  expect text_of(tab, ".reason")
+    .ends_with("This heads off safe mode, but wheel B touches its limit at 01:43.")
+
+  tab.click("Accept")
+  run_until(tab, "01:43")
+  expect text_of(tab, ".wheel-b .rpm") == "6,000" and text_of(tab, ".doing") == "Firing thrusters"
+  run_until(tab, "01:51")
+  expect text_of(tab, ".doing") == "Coasting"
+}
+
+// The shadow begins at 01:14, so the wheels are still empty when that firing ends.
+test "a proposal that's moved onto empty wheels doesn't say that it heads off the limit" {
+  tab = open_console()
+  run_until(tab, "01:14")
+  tab.click("Add a firing")
+  expect text_of(tab, ".reason").ends_with("at 06:01. This heads it off.")
+  tab.press_in("Proposed firing time", "home")
+  expect text_of(tab, ".headline") == "01:24–01:34"
+  expect text_of(tab, ".reason").ends_with("at 06:01. This is too early to head it off.")
+  expect text_of(tab, ".costs dd").ends_with("06:01")
+}
+
 test "the clock holds at a proposal, and runs on when it's accepted" {
   tab = open_console()
   tab.click("Fast")

@@ -3,6 +3,7 @@ import ./flight { Flight }
 import ./mission { Observation }
 import ./plan { Plan, firing_minutes, firing_span }
 import ./timing { Span, shift_minutes }
+import ./wheels { limit_rpm }
 
 // The console aims to fire as the fastest wheel passes this speed.
 pub const caution_rpm = 4800
@@ -75,7 +76,37 @@ pub fn Advice.limit(self) -> Int? {
   }
 }
 
-// The minutes at which a firing could start, and head off the limit.
+// What a firing does about the limit that it's proposed for. A late one can let a wheel touch its
+// limit at some minute, with no safe mode. One on nearly empty wheels may not put the limit off.
+pub type Relief = heads_off | touches_limit(minute: Int) | too_early
+
+// `preview` is the flight with the firing in it.
+pub fn relief(preview: Flight, start: Int, limit: Int) -> Relief {
+  require 0 <= start < limit < shift_minutes and start + firing_minutes <= shift_minutes
+  claim (result == :too_early)
+    == any minute in start..limit + 1 { preview.samples[minute].mode == :safe(minute) }
+
+  // The limit is only said to be headed off if no wheel reaches it, by then or during the firing.
+  claim if result == :heads_off {
+    every minute in start..max(limit + 1, start + firing_minutes) {
+      preview.samples[minute].craft.speeds.peak() < limit_rpm
+    }
+  }
+
+  claim if result is :touches_limit(minute) {
+    start <= minute < max(limit + 1, start + firing_minutes)
+      and preview.samples[minute].craft.speeds.peak() == limit_rpm
+  }
+
+  if preview.next_limit(start) is some(next) and next <= limit { return :too_early }
+  for minute in start..max(limit + 1, start + firing_minutes) {
+    if preview.at(minute).craft.is_at_limit() { return :touches_limit(minute) }
+  }
+
+  :heads_off
+}
+
+// The minutes at which a firing could start before the limit.
 pub fn gaps(plan: Plan, flight: Flight, now: Int, limit: Int) -> List<Int> {
   require 0 <= limit <= shift_minutes
   claim every start in result { is_gap(plan, flight, now, limit, start) }

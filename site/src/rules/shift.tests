@@ -1,3 +1,4 @@
+import ./advice { Relief }
 import ./helpers { look, steady_climb }
 import ./missions
 
@@ -98,13 +99,53 @@ test "nothing that the trainee does rewrites the past" (index: MissionIndex, ste
   }
 }
 
-test "an accepted proposal always heads off its limit" (index: MissionIndex, steps: [Step; 4]) {
+// Accepts the proposal, and returns what the console had said of it.
+fn accept_as_promised(edit shift: Shift) -> Relief {
+  start = shift.proposal() else panic("nothing is proposed")
+  limit = shift.advice().limit() else panic("no limit is coming")
+  preview = flight.fly_with_firing(shift.plan, start)
+  promised = advice.relief(preview, start, limit)
+  shift.accept()
+  expect preview == shift.flight
+  expect ((shift.advice().limit() else shift_minutes) > limit) == (promised != :too_early)
+  promised
+}
+
+test "an accepted proposal puts off its limit, unless it was said to be too early" (
+  index: MissionIndex,
+  steps: [Step; 4],
+) {
   set_time_limit(120s)
   var shift = Shift(missions.all[index])
   for step in steps { take_step(edit shift, step) }
-  :fire(limit, _) = shift.advice() else return
-  preview = shift.proposal().map(start => flight.fly_with_firing(shift.plan, start))
-  shift.accept()
-  expect preview == shift.flight
-  expect (shift.advice().limit() else shift_minutes) > limit
+  if shift.proposal() is not none { _ = accept_as_promised(edit shift) }
+}
+
+test "accepted in turn, the console's own proposals each put off their limit, whichever wheel fails" {
+  set_time_limit(120s)
+  var shift = Shift(missions.all[each(0..3)])
+  wheel = each(Wheel.all)
+  failure = each(0, 90, 200, 333, 450, 600, 720)
+  while not shift.is_over() {
+    if shift.now == failure { shift.fail_wheel(wheel) }
+    if shift.is_holding() { expect accept_as_promised(edit shift) != :too_early }
+    shift.run(if shift.now < failure { failure - shift.now } else { shift_minutes })
+  }
+}
+
+test "a late firing can let a wheel touch its limit, with no safe mode" {
+  var shift = Shift(missions.all[0])
+  shift.run(90)
+  shift.fail_wheel(:c)
+  expect shift.proposal() == 101
+  expect accept_as_promised(edit shift) == :touches_limit(103)
+  expect shift.flight.at(103).craft.speeds.b == 6000 and shift.flight.at(103).mode == :firing(101)
+}
+
+test "a second firing in the same shadow has nothing to unload, and leaves the limit where it is" {
+  var shift = Shift(missions.all[0])
+  expect shift.add_firing(74) and shift.advice().limit() == 361
+  shift.move_proposal(84)
+  expect accept_as_promised(edit shift) == :too_early
+  expect shift.advice().limit() == 361
 }

@@ -30,9 +30,9 @@ pub view Help(children: view(), on.close) {
         <h3>"What the console does"</h3>
         <p>
           "It proposes a firing near the time that a wheel passes {caution_rpm.with_commas()} rpm, "
-          "and never over a protected observation. If a wheel reaches {limit_rpm.with_commas()}, the "
-          "craft goes into safe mode for {safe_minutes} minutes. That burns {safe_fuel_factor}× the "
-          "fuel, and loses even protected pictures."
+          "and never over a protected observation. If a wheel reaches {limit_rpm.with_commas()} "
+          "with no firing under way, the craft goes into safe mode for {safe_minutes} minutes. That "
+          "burns {safe_fuel_factor}× the fuel, and loses even protected pictures."
         </p>
       </section>
       <section>

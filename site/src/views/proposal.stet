@@ -1,6 +1,6 @@
 // The proposed firing, what it would cost, and the buttons that answer it.
 import icons { Icon }
-import ../rules/advice { spoiled_by }
+import ../rules/advice { relief, spoiled_by }
 import ../rules/choices { stepped }
 import ../rules/flight { Flight }
 import ../rules/plan { firing_minutes, firing_span }
@@ -13,12 +13,13 @@ const step_minutes = 5
 pub view Proposal(warning: Str) {
   start = session.proposal else return
   preview = session.preview else return
+  limit = session.limit else return
 
   <h2 class="eyebrow">
     if session.is_holding { "The clock is holding for your answer" } else { "Proposed firing" }
   </h2>
   <p class="headline figure">{firing_span(start).text()}</p>
-  <p class="reason">"{warning} This heads it off."</p>
+  <p class="reason">"{warning} {promise(preview, start, limit)}"</p>
   <Costs start={start} preview={preview}/>
 
   <div class="answers">
@@ -27,6 +28,17 @@ pub view Proposal(warning: Str) {
     <Step start={start} distance={step_minutes}>"Later"<Icon name={icons.chevron_right}/></Step>
     <Answer class="ghost" on.answer={session.skip()}>"Skip"</Answer>
   </div>
+}
+
+fn promise(preview: Flight, start: Int, limit: Int) -> Text {
+  match relief(preview, start, limit) {
+    :heads_off => "This heads it off."
+    :touches_limit(minute) => {
+      wheel = preview.at(minute).craft.speeds.fastest()
+      "This heads off safe mode, but wheel {wheel.label} touches its limit at {clock_text(minute)}."
+    }
+    :too_early => "This is too early to head it off."
+  }
 }
 
 view Costs(start: Int, preview: Flight) {
