@@ -18,6 +18,12 @@ pub fn outcome(observation: Observation, flight: Flight) -> Outcome {
     }
   }
 
+  claim if result == :lost_to_safe_mode {
+    any minute in observation.span.start..observation.span.end {
+      flight.at(minute).mode is :safe(_)
+    }
+  }
+
   for minute in observation.span.start..observation.span.end {
     match flight.at(minute).mode {
       :steady => continue
@@ -41,6 +47,7 @@ pub fn tally(observations: [Observation], flight: Flight, now: Int) -> Tally {
   claim result.kept + result.lost + result.to_come == observations.size
   claim result.kept == observations.count(it => it.span.end <= now and outcome(it, flight) == :kept)
   claim result.lost == observations.count(it => it.span.end <= now and outcome(it, flight) != :kept)
+  claim result.to_come == observations.count(it => it.span.end > now)
   claim if now >= timing.shift_minutes { result.to_come == 0 }
 
   var counts = Tally {}

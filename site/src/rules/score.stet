@@ -12,6 +12,8 @@ pub data Score { fuel: Grams, kept: Int, lost: Int, safe_modes: Int, nudge: Int 
 
 pub fn score(mission: Mission, flight: Flight) -> Score {
   claim result.kept + result.lost == mission.observations.size
+  claim result.kept == mission.observations.count(it => science.outcome(it, flight) == :kept)
+  claim result.fuel == flight.samples[shift_minutes].fuel
 
   tally = science.tally(mission.observations, flight, shift_minutes)
   last = flight.at(shift_minutes)

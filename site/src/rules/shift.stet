@@ -3,7 +3,7 @@ import ./advice { Advice, has_no_gap, is_gap }
 import ./flight { Flight, decide_alike, fly, fly_with_firing, have_same_past, lasts }
 import ./mission { Mission }
 import ./plan { Failure, Plan, differs_only_in_firings, differs_only_in_protection, firing_minutes }
-import ./science { Tally }
+import ./science { Tally, outcome }
 import ./timing { shift_minutes }
 import ./wheels { Wheel }
 
@@ -38,7 +38,14 @@ pub fn Shift.advice(self) -> Advice {
   advice.advise(@plan, @flight, @now, @skipped_until)
 }
 
-pub fn Shift.tally(self) -> Tally { science.tally(@plan.mission.observations, @flight, @now) }
+pub fn Shift.tally(self) -> Tally {
+  spec all = @plan.mission.observations
+  claim result.kept == all.count(it => it.span.end <= @now and outcome(it, @flight) == :kept)
+  claim result.to_come == all.count(it => it.span.end > @now)
+  claim result.kept + result.lost + result.to_come == all.size
+
+  science.tally(@plan.mission.observations, @flight, @now)
+}
 
 // When the proposed firing starts, wherever the trainee has moved it.
 pub fn Shift.proposal(self) -> Int? {
