@@ -73,6 +73,21 @@ test "canceling a firing brings its proposal back, and leaves the later one" {
   expect tab.count(css(".accepted")) == 0
 }
 
+test "moving or canceling a later firing leaves the earlier one, the protection and the failed wheel" {
+  tab = open_console()
+  tab.click("Fail wheel A")
+  tab.click("Protect Copernicus")
+  tab.click("Add a firing")
+  tab.press_in(proposed, "home")
+  tab.click("Accept")
+  expect text_of(tab, ".accepted") == "00:00 | 00:38"
+  tab.press_in("Time of firing 2", "right")
+  expect text_of(tab, ".accepted") == "00:00 | 00:39"
+  tab.click("Cancel the firing at 00:39")
+  expect text_of(tab, ".accepted") == "00:00"
+  expect tab.count(css(".keep-out")) == 9 and text_of(tab, ".failure") == "A failed"
+}
+
 test "a firing that has begun can't be moved or canceled" {
   tab = open_console()
   tab.click("Add a firing")

@@ -59,8 +59,11 @@ test "each mission keeps its shift while another is open" {
   tab.click("Landing sites")
   wait(1s)
   expect text_of(tab, ".time") == "00:00" and tab.count(css(".accepted")) == 0
+  tab.click("Add a firing")
   tab.click("First watch")
   expect text_of(tab, ".time") == "01:42" and text_of(tab, ".accepted") == "01:42"
+  tab.click("Landing sites")
+  expect text_of(tab, ".time") == "00:00" and text_of(tab, ".accepted") == "00:00"
 }
 
 test "starting over asks first, if there's anything to lose" {

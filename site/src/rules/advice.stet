@@ -21,9 +21,11 @@ pub type Advice =
 // A firing can only help if it starts before the limit. It's no use before an earlier unloading
 // either, since that one leaves the wheels empty anyway.
 pub spec fn is_gap(plan: Plan, flight: Flight, now: Int, limit: Int, start: Int) -> Bool {
-  now <= start < limit
-    and plan.has_room(start)
-    and every minute in start..limit { flight.samples[minute].mode == :steady }
+  now <= start < limit and plan.has_room(start) and is_steady(flight, start, limit)
+}
+
+spec fn is_steady(flight: Flight, start: Int, end: Int) -> Bool {
+  every minute in start..end { flight.samples[minute].mode == :steady }
 }
 
 pub spec fn has_no_gap(plan: Plan, flight: Flight, now: Int, limit: Int) -> Bool {
@@ -156,17 +158,41 @@ fn cost(plan: Plan, start: Int, aim: Int) -> Int {
 }
 
 pub fn spoiled_by(plan: Plan, start: Int) -> List<Observation> {
+  claim result == plan.mission.observations.filter(
+    it => start < it.span.end and it.span.start < start + firing_minutes
+  )
+
   plan.mission.observations.filter(it => it.span.overlaps(firing_span(start)))
 }
 
 // The indexes of the protected observations that stand in the way of a firing before the limit.
 pub fn blockers(plan: Plan, flight: Flight, now: Int, limit: Int) -> List<Int> {
+  require now >= 0
+  claim every index, it in plan.mission.observations {
+    result.has(index)
+      == (it.is_protected and any start in now..limit {
+        is_steady(flight, start, limit)
+          and start < it.span.end
+          and it.span.start < start + firing_minutes
+      })
+  }
+
   earliest = max(now, steady_since(flight, limit))
   if earliest >= limit { return [] }
   reach = Span { start: earliest, end: firing_span(limit - 1).end }
 
+  // If any firing in that reach overlaps an observation, this one does.
+  prove every it in plan.mission.observations {
+    is_steady(flight, it.span.start.clamp(earliest, limit - 1), limit)
+  }
+
   var found = List<Int>()
   for index, observation in plan.mission.observations {
+    invariant every i in found { i < index }
+    invariant every i, it in plan.mission.observations[..index] {
+      found.has(i) == (it.is_protected and it.span.start < reach.end and reach.start < it.span.end)
+    }
+
     if observation.is_protected and observation.span.overlaps(reach) { found.push(index) }
   }
 

@@ -1,7 +1,7 @@
 // Flies a plan from the start of the shift to its end. The console's projection and what then
 // happens are both read from this one flight, so they can't disagree.
 import ./craft { Craft }
-import ./plan { Plan, differs_only_in_firings, differs_only_in_protection, firing_minutes }
+import ./plan { Failure, Plan, differs_only_in_firings, differs_only_in_protection, firing_minutes }
 import ./thrusters { Burn, Grams, burn_minutes, warm_up }
 import ./timing { Span, shift_minutes }
 import ./vector { Vector }
@@ -133,8 +133,11 @@ pub proof fn ignores_protection(a: Plan, b: Plan, index: Int, is_protected: Bool
 }
 
 pub spec fn decide_alike(a: Plan, b: Plan, minute: Int) -> Bool {
-  a.firings.has(minute) == b.firings.has(minute)
-    and a.failed_wheel(minute) == b.failed_wheel(minute)
+  a.firings.has(minute) == b.firings.has(minute) and failure_by(a, minute) == failure_by(b, minute)
+}
+
+spec fn failure_by(plan: Plan, minute: Int) -> Failure? {
+  if plan.failure is some(failure) and failure.minute <= minute { plan.failure } else { none }
 }
 
 spec fn follows(plan: Plan, flight: Flight) -> Bool {
@@ -162,7 +165,7 @@ spec fn is_conserved(before: Sample, after: Sample, sunlight: Vector) -> Bool {
 spec fn makes_its_turn(plan: Plan, before: Craft, after: Craft, minute: Int) -> Bool {
   after.heading == plan.mission.heading_at(minute + 1)
     and after.holds_just_its_turn(plan.mission.turn_rate_at(minute + 1))
-    and if plan.failure is some(failure) and failure.minute <= minute {
+    and if failure_by(plan, minute) is some(failure) {
       after.has_run_down(failure.wheel, before)
     } else {
       true
@@ -288,6 +291,19 @@ pub fn Flight.next_limit(self, now: Int) -> Int? {
 pub data Unloading { span: Span, is_safe_mode: Bool, peak_rpm: Int, fuel: Grams, nudge: Int }
 
 pub fn Flight.unloadings(self) -> List<Unloading> {
+  // Each firing and each safe mode that begins in the shift is listed, and nothing else is.
+  claim every minute in 0..shift_minutes {
+    if @samples[minute].mode is :firing(since) | :safe(since) and since == minute {
+      any it in result { it.span.start == minute }
+    }
+  }
+
+  claim every it in result {
+    0 <= it.span.start < shift_minutes
+      and @samples[it.span.start].mode
+        == if it.is_safe_mode { Mode.safe(it.span.start) } else { Mode.firing(it.span.start) }
+  }
+
   var found = List<Unloading>()
   for minute in 0..shift_minutes {
     match @samples[minute].mode {

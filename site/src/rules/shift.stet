@@ -5,7 +5,7 @@ import ./mission { Mission }
 import ./plan { Failure, Plan, differs_only_in_firings, differs_only_in_protection, firing_minutes }
 import ./science { Tally, outcome }
 import ./timing { shift_minutes }
-import ./wheels { Wheel }
+import ./wheels { Wheel, limit_rpm }
 
 // `moved_to` is where the trainee has put the proposal, if it's been moved.
 pub type Shift {
@@ -156,12 +156,25 @@ pub fn Shift.accept(edit self) {
   claim if old @proposal() is some(start) { @flight == fly_with_firing(old @plan, start) }
 
   start = @proposal() else return
+  prove @flight.samples[start].mode == :steady
+    and @flight.samples[start].craft.speeds.peak() < limit_rpm
   _ = @add_firing(start)
   proof flight.keeps_the_past(@plan, old @plan, start)
+  prove @plan.firings.has(start) and @flight.samples[start].mode is not :safe(_)
 }
 
 // Passes over the proposal's whole gap, which lasts until the next protected observation.
 pub fn Shift.skip(edit self) {
+  claim if old @proposal() is some(skipped) and old @advice() is :fire(limit, _) {
+    every start in @now..limit {
+      if is_gap(@plan, @flight, @now, limit, start) {
+        (start >= @skipped_until) == any it in @plan.mission.observations {
+          it.is_protected and skipped < it.span.start <= start
+        }
+      }
+    }
+  }
+
   claim if old @proposal() is some(skipped) { (@proposal() else shift_minutes) > skipped }
   claim @plan == old @plan and @now == old @now
 
@@ -199,6 +212,10 @@ pub fn Shift.move_proposal(edit self, start: Int) {
 
 // The minutes at which a new firing could start, or to which the one at `moving` could go.
 pub fn Shift.firing_choices(self, moving: Int? = none) -> List<Int> {
+  claim every start: Int {
+    result.has(start) == (start >= @now and @plan.has_room(start, moving: moving))
+  }
+
   var starts = List<Int>()
   for start in @now..shift_minutes {
     if @plan.has_room(start, moving: moving) { starts.push(start) }
