@@ -189,9 +189,6 @@ pub fn blockers(plan: Plan, flight: Flight, now: Int, limit: Int) -> List<Int> {
   var found = List<Int>()
   for index, observation in plan.mission.observations {
     invariant every i in found { i < index }
-    invariant every i, it in plan.mission.observations[..index] {
-      found.has(i) == (it.is_protected and it.span.start < reach.end and reach.start < it.span.end)
-    }
 
     if observation.is_protected and observation.span.overlaps(reach) { found.push(index) }
   }

@@ -47,7 +47,6 @@ proof fn fly_alike(a: Plan, b: Plan, one: Flight, other: Flight, now: Int) {
     start_alike(a, b)
   } else {
     fly_alike(a, b, one, other, now - 1)
-    prove one.samples[now - 1] == other.samples[now - 1]
     step_alike(a, b, one.samples[now - 1], now - 1)
   }
 }

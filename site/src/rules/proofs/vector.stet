@@ -37,16 +37,10 @@ proof fn rounding_is_small(x: Int, y: Int, cosine: Int, sine: Int, along: Int, a
   product_within(lost_across, scale, sine, scale)
   product_within(along, 12_000, cosine, scale)
   product_within(across, 12_000, sine, scale)
-  factor_within(x, 25_000, norm, scale * scale - 2 * scale)
   product_within(x, 25_000, norm - scale * scale, 2 * scale)
 }
 
 proof fn product_within(a: Int, most_a: Int, b: Int, most_b: Int) {
   require -most_a <= a <= most_a and -most_b <= b <= most_b
   claim -most_a * most_b <= a * b <= most_a * most_b
-}
-
-proof fn factor_within(a: Int, most_a: Int, b: Int, least_b: Int) {
-  require 0 < least_b <= b and -most_a * least_b <= a * b <= most_a * least_b
-  claim -most_a <= a <= most_a
 }
