@@ -35,6 +35,13 @@ pub fn Shift.advice(self) -> Advice {
     (result == :no_gap(limit)) == has_no_gap(@plan, @flight, @now, limit)
   }
 
+  // It only stops proposing once every gap has been skipped or has gone by.
+  claim if result.limit() is some(limit) {
+    (result is :fire(_, _)) == any start in max(@now, @skipped_until)..limit {
+      is_gap(@plan, @flight, @now, limit, start)
+    }
+  }
+
   advice.advise(@plan, @flight, @now, @skipped_until)
 }
 
@@ -50,6 +57,7 @@ pub fn Shift.tally(self) -> Tally {
 // When the proposed firing starts, wherever the trainee has moved it.
 pub fn Shift.proposal(self) -> Int? {
   claim (result is not none) == (@advice() is :fire(_, _))
+  claim if @moved_to is none and @advice() is :fire(_, advised) { result == advised }
   claim if result is some(start) {
     start >= @now and every it in @plan.mission.observations {
       not it.is_protected or start + firing_minutes <= it.span.start or it.span.end <= start
