@@ -24,16 +24,41 @@ It's written in Stet, whose pages are experimental. It has only been tried in Ch
 - Below the timeline are your pictures, and your fuel against always accepting, never firing and
   your earlier tries. The console is cautious, and each mission has a plan that beats it.
 
+## What accepting a proposal promises
+
+Until you change the plan again, it's proved that:
+
+- The firing is flown at the time shown, for all of its ten minutes, and its burn empties the wheels
+  of all but the last minute's sunlight.
+- Nothing before it changes, and no safe mode begins from now through its last minute.
+- What's flown is exactly the preview, from which the fuel, the nudge and the next limit were read.
+
+It doesn't promise that the wheels stay under 6,000 rpm, or that the limit is put off. The proposal
+says which of these it is, and it's proved that what it says is true of the preview:
+
+| The console says | It means |
+|-|-|
+| This heads it off | No wheel is at 6,000 rpm in any minute of the firing, or from then through the limit's minute. |
+| This heads off safe mode, but wheel B touches its limit at 01:43 | A wheel is at 6,000 rpm in that minute, but no safe mode begins by the limit's minute. A late firing can do this. |
+| This is too early to head it off | Safe mode still begins by the limit's minute. A proposal that's moved onto nearly empty wheels can do this. |
+
+Choosing the words and the wheel's name is only tested. So is that the console's own proposals,
+accepted in turn, are never too early, which is tried in each mission with each wheel failing at
+several times.
+
 ## The rules, and how each is checked
 
-The proofs are about site/src/rules, and about calls that return. What the page draws from those
-rules is only tested.
+The proofs are about site/src/rules, and hold for any mission and plan. They cover calls that
+return: overflow, indexes and a few preconditions are checked as the page runs. Which rule each
+control calls, and what the page draws from the answer, are only tested.
 
 **Turning only redistributes momentum among the wheels and the body.** It's proved that a turn
 leaves the total unchanged, that the wheels and the body always add up to it exactly, and that only
-sunlight changes it outside a firing or safe mode. The body holds whatever the wheels don't. That
-it holds no more than its turn needs, unless a wheel is at its limit, is proved for the axis that
-the craft turns about. For the other two it's only tested, as are the sines and cosines.
+sunlight changes it outside a five-minute burn. The body holds whatever the wheels don't, so it's
+also proved that in every minute of a flight it holds just what its turn needs, along all three
+axes, unless a wheel is at its limit. Rounding can leave it 3 units more or less along each axis of
+the orbit's plane and 5 along the third, where a wheel holds one unit for each rpm. The wheels'
+geometry, that each sine and cosine is for the right angle, and the shape of a turn are only tested.
 
 **A proposed firing never overlaps a protected observation.** That's proved wherever the proposal
 is moved, and for accepted firings and your own as well. It's also proved that no protected picture
@@ -41,17 +66,36 @@ is ever lost to a firing. Safe mode can still lose one.
 
 **When no gap comes before a wheel's limit, the console says so.** It's proved that a wheel at its
 limit brings on safe mode unless the craft is already unloading, that the advice is about the first
-such limit, and that it's "no gap" exactly when there's none. A gap is a start, from now until the
-minute before the limit and after any earlier unloading, at which a whole firing fits in the shift
-clear of protected observations and other firings. Which gap the console prefers, and that
-accepting it puts off the limit, are only tested.
+such limit, and that it's "no gap", and the alarm is on, exactly when there's none. A gap is a
+start, from now until the minute before the limit and after any earlier unloading, at which a whole
+firing fits in the shift clear of protected observations and other firings. It's also proved that
+the observations offered for unprotecting are just the protected ones that a firing in that time
+would overlap, and that the console picks the gap that it reckons cheapest. How it reckons that is
+only tested.
 
 **Each observation is counted once, as kept or lost.** It's proved that the kept, the lost and
 those to come add up to the whole schedule, that none is still to come at the end, and that a
-picture is kept exactly when no firing or safe mode touches any minute of it.
+picture is kept exactly when no firing or safe mode touches any minute of it. The running totals
+and the final score are proved to be those counts.
 
-Also only tested: the wheels' speeds against a plain floating-point model, the fuel and the nudges,
-that nothing you do rewrites the past, the comparison, and the controls.
+**The plan is what's flown.** It's proved that each planned firing is flown for its whole ten
+minutes unless it's due to start in safe mode, and that no other is. Safe mode begins only at a
+limit, and lasts 45 minutes or to the end of the shift. Each burn costs at least its warm-up and
+leaves only its last minute's sunlight, no fuel goes at any other time, and a failed wheel only runs
+down. The exact fuel and the nudges are only tested.
+
+**The clock waits for you.** It's proved that the clock never passes a proposal that's due, that a
+proposal stays put as the clock runs toward it, and that a skip passes over just the gaps before the
+next protected observation. The clock also stops in the minute that an alarm comes on, and it stops
+early for nothing else but the end of the shift. That **Run** then stays paused is only tested.
+
+**A change does what was asked, and no more.** It's proved that adding, moving or canceling a firing
+leaves the other firings, every protection and the failed wheel alone, and likewise for protecting
+an observation or failing a wheel. It's proved just when each is refused, that a refusal changes
+nothing, and that no change rewrites a minute that has been flown.
+
+Also only tested: the wheels' speeds against a plain floating-point model, the comparison with other
+plans, the logbook, and keeping a shift while another mission is open.
 
 ## What was decided where the brief is silent
 
@@ -60,8 +104,11 @@ that nothing you do rewrites the past, the comparison, and the controls.
   something. A nudge is reported and drawn, but doesn't move the schedule.
 - A firing lasts 10 minutes and empties the wheels. It costs 15 g, and more for the momentum that
   it removes, depending on how the craft is facing.
-- At 6,000 rpm the craft goes into safe mode: it unloads by itself at twice the fuel, does no
-  science for 45 minutes, and calls off any firing that's due to start meanwhile.
+- At 6,000 rpm the craft goes into safe mode, unless it's already firing or in safe mode. It unloads
+  by itself at twice the fuel, does no science for 45 minutes, and calls off any firing that's due
+  to start meanwhile.
+- A gap counts even if a firing there is too early to help. The proposal then says so, and you can
+  still accept it.
 - Only one wheel can fail, since two can't point the craft.
 - The last five different results for each mission are kept in the browser. A shift in progress
   survives a change of mission, but not a reload.
@@ -69,8 +116,8 @@ that nothing you do rewrites the past, the comparison, and the controls.
 ## The code
 
 site/src/rules has the simulation and its claims, with no vars or views. Start at craft.stet, and
-go on to plan, flight, advice and shift. session.stet and results.stet hold the page's state, and
-site/src/views draws it.
+go on to plan, flight, advice and shift. The longer lemmas are in site/src/rules/proofs.
+session.stet and results.stet hold the page's state, and site/src/views draws it.
 
 The page uses Stet's look, data_table, icons, tabs, dialog, toasts, tooltips and shortcuts. These
 parts might have fitted, and were left:
