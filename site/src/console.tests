@@ -12,7 +12,9 @@ test "the console proposes a firing, and says what it would cost" {
 
 test "a proposal says when a wheel will touch its limit all the same, and no safe mode follows" {
   tab = open_console()
-  run_until(tab, "01:30")
+  for key in ["shift+left", "left", "left"] { tab.press_in("Proposed firing time", key) }
+  tab.click("Next decision")
+  expect text_of(tab, ".time") == "01:30"
   tab.click("Fail wheel C")
   expect text_of(tab, ".headline") == "01:41–01:51"
   expect text_of(tab, ".reason")
@@ -28,8 +30,12 @@ test "a proposal says when a wheel will touch its limit all the same, and no saf
 // The shadow begins at 01:14, so the wheels are still empty when that firing ends.
 test "a proposal that's moved onto empty wheels doesn't say that it heads off the limit" {
   tab = open_console()
-  run_until(tab, "01:14")
-  tab.click("Add a firing")
+  for key in ["shift+left", "shift+left", "shift+left", "right", "right"] {
+    tab.press_in("Proposed firing time", key)
+  }
+
+  tab.click("Accept")
+  expect text_of(tab, ".accepted") == "01:14"
   expect text_of(tab, ".reason").ends_with("at 06:01. This heads it off.")
   tab.press_in("Proposed firing time", "home")
   expect text_of(tab, ".headline") == "01:24–01:34"
