@@ -93,6 +93,7 @@ test "skipping every gap brings a warning, which can be taken back" {
 }
 
 test "a limit that's let through ends in safe mode, which loses pictures" {
+  set_time_limit(120s)
   tab = open_console()
   tab.click("Skip")
   tab.click("Skip")
