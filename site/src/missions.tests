@@ -51,6 +51,19 @@ test "unprotecting one of the observations in the way brings a proposal over it"
   expect text_of(tab, ".spoils") == "Rising plume"
 }
 
+test "a gap that's opened after a skip is proposed, and isn't said to have been skipped" {
+  tab = open_console()
+  tab.click("Landing sites")
+  for _ in 0..3 {
+    while tab.is_visible("Skip") { tab.click("Skip") }
+    tab.click("Next decision")
+  }
+
+  expect text_of(tab, ".time") == "04:55" and text_of(tab, ".headline") == "No gap before the limit"
+  tab.click("Unprotect Nobile")
+  expect text_of(tab, ".headline") == "04:55–05:05" and tab.is_visible("Holding for your answer")
+}
+
 test "each mission keeps its shift while another is open" {
   tab = open_console()
   tab.click("Next decision")

@@ -41,6 +41,16 @@ test "skipping goes on to the next gap, and then says that all were skipped" {
   expect shift.proposal() == 48
 }
 
+test "skipping an earlier gap again doesn't bring back a later one that was skipped" {
+  protected = [look(10, 40, is_protected: true), look(50, 58, is_protected: true)]
+  var shift = Shift(steady_climb(protected))
+  expect shift.proposal() == 40
+  shift.skip()
+  shift.move_proposal(0)
+  shift.skip()
+  expect shift.proposal() == 58
+}
+
 test "a skip says nothing about the limit after this one" {
   var shift = Shift(steady_climb([look(600, 620, is_protected: true)]))
   shift.skip()
