@@ -183,6 +183,16 @@ pub fn Shift.skip(edit self) {
     }
   }
 
+  // A start that wasn't on offer isn't skipped, so it's proposed if room is made for it later. One
+  // that was skipped already stays that way.
+  claim every start in @now..shift_minutes {
+    if @has_skipped(start) != old @has_skipped(start) {
+      @has_skipped(start)
+        and @flight.next_limit(@now) is some(limit)
+        and is_gap(@plan, @flight, @now, limit, start)
+    }
+  }
+
   claim if old @proposal() is some(skipped) { (@proposal() else shift_minutes) > skipped }
   claim @plan == old @plan and @now == old @now
 
@@ -192,6 +202,8 @@ pub fn Shift.skip(edit self) {
   @skipped_until = min(later.map(it => it.span.start).min() else limit, limit)
   @moved_to = none
 }
+
+spec fn Shift.has_skipped(self, start: Int) -> Bool { start < @skipped_until }
 
 pub fn Shift.unskip(edit self) {
   claim @advice() is not :all_skipped(_)
