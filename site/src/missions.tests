@@ -61,7 +61,11 @@ test "a gap that's opened after a skip is proposed, and isn't said to have been 
 
   expect text_of(tab, ".time") == "04:55" and text_of(tab, ".headline") == "No gap before the limit"
   tab.click("Unprotect Nobile")
-  expect text_of(tab, ".headline") == "04:55–05:05" and tab.is_visible("Holding for your answer")
+
+  // It waits for Descartes to end.
+  expect text_of(tab, ".headline") == "04:58–05:08"
+  tab.click("Next decision")
+  expect text_of(tab, ".time") == "04:58" and tab.is_visible("Holding for your answer")
 }
 
 test "each mission keeps its shift while another is open" {

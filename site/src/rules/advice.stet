@@ -37,7 +37,8 @@ spec fn is_preferred(plan: Plan, aim: Int, start: Int, other: Int) -> Bool {
     or (cost(plan, start, aim) == cost(plan, other, aim) and start <= other)
 }
 
-pub fn advise(plan: Plan, flight: Flight, now: Int, skipped_until: Int) -> Advice {
+// `skipped` has the starts that the trainee has turned down.
+pub fn advise(plan: Plan, flight: Flight, now: Int, skipped: Set<Int>) -> Advice {
   require now >= 0
 
   // The console is only quiet when no limit is coming, and it speaks of the first that is.
@@ -45,18 +46,18 @@ pub fn advise(plan: Plan, flight: Flight, now: Int, skipped_until: Int) -> Advic
 
   claim match result {
     :clear => true
-    :fire(limit, start) => is_gap(plan, flight, now, limit, start) and start >= skipped_until
+    :fire(limit, start) => is_gap(plan, flight, now, limit, start) and not skipped.has(start)
     :all_skipped(limit) => (any start in now..limit { is_gap(plan, flight, now, limit, start) })
       and every start in now..limit {
-        start < skipped_until or not is_gap(plan, flight, now, limit, start)
+        skipped.has(start) or not is_gap(plan, flight, now, limit, start)
       }
     :no_gap(limit) => has_no_gap(plan, flight, now, limit)
   }
 
   // Of the gaps that haven't been skipped, it picks the cheapest, and the earliest of those.
   claim if result is :fire(limit, start) {
-    every other in max(now, skipped_until)..limit {
-      if is_gap(plan, flight, now, limit, other) {
+    every other in now..limit {
+      if is_gap(plan, flight, now, limit, other) and not skipped.has(other) {
         is_preferred(plan, caution_minute(flight, limit), start, other)
       }
     }
@@ -67,7 +68,7 @@ pub fn advise(plan: Plan, flight: Flight, now: Int, skipped_until: Int) -> Advic
   if starts.is_empty() { return :no_gap(limit) }
 
   aim = caution_minute(flight, limit)
-  best = starts.filter(start => start >= skipped_until).min_by(start => cost(plan, start, aim))
+  best = starts.filter(start => not skipped.has(start)).min_by(start => cost(plan, start, aim))
   :fire(limit, best else return :all_skipped(limit))
 }
 

@@ -6,7 +6,7 @@ import ./vector { Vector }
 // In these missions the wheels pass the caution speed at minute 48, and reach their limit at 60.
 fn advice_for(observations: [Observation], now: Int = 0, skipped_until: Int = 0) -> Advice {
   plan = Plan(steady_climb(observations))
-  advise(plan, fly(plan), now, skipped_until)
+  advise(plan, fly(plan), now, Set.of(List.filled_by(skipped_until, start => start)))
 }
 
 test "with nothing in the way, the firing comes at the caution speed" {
@@ -16,7 +16,7 @@ test "with nothing in the way, the firing comes at the caution speed" {
 
 test "with no limit coming, nothing is proposed" {
   plan = Plan(Mission { ..steady_climb([]), sunlight: Vector { z: 10 } })
-  expect advise(plan, fly(plan), 0, 0) == :clear
+  expect advise(plan, fly(plan), 0, Set()) == :clear
 }
 
 test "the firing moves clear of a protected observation" {
@@ -47,6 +47,6 @@ test "a gap that has gone by is no gap, and one that was skipped is said to be s
 test "no firing is proposed before one that already empties the wheels" {
   plan = plan_with(steady_climb([look(10, 22), look(40, 200, is_protected: true)]), [30])
   flight = fly(plan)
-  expect advise(plan, flight, 0, 0) == :no_gap(126)
+  expect advise(plan, flight, 0, Set()) == :no_gap(126)
   expect blockers(plan, flight, 0, 126) == [1]
 }

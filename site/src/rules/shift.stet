@@ -7,12 +7,13 @@ import ./science { Tally, outcome }
 import ./timing { shift_minutes }
 import ./wheels { Wheel, limit_rpm }
 
-// `moved_to` is where the trainee has put the proposal, if it's been moved.
+// `skipped` has the starts that the trainee has turned down, and `moved_to` is where they've put
+// the proposal, if it's been moved.
 pub type Shift {
   pub readonly plan: Plan,
   pub readonly flight: Flight,
   pub readonly now: Int = 0,
-  skipped_until: Int = 0,
+  skipped: Set<Int> = Set(),
   moved_to: Int? = none,
 }
   claim 0 <= @now <= shift_minutes
@@ -35,14 +36,30 @@ pub fn Shift.advice(self) -> Advice {
     (result == :no_gap(limit)) == has_no_gap(@plan, @flight, @now, limit)
   }
 
-  // It only stops proposing once every gap has been skipped or has gone by.
+  // The proposal is where the trainee put it, while that's a gap. Otherwise it's the console's.
+  claim if @moved_to is some(moved)
+      and result.limit() is some(limit)
+      and is_gap(@plan, @flight, @now, limit, moved) {
+    result == :fire(limit, moved)
+  } else {
+    result == advice.advise(@plan, @flight, @now, @skipped)
+  }
+
+  // It only stops proposing once every gap has been skipped or has gone by. The trainee can move
+  // the proposal back into one that they skipped.
   claim if result.limit() is some(limit) {
-    (result is :fire(_, _)) == any start in max(@now, @skipped_until)..limit {
-      is_gap(@plan, @flight, @now, limit, start)
+    (result is :fire(_, _)) == any start in @now..limit {
+      is_gap(@plan, @flight, @now, limit, start) and (not @skipped.has(start) or @moved_to == start)
     }
   }
 
-  advice.advise(@plan, @flight, @now, @skipped_until)
+  advised = advice.advise(@plan, @flight, @now, @skipped)
+  :fire(limit, _) | :all_skipped(limit) = advised else return advised
+  if @moved_to is some(moved) and advice.gaps(@plan, @flight, @now, limit).has(moved) {
+    :fire(limit, moved)
+  } else {
+    advised
+  }
 }
 
 pub fn Shift.tally(self) -> Tally {
@@ -57,7 +74,7 @@ pub fn Shift.tally(self) -> Tally {
 // When the proposed firing starts, wherever the trainee has moved it.
 pub fn Shift.proposal(self) -> Int? {
   claim (result is not none) == (@advice() is :fire(_, _))
-  claim if @moved_to is none and @advice() is :fire(_, advised) { result == advised }
+  claim if @advice() is :fire(_, advised) { result == advised }
   claim if result is some(start) {
     start >= @now and every it in @plan.mission.observations {
       not it.is_protected or start + firing_minutes <= it.span.start or it.span.end <= start
@@ -68,12 +85,7 @@ pub fn Shift.proposal(self) -> Int? {
     @flight.next_limit(@now) is some(limit) and is_gap(@plan, @flight, @now, limit, start)
   }
 
-  :fire(limit, start) = @advice() else return none
-  if @moved_to is some(moved) and advice.gaps(@plan, @flight, @now, limit).has(moved) {
-    moved
-  } else {
-    start
-  }
+  if @advice() is :fire(_, start) { start } else { none }
 }
 
 // The clock can't pass a proposal that hasn't been answered.
@@ -173,11 +185,11 @@ pub fn Shift.accept(edit self) {
 
 // Passes over the proposal's whole gap, which lasts until the next protected observation.
 pub fn Shift.skip(edit self) {
-  claim if old @proposal() is some(skipped) and old @advice() is :fire(limit, _) {
+  claim if old @proposal() is some(proposed) and old @advice() is :fire(limit, _) {
     every start in @now..limit {
-      if is_gap(@plan, @flight, @now, limit, start) {
-        (start >= @skipped_until) == any it in @plan.mission.observations {
-          it.is_protected and skipped < it.span.start <= start
+      if is_gap(@plan, @flight, @now, limit, start) and not old @skipped.has(start) {
+        (not @skipped.has(start)) == any it in @plan.mission.observations {
+          it.is_protected and proposed < it.span.start <= start
         }
       }
     }
@@ -186,34 +198,37 @@ pub fn Shift.skip(edit self) {
   // A start that wasn't on offer isn't skipped, so it's proposed if room is made for it later. One
   // that was skipped already stays that way.
   claim every start in @now..shift_minutes {
-    if @has_skipped(start) != old @has_skipped(start) {
-      @has_skipped(start)
+    if @skipped.has(start) != old @skipped.has(start) {
+      @skipped.has(start)
         and @flight.next_limit(@now) is some(limit)
         and is_gap(@plan, @flight, @now, limit, start)
     }
   }
 
-  claim if old @proposal() is some(skipped) { (@proposal() else shift_minutes) > skipped }
+  claim if old @proposal() is some(proposed) { (@proposal() else shift_minutes) > proposed }
   claim @plan == old @plan and @now == old @now
 
-  start = @proposal() else return
-  limit = @advice().limit() else return
-  later = @plan.mission.observations.filter(it => it.is_protected and it.span.start > start)
-  @skipped_until = min(later.map(it => it.span.start).min() else limit, limit)
+  proposed = @proposal() else return
+  later = @plan.mission.observations.filter(it => it.is_protected and it.span.start > proposed)
+  end = later.map(it => it.span.start).min() else shift_minutes
+  @skipped.extend(@proposal_choices().filter(start => start < end))
   @moved_to = none
 }
-
-spec fn Shift.has_skipped(self, start: Int) -> Bool { start < @skipped_until }
 
 pub fn Shift.unskip(edit self) {
   claim @advice() is not :all_skipped(_)
   claim @plan == old @plan and @now == old @now
 
-  @skipped_until = 0
+  @skipped.clear()
 }
 
 // The minutes to which the proposal can be moved.
 pub fn Shift.proposal_choices(self) -> List<Int> {
+  claim every start: Int {
+    result.has(start)
+      == (@advice() is :fire(limit, _) and is_gap(@plan, @flight, @now, limit, start))
+  }
+
   :fire(limit, _) = @advice() else return []
   advice.gaps(@plan, @flight, @now, limit)
 }
@@ -323,7 +338,7 @@ fn Shift.replan(edit self, take plan: Plan) {
   proved require plan.mission == @plan.mission
   proved require every minute in 0..@now { decide_alike(plan, @plan, minute) }
   claim @plan == old plan and @keeps_past_of(old self)
-  claim @skipped_until == 0 and @moved_to is none
+  claim @skipped.is_empty() and @moved_to is none
 
   self = Shift { plan, flight: fly(plan), now: @now }
   proof flight.keeps_the_past(@plan, old @plan, @now)

@@ -51,6 +51,15 @@ test "skipping an earlier gap again doesn't bring back a later one that was skip
   expect shift.proposal() == 58
 }
 
+test "a proposal that's moved back into a skipped gap still holds the clock" {
+  var shift = Shift(steady_climb([look(0, 30, is_protected: true)]))
+  shift.skip()
+  expect shift.set_protected(0, false)
+  shift.move_proposal(50)
+  shift.run(100)
+  expect shift.now == 50 and shift.is_holding()
+}
+
 test "a skip says nothing about the limit after this one" {
   var shift = Shift(steady_climb([look(600, 620, is_protected: true)]))
   shift.skip()
