@@ -88,6 +88,22 @@ test "moving or canceling a later firing leaves the earlier one, the protection 
   expect tab.count(css(".keep-out")) == 9 and text_of(tab, ".failure") == "A failed"
 }
 
+test "adding, moving or canceling a later firing leaves the answer to this proposal alone" {
+  tab = open_console()
+  tab.click("Accept")
+  tab.click("Accept")
+  tab.click("Cancel the firing at 01:42")
+  tab.click("Earlier")
+  tab.press_in("Time of firing 1", "right")
+  expect text_of(tab, ".accepted") == "04:59" and text_of(tab, ".headline") == "01:37–01:47"
+  tab.click("Skip")
+  tab.click("Cancel the firing at 04:59")
+  expect text_of(tab, ".headline") == "02:28–02:38"
+  grab_at(tab, 205.2)
+  tab.pointer_up()
+  expect text_of(tab, ".accepted") == "03:20" and text_of(tab, ".headline") == "02:28–02:38"
+}
+
 test "a firing that has begun can't be moved or canceled" {
   tab = open_console()
   tab.click("Add a firing")
