@@ -22,7 +22,7 @@ pub type Shift {
   claim fly(@plan) returns _ and @flight == fly(@plan)
 
 pub fn Shift.new(mission: Mission) -> Shift {
-  claim result.plan == Plan(mission) and result.now == 0
+  claim result.plan == Plan(mission) and result.now == 0 and not result.has_answers()
 
   plan = Plan(mission)
   Shift { plan, flight: fly(plan) }
@@ -240,7 +240,7 @@ pub fn Shift.move_proposal(edit self, start: Int) {
     self == old self
   }
 
-  claim @plan == old @plan and @now == old @now
+  claim @plan == old @plan and @now == old @now and @skipped == old @skipped
 
   if @proposal_choices().has(start) { @moved_to = start }
 }
@@ -263,6 +263,7 @@ pub fn Shift.add_firing(edit self, start: Int) -> Bool {
   claim result == (start >= old @now and old @plan.has_room(start))
   claim if result { @plan.firings == old @plan.firings + [start] } else { self == old self }
   claim differs_only_in_firings(@plan, old @plan) and @keeps_past_of(old self)
+  claim @keeps_answers_of(old self)
 
   var plan = @plan
   if not plan.add(start, @now) { return false }
@@ -282,6 +283,7 @@ pub fn Shift.move_firing(edit self, index: Int, start: Int) {
   }
 
   claim differs_only_in_firings(@plan, old @plan) and @keeps_past_of(old self)
+  claim @keeps_answers_of(old self)
 
   var plan = @plan
   if plan.move(index, start, @now) { @replan(plan) }
@@ -295,6 +297,7 @@ pub fn Shift.cancel_firing(edit self, index: Int) {
   }
 
   claim differs_only_in_firings(@plan, old @plan) and @keeps_past_of(old self)
+  claim @keeps_answers_of(old self)
 
   var plan = @plan
   if plan.cancel(index, @now) { @replan(plan) }
@@ -308,7 +311,7 @@ pub fn Shift.fail_wheel(edit self, wheel: Wheel) {
   }
 
   claim @plan.mission == old @plan.mission and @plan.firings == old @plan.firings
-  claim @keeps_past_of(old self)
+  claim @keeps_past_of(old self) and @keeps_answers_of(old self)
 
   var plan = @plan
   if not @is_over() and plan.fail_wheel(wheel, @now) { @replan(plan) }
@@ -324,6 +327,8 @@ pub fn Shift.set_protected(edit self, index: Int, is_protected: Bool) -> Bool {
   } else {
     self == old self
   }
+
+  claim @keeps_answers_of(old self)
 
   var plan = @plan
   if not plan.set_protected(index, is_protected, @now) { return false }
@@ -348,3 +353,14 @@ fn Shift.replan(edit self, take plan: Plan) {
 spec fn Shift.keeps_past_of(self, earlier: Shift) -> Bool {
   @now == earlier.now and have_same_past(@flight, earlier.flight, @now)
 }
+
+// What the trainee skipped or moved stands for as long as the limit does, and no longer.
+spec fn Shift.keeps_answers_of(self, earlier: Shift) -> Bool {
+  if @flight.next_limit(@now) == earlier.flight.next_limit(earlier.now) {
+    @skipped == earlier.skipped and @moved_to == earlier.moved_to
+  } else {
+    not @has_answers()
+  }
+}
+
+spec fn Shift.has_answers(self) -> Bool { not @skipped.is_empty() or @moved_to is not none }
