@@ -338,14 +338,18 @@ pub fn Shift.set_protected(edit self, index: Int, is_protected: Bool) -> Bool {
   true
 }
 
-// A new plan brings a new limit, about which nothing has been skipped or moved yet.
 fn Shift.replan(edit self, take plan: Plan) {
   proved require plan.mission == @plan.mission
   proved require every minute in 0..@now { decide_alike(plan, @plan, minute) }
-  claim @plan == old plan and @keeps_past_of(old self)
-  claim @skipped.is_empty() and @moved_to is none
+  claim @plan == old plan and @keeps_past_of(old self) and @keeps_answers_of(old self)
 
-  self = Shift { plan, flight: fly(plan), now: @now }
+  replanned = Shift { plan, flight: fly(plan), now: @now }
+  self = if replanned.flight.next_limit(@now) == @flight.next_limit(@now) {
+    Shift { ..replanned, skipped: @skipped, moved_to: @moved_to }
+  } else {
+    replanned
+  }
+
   proof flight.keeps_the_past(@plan, old @plan, @now)
 }
 
