@@ -1,5 +1,5 @@
 import test_tabs { css, wait }
-import ./steps { open_console, text_of }
+import ./steps { open_console, run_until, text_of }
 
 with test_tabs
 
@@ -49,6 +49,26 @@ test "unprotecting one of the observations in the way brings a proposal over it"
     == "Impact site | Impact flash | Rising plume | Dust at dawn | Fresh crater"
   tab.click("Unprotect Rising plume")
   expect text_of(tab, ".spoils") == "Rising plume"
+}
+
+// Impact site ends at 03:30, but a firing from 03:27 on would run into Impact flash at 03:36.
+test "an observation isn't offered once unprotecting it would make no room" {
+  tab = open_console()
+  for label in [
+    "The long stare",
+    "Accept",
+    "Accept",
+    "Unprotect Impact site",
+    "Next decision",
+    "Protect Impact site",
+  ] {
+    tab.click(label)
+  }
+
+  expect text_of(tab, ".time") == "03:26" and tab.is_visible("Unprotect Impact site")
+  run_until(tab, "03:27")
+  expect text_of(tab, ".answers button")
+    == "Impact flash | Rising plume | Dust at dawn | Fresh crater"
 }
 
 test "a gap that's opened after a skip is proposed, and isn't said to have been skipped" {
