@@ -178,6 +178,8 @@ pub fn blockers(plan: Plan, flight: Flight, now: Int, limit: Int) -> List<Int> {
       })
   }
 
+  claim every index in result { makes_room(plan, flight, now, limit, [index]) }
+
   earliest = max(now, steady_since(flight, limit))
   if earliest >= limit { return [] }
   reach = Span { start: earliest, end: firing_span(limit - 1).end }
@@ -195,4 +197,19 @@ pub fn blockers(plan: Plan, flight: Flight, now: Int, limit: Int) -> List<Int> {
   }
 
   found
+}
+
+// There would be a gap if the observations at these indexes weren't protected.
+spec fn makes_room(plan: Plan, flight: Flight, now: Int, limit: Int, given_up: [Int]) -> Bool {
+  any start in now..limit {
+    is_steady(flight, start, limit)
+      and start + firing_minutes <= shift_minutes
+      and (every other in plan.firings { (other - start).abs() >= firing_minutes })
+      and every index, it in plan.mission.observations {
+        given_up.has(index)
+          or not it.is_protected
+          or start + firing_minutes <= it.span.start
+          or it.span.end <= start
+      }
+  }
 }
