@@ -71,6 +71,21 @@ test "an observation isn't offered once unprotecting it would make no room" {
     == "Impact flash | Rising plume | Dust at dawn | Fresh crater"
 }
 
+test "two observations are unprotected together when it takes both to make room" {
+  tab = open_console()
+  for label in ["The long stare", "Fail wheel A", "Accept", "Accept", "Unprotect Rising plume"] {
+    tab.click(label)
+  }
+
+  tab.press_in("Proposed firing time", "end")
+  tab.click("Next decision")
+  tab.click("Protect Rising plume")
+  run_until(tab, "05:01")
+  expect text_of(tab, ".answers button") == "Rising plume and Dust at dawn"
+  tab.click("Unprotect Rising plume and Dust at dawn")
+  expect text_of(tab, ".spoils") == "Rising plume, Dust at dawn"
+}
+
 test "a gap that's opened after a skip is proposed, and isn't said to have been skipped" {
   tab = open_console()
   tab.click("Landing sites")

@@ -2,7 +2,7 @@
 import ./flight { Flight }
 import ./mission { Observation }
 import ./plan { Plan, firing_minutes, firing_span }
-import ./timing { Span, shift_minutes }
+import ./timing { shift_minutes }
 import ./wheels { limit_rpm }
 
 // The console aims to fire as the fastest wheel passes this speed.
@@ -166,34 +166,52 @@ pub fn spoiled_by(plan: Plan, start: Int) -> List<Observation> {
   plan.mission.observations.filter(it => it.span.overlaps(firing_span(start)))
 }
 
-// The indexes of the protected observations that stand in the way of a firing before the limit.
-pub fn blockers(plan: Plan, flight: Flight, now: Int, limit: Int) -> List<Int> {
-  require now >= 0
-  claim every index, it in plan.mission.observations {
-    result.has(index)
-      == (it.is_protected and any start in now..limit {
-        is_steady(flight, start, limit)
-          and start < it.span.end
-          and it.span.start < start + firing_minutes
-      })
+// The ways to open a gap before the limit, each of which has the indexes of the observations to
+// unprotect. A way takes more than one only if no single one would do.
+pub fn ways_to_make_room(plan: Plan, flight: Flight, now: Int, limit: Int) -> List<List<Int>> {
+  require now >= 0 and 0 <= limit <= shift_minutes
+  claim every way in result {
+    not way.is_empty() and makes_room(plan, flight, now, limit, way)
   }
 
-  claim every index in result { makes_room(plan, flight, now, limit, [index]) }
+  // Wherever protection is all that's in the way of a firing, that's offered, or something shorter.
+  claim every start in now..limit {
+    needed = blockers(plan, start)
+    if is_steady(flight, start, limit) and plan.is_free(start) and not needed.is_empty() {
+      (result.has(needed) or any way in result { way.size < needed.size })
+        and every way in result { way.size <= needed.size }
+    }
+  }
 
+  var ways = List<List<Int>>()
   earliest = max(now, steady_since(flight, limit))
-  if earliest >= limit { return [] }
-  reach = Span { start: earliest, end: firing_span(limit - 1).end }
+  for start in earliest..limit {
+    invariant every past in earliest..start {
+      ways.has(blockers(plan, past)) or blockers(plan, past).is_empty() or not plan.is_free(past)
+    }
 
-  // If any firing in that reach overlaps an observation, this one does.
-  prove every it in plan.mission.observations {
-    is_steady(flight, it.span.start.clamp(earliest, limit - 1), limit)
+    way = blockers(plan, start)
+    if plan.is_free(start) and not way.is_empty() and not ways.has(way) { ways.push(way) }
+  }
+
+  shortest = ways.min_by(way => way.size) else return []
+  ways.filter(way => way.size == shortest.size)
+}
+
+// The indexes of the protected observations that a firing would overlap.
+fn blockers(plan: Plan, start: Int) -> List<Int> {
+  claim every index, it in plan.mission.observations {
+    result.has(index)
+      == (it.is_protected and start < it.span.end and it.span.start < start + firing_minutes)
   }
 
   var found = List<Int>()
   for index, observation in plan.mission.observations {
     invariant every i in found { i < index }
 
-    if observation.is_protected and observation.span.overlaps(reach) { found.push(index) }
+    if observation.is_protected and observation.span.overlaps(firing_span(start)) {
+      found.push(index)
+    }
   }
 
   found

@@ -48,5 +48,12 @@ test "no firing is proposed before one that already empties the wheels" {
   plan = plan_with(steady_climb([look(10, 22), look(40, 200, is_protected: true)]), [30])
   flight = fly(plan)
   expect advise(plan, flight, 0, Set()) == :no_gap(126)
-  expect blockers(plan, flight, 0, 126) == [1]
+  expect ways_to_make_room(plan, flight, 0, 126) == [[1]]
+}
+
+test "two observations are offered together only when neither would make room alone" {
+  plan = Plan(steady_climb([look(0, 60, is_protected: true), look(62, 90, is_protected: true)]))
+  expect ways_to_make_room(plan, fly(plan), 52, 60) == [[0]]
+  expect ways_to_make_room(plan, fly(plan), 53, 60) == [[0, 1]]
+  expect ways_to_make_room(plan, fly(plan), 60, 60).is_empty()
 }

@@ -54,13 +54,24 @@ pub fn Plan.has_room(self, start: Int, moving: Int? = none) -> Bool {
 
   claim result == (0 <= start and end <= shift_minutes and is_alone and is_allowed)
 
+  @is_free(start, moving: moving)
+    and not @mission.observations.any(
+      it => it.is_protected and it.span.overlaps(firing_span(start))
+    )
+}
+
+// Whether there would be room if nothing were protected.
+pub fn Plan.is_free(self, start: Int, moving: Int? = none) -> Bool {
+  claim result
+    == (0 <= start <= shift_minutes - firing_minutes
+      and every i, other in @firings { moving == i or (other - start).abs() >= firing_minutes })
+
   if not (0 <= start <= shift_minutes - firing_minutes) { return false }
-  span = firing_span(start)
   for i, other in @firings {
-    if moving != i and firing_span(other).overlaps(span) { return false }
+    if moving != i and firing_span(other).overlaps(firing_span(start)) { return false }
   }
 
-  not @mission.observations.any(it => it.is_protected and it.span.overlaps(span))
+  true
 }
 
 // Each change below returns false, and does nothing, if it's refused. None reaches into the past.

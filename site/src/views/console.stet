@@ -1,6 +1,6 @@
 // What the console has to say, above the running totals.
 import icons { Icon }
-import ../rules/advice { blockers }
+import ../rules/advice { ways_to_make_room }
 import ../rules/flight { safe_fuel_factor, safe_minutes }
 import ../rules/plan { firing_span }
 import ../rules/timing { clock_text }
@@ -66,7 +66,7 @@ view AllSkipped(limit: Int) {
 }
 
 view NoGap(limit: Int) {
-  live in_the_way = blockers(session.plan, session.flight, session.now, limit)
+  live ways = ways_to_make_room(session.plan, session.flight, session.now, limit)
   live too_late = session.plan.firings.first_where(start => firing_span(limit).has(start))
 
   <h2 class="eyebrow">"Warning"</h2>
@@ -75,19 +75,19 @@ view NoGap(limit: Int) {
   if @too_late is some(start) and session.now < limit {
     <p>"Your firing at {clock_text(start)} comes too late. Move it earlier, or cancel it."</p>
   }
-  if @in_the_way.is_empty() {
+  if @ways.is_empty() {
     <p class="muted">"There's no time left to fit another firing in."</p>
   } else {
     <p class="muted">"Let it happen, or unprotect one of these to make room."</p>
     <div class="answers">
-      for index in @in_the_way {
-        observation = session.mission.observations.get(index) else continue
+      for way in @ways key way {
+        names = way.filter_map(index => session.mission.observations.get(index)?.name).join(" and ")
         <Answer
           class="small"
-          aria-label="Unprotect {observation.name}"
-          on.answer={_ = session.set_protected(index, false)}
+          aria-label="Unprotect {names}"
+          on.answer={for index in way { _ = session.set_protected(index, false) }}
         >
-          <Icon name={icons.lock_open}/>{observation.name}
+          <Icon name={icons.lock_open}/>{names}
         </Answer>
       }
     </div>
