@@ -43,6 +43,17 @@ test "a proposal that's moved onto empty wheels doesn't say that it heads off th
   expect text_of(tab, ".costs dd").ends_with("06:01")
 }
 
+// The shadow lasts from 03:14 to 03:46, and Impact flash is protected from 03:36.
+test "the console says so when every gap that's left is too early to help" {
+  tab = open_console()
+  for label in ["The long stare", "Protect Impact site", "Accept"] { tab.click(label) }
+  for key in ["end", "shift+left", "left", "left"] { tab.press_in("Proposed firing time", key) }
+  tab.click("Accept")
+  expect text_of(tab, ".accepted") == "01:12 | 03:14" and text_of(tab, ".headline") == "03:26–03:36"
+  expect text_of(tab, ".reason")
+    .ends_with("at 06:51. No gap is late enough to head it off. Unprotect a later observation.")
+}
+
 test "the clock holds at a proposal, and runs on when it's accepted" {
   tab = open_console()
   tab.click("Fast")
