@@ -54,6 +54,24 @@ test "the console says so when every gap that's left is too early to help" {
     .ends_with("at 06:51. No gap is late enough to head it off. Unprotect a later observation.")
 }
 
+// A later firing leaves less in the wheels, so the last gap shows whether any of them helps.
+test "the console says that no gap is late enough just when the last one leaves the limit alone" {
+  set_time_limit(120s)
+  tab = open_console()
+  for label in ["The long stare", "Protect Impact site"] { tab.click(label) }
+  if each(none, some("B"), some("C")) is some(wheel) { tab.click("Fail wheel {wheel}") }
+  while text_of(tab, ".costs dd").contains("No pictures") { tab.click("Accept") }
+  tab.press_in("Proposed firing time", "end")
+  for _ in 0..each(1, 2, 3) { tab.press_in("Proposed firing time", "shift+left") }
+  tab.click("Accept")
+
+  tab.press_in("Proposed firing time", "home")
+  said = text_of(tab, ".reason")
+  tab.press_in("Proposed firing time", "end")
+  is_limit_unmoved = said.contains("limit at {tab.texts(css(".costs dd"))[3]}.")
+  expect said.contains("No gap is late enough") == is_limit_unmoved
+}
+
 test "the clock holds at a proposal, and runs on when it's accepted" {
   tab = open_console()
   tab.click("Fast")
