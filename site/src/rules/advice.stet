@@ -1,5 +1,5 @@
 // The console's advice: when to fire before the next limit, or that there's no time to.
-import ./flight { Flight }
+import ./flight { Flight, fly_with_firing }
 import ./mission { Observation }
 import ./plan { Plan, firing_minutes, firing_span }
 import ./timing { shift_minutes }
@@ -107,6 +107,20 @@ pub fn relief(preview: Flight, start: Int, limit: Int) -> Relief {
   }
 
   :heads_off
+}
+
+// Whether a firing in some gap would put the limit off. Each try is a whole flight, so the latest
+// gap, which is the likeliest, goes first.
+pub fn can_be_put_off(plan: Plan, flight: Flight, now: Int, limit: Int) -> Bool {
+  require now >= 0 and 0 <= limit < shift_minutes
+  claim result == any start in now..limit {
+    is_gap(plan, flight, now, limit, start)
+      and relief(fly_with_firing(plan, start), start, limit) != :too_early
+  }
+
+  gaps(plan, flight, now, limit)
+    .reversed()
+    .any(start => relief(fly_with_firing(plan, start), start, limit) != :too_early)
 }
 
 // The minutes at which a firing could start before the limit.

@@ -1,6 +1,6 @@
 // The proposed firing, what it would cost, and the buttons that answer it.
 import icons { Icon }
-import ../rules/advice { relief, spoiled_by }
+import ../rules/advice { can_be_put_off, relief, spoiled_by }
 import ../rules/choices { stepped }
 import ../rules/flight { Flight }
 import ../rules/plan { firing_minutes, firing_span }
@@ -37,7 +37,9 @@ fn promise(preview: Flight, start: Int, limit: Int) -> Text {
       wheel = preview.at(minute).craft.speeds.fastest()
       "This heads off safe mode, but wheel {wheel.label} touches its limit at {clock_text(minute)}."
     }
-    :too_early => "This is too early to head it off."
+    :too_early if can_be_put_off(session.plan, session.flight, session.now, limit) =>
+      "This is too early to head it off."
+    :too_early => "No gap is late enough to head it off. Unprotect a later observation."
   }
 }
 
