@@ -146,3 +146,14 @@ test "accepting every proposal keeps every picture" {
   expect text_of(tab, ".totals dd") == "161.2 g | 18 | 0 | 0"
   expect tab.is_disabled("Run") and tab.is_disabled("Fail wheel A")
 }
+
+test "the all clear doesn't say that the wheels stay within a limit that one will touch" {
+  tab = open_console()
+  tab.click("Fail wheel A")
+  for _ in 0..4 { tab.click("Accept") }
+  tab.press_in("Proposed firing time", "end")
+  tab.click("Accept")
+  expect text_of(tab, ".headline") == "No safe mode ahead"
+  expect text_of(tab, ".reason")
+    == "As planned, wheel C touches its limit at 09:23, but no safe mode begins before 12:00."
+}
