@@ -35,6 +35,24 @@ test "the preview leaves the projection at the proposal, and stops the wheels" {
   expect preview[5] == "107,12"
 }
 
+test "the console says that the wheels stay within their limit just when the projection does" {
+  set_time_limit(120s)
+  tab = open_console()
+  tab.click("Fail wheel {each("A", "B", "C", "D")}")
+  for _ in 0..each(3, 4) { tab.click("Accept") }
+  while tab.is_visible("Accept") {
+    tab.press_in("Proposed firing time", "end")
+    tab.click("Accept")
+  }
+
+  traces = points(tab, ".projected .wheel-a")
+    + points(tab, ".projected .wheel-b")
+    + points(tab, ".projected .wheel-c")
+    + points(tab, ".projected .wheel-d")
+  expect tab.has_text(css(".advice"), "stay within their limit")
+    == not traces.any(point => point.ends_with("6000"))
+}
+
 test "an observation can be protected and given up, until it ends" {
   tab = open_console()
   expect tab.count(css(".keep-out")) == 8
