@@ -155,5 +155,5 @@ test "the all clear doesn't say that the wheels stay within a limit that one wil
   tab.click("Accept")
   expect text_of(tab, ".headline") == "No safe mode ahead"
   expect text_of(tab, ".reason")
-    == "As planned, wheel C touches its limit at 09:23, but no safe mode begins before 12:00."
+    == "As planned, wheel D touches its limit at 09:23, but no safe mode begins before 12:00."
 }

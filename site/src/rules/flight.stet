@@ -287,6 +287,25 @@ pub fn Flight.next_limit(self, now: Int) -> Int? {
   none
 }
 
+// The first minute, from `now` on, at which a wheel is at its limit. That includes one in an
+// unloading and one as the shift ends, which `next_limit` leaves out.
+pub fn Flight.next_touch(self, now: Int) -> Int? {
+  require now >= 0
+  claim if result is some(touch) {
+    now <= touch <= shift_minutes and @samples[touch].craft.speeds.peak() == limit_rpm
+  }
+
+  claim every minute in now..(result else shift_minutes + 1) {
+    @samples[minute].craft.speeds.peak() < limit_rpm
+  }
+
+  for minute in now..=shift_minutes {
+    if @samples[minute].craft.is_at_limit() { return minute }
+  }
+
+  none
+}
+
 // A firing or a stay in safe mode, as it's flown. `nudge` is in meters.
 pub data Unloading { span: Span, is_safe_mode: Bool, peak_rpm: Int, fuel: Grams, nudge: Int }
 

@@ -30,6 +30,13 @@ test "a firing that starts a minute before the limit is in time, and one at the 
   expect late.unloadings().all(it => it.is_safe_mode)
 }
 
+test "a wheel that reaches its limit as the shift ends is a touch, though it's not a coming limit" {
+  // There are 528 sunlit minutes, each of which adds 10 rpm.
+  mission = Mission { ..steady_climb([]), momentum: Vector { z: 2880 }, sunlight: Vector { z: 40 } }
+  flight = fly(Plan(mission))
+  expect flight.next_limit(0) is none and flight.next_touch(0) == 720
+}
+
 test "safe mode costs twice what a firing would" {
   full = Mission { ..steady_climb([]), momentum: Vector { z: 24_000 }, sunlight: Vector {} }
   [only] = fly(Plan(full)).unloadings() else panic("expected one unloading")

@@ -3,7 +3,7 @@ import icons { Icon }
 import ../rules/advice { ways_to_make_room }
 import ../rules/flight { safe_fuel_factor, safe_minutes }
 import ../rules/plan { firing_span }
-import ../rules/timing { clock_text }
+import ../rules/timing { clock_text, shift_minutes }
 import ../session
 import ./answer { Answer }
 import ./debrief { Debrief }
@@ -49,8 +49,17 @@ view SafeModeNotice() {
 
 view AllClear() {
   <h2 class="eyebrow">"Console"</h2>
-  <p class="headline all-clear">"No limit ahead"</p>
-  <p>"As planned, the wheels stay within their limit for the rest of the shift."</p>
+  if session.flight.next_touch(session.now) is some(minute) {
+    wheel = session.flight.at(minute).craft.speeds.fastest()
+    <p class="headline all-clear">"No safe mode ahead"</p>
+    <p class="reason">
+      "As planned, wheel {wheel.label} touches its limit at {clock_text(minute)}, but no safe mode "
+      "begins before {clock_text(shift_minutes)}."
+    </p>
+  } else {
+    <p class="headline all-clear">"No limit ahead"</p>
+    <p>"As planned, the wheels stay within their limit for the rest of the shift."</p>
+  }
   <p class="muted">
     "Run the clock, move a firing to save fuel, or fail a wheel and see what changes."
   </p>
