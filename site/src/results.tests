@@ -1,5 +1,5 @@
 import test_tabs { BrowserTab, css }
-import ./steps { accept_to_the_end, open_console, text_of }
+import ./steps { accept_to_the_end, open_console, run_until, text_of }
 
 with test_tabs
 
@@ -87,4 +87,22 @@ test "the list of unloadings has what was flown, and what the plan leads to" {
   expect cells[..6] == ["01:42–01:52", "Firing", "5,362", "48.6", "144", "No pictures"]
   expect cells[6..9] == ["06:01–06:46", "Safe mode, unless you act", "6,000"]
   expect cells[11] == "Hadley Rille" and cells[17] == "Orion, Peary" and cells.size == 18
+}
+
+test "a safe mode that has just begun isn't listed as one to act on" {
+  tab = open_console()
+  for label in ["Skip", "Skip", "Next decision"] { tab.click(label) }
+  expect text_of(tab, ".time") == "02:35" and text_of(tab, ".doing") == "Safe mode"
+  expect tab.texts(css(".unloadings td"))[..2] == ["02:35–03:20", "Safe mode"]
+}
+
+test "a safe mode isn't said to last beyond the shift" {
+  tab = open_console()
+  tab.click("Landing sites")
+  while text_of(tab, ".time") != "11:51" {
+    tab.click(if tab.is_visible("Skip") { "Skip" } else { "Next decision" })
+  }
+
+  run_until(tab, "11:56")
+  expect text_of(tab, ".in-safe-mode") == "In safe mode, with no science until 12:00"
 }
