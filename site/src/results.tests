@@ -1,4 +1,4 @@
-import test_tabs { BrowserTab, css }
+import test_tabs { BrowserTab, css, wait }
 import ./steps { accept_to_the_end, open_console, run_until, text_of }
 
 with test_tabs
@@ -105,4 +105,25 @@ test "a safe mode isn't said to last beyond the shift" {
 
   run_until(tab, "11:56")
   expect text_of(tab, ".in-safe-mode") == "In safe mode, with no science until 12:00"
+}
+
+test "the orbit, the console and the list agree on when each safe mode begins and ends" {
+  set_time_limit(120s)
+  tab = open_console()
+  tab.click(each("First watch", "Landing sites"))
+  for index, cells in tab.texts(css(".unloadings td")).chunks(6) {
+    (start, some(end)) = cells[0].cut_text("–") else panic("not a span")
+    while not text_of(tab, ".reason").contains("at {start}.")
+        or text_of(tab, ".headline") != "No gap before the limit" {
+      tab.click(if tab.is_visible("Skip") { "Skip" } else { "Next decision" })
+    }
+
+    if text_of(tab, ".time") != start { run_until(tab, start) }
+    expect text_of(tab, ".doing") == "Safe mode"
+    expect tab.texts(css(".unloadings td"))[index * 6 + 1] == "Safe mode"
+    tab.click("Run")
+    wait(300ms)
+    tab.click("Pause")
+    expect text_of(tab, ".in-safe-mode").ends_with("until {end}")
+  }
 }
