@@ -309,6 +309,11 @@ pub fn Flight.next_touch(self, now: Int) -> Int? {
 // A firing or a stay in safe mode, as it's flown. `nudge` is in meters.
 pub data Unloading { span: Span, is_safe_mode: Bool, peak_rpm: Int, fuel: Grams, nudge: Int }
 
+// A firing can still be canceled in the minute that it's due, but a limit has been reached by then.
+pub fn Unloading.has_begun(self, now: Int) -> Bool {
+  @span.start < now or (@is_safe_mode and @span.start == now)
+}
+
 pub fn Flight.unloadings(self) -> List<Unloading> {
   // Each firing and each safe mode that begins in the shift is listed, and nothing else is.
   claim every minute in 0..shift_minutes {

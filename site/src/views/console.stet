@@ -41,9 +41,8 @@ const safe_mode_cost =
 // In its first minute, the warning below is still about this same limit.
 view SafeModeNotice() {
   if session.sample.mode is :safe(since) and since < session.now and not session.is_over {
-    <p class="in-safe-mode">
-      "In safe mode, with no science until {clock_text(since + safe_minutes)}"
-    </p>
+    end = session.flight.unloading(since, safe_minutes).span.end
+    <p class="in-safe-mode">"In safe mode, with no science until {clock_text(end)}"</p>
   }
 }
 

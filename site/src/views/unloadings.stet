@@ -12,7 +12,7 @@ fn row_of(unloading: Unloading) -> Row {
   overlapped = session.mission.observations.filter(it => it.span.overlaps(unloading.span))
   Row {
     time: unloading.span.text(),
-    event: event_name(unloading.is_safe_mode, unloading.span.start < session.now),
+    event: event_name(unloading.is_safe_mode, unloading.has_begun(session.now)),
     peak_rpm: unloading.peak_rpm,
     fuel: unloading.fuel,
     nudge: unloading.nudge,
