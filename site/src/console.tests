@@ -94,6 +94,13 @@ test "a double click answers only one proposal" {
   expect text_of(tab, ".headline") == "04:58–05:08"
 }
 
+test "a double click on Next decision stops at the warning" {
+  tab = open_console()
+  for _ in 0..2 { tab.click("Skip") }
+  tab.double_click("Next decision")
+  expect text_of(tab, ".time") == "02:35"
+}
+
 test "a proposal that's moved later jumps over a protected observation, and stops at the limit" {
   tab = open_console()
   tab.click("Later")

@@ -90,7 +90,8 @@ fn height_of(rpm: Int) -> F64 { (50.0 - F64(rpm) * 50.0 / F64(top_rpm)).round_to
 view SafeModes() {
   for unloading in session.unloadings key unloading.span.start {
     start = unloading.span.start
-    is_certain = unloading.has_begun(session.now) or (start == session.limit and session.proposal is none)
+    is_certain =
+      unloading.has_begun(session.now) or (start == session.limit and session.proposal is none)
     if unloading.is_safe_mode and is_certain {
       <Stretch class="safe-mode" span={unloading.span}>"Safe mode"</Stretch>
     }
