@@ -101,6 +101,29 @@ test "a double click on Next decision stops at the warning" {
   expect text_of(tab, ".time") == "02:35"
 }
 
+test "a double click does what one click does, on each button that answers or can't be taken back" {
+  set_time_limit(120s)
+  labels: List<Text> = each(
+    ["Accept"],
+    ["Skip"],
+    ["Skip", "Skip", "Propose it again"],
+    ["Add a firing"],
+    ["Add a firing", "Add a firing", "Cancel the firing at 00:00"],
+    ["Fail wheel A"],
+    ["Next decision"],
+    ["Skip", "Skip", "Next decision"],
+    ["The long stare", "Accept", "Accept", "Unprotect Impact site"],
+  )
+
+  (once, twice) = (open_console(), open_console())
+  for label in labels { once.click(label) }
+  for index, label in labels {
+    if index < labels.size - 1 { twice.click(label) } else { twice.double_click(label) }
+  }
+
+  expect text_of(twice, ".time, .advice, .firing") == text_of(once, ".time, .advice, .firing")
+}
+
 test "a proposal that's moved later jumps over a protected observation, and stops at the limit" {
   tab = open_console()
   tab.click("Later")
