@@ -2,6 +2,7 @@
 import icons { Icon }
 import ../rules/timing { clock_text }
 import ../session { Pace }
+import ./answer { Answer }
 
 pub view Clock() {
   <div class="clock">
@@ -12,9 +13,9 @@ pub view Clock() {
         <Icon name={icons.play}/>"Run"
       }
     </button>
-    <button disabled={session.is_over or session.is_holding} on.click={session.jump_ahead()}>
+    <Answer disabled={session.is_over or session.is_holding} on.answer={session.jump_ahead()}>
       <Icon name={icons.skip_forward}/>"Next decision"
-    </button>
+    </Answer>
     <span class="time figure" role="timer" aria-label="Shift clock">{clock_text(session.now)}</span>
     <div class="segmented" role="group" aria-label="Pace">
       for pace in Pace.all {

@@ -5,6 +5,7 @@ import ../rules/choices { nearest }
 import ../rules/plan { firing_minutes, firing_span }
 import ../rules/timing { clock_text, shift_minutes }
 import ../session
+import ./answer { Answer }
 import ./axis { Stretch }
 import ./handle { Handle }
 
@@ -65,13 +66,13 @@ view Accepted(index: Int, start: Int) {
           on.move={session.move_firing(index, value)}
           on.dismiss={session.cancel_firing(index)}
         />
-        <button
+        <Answer
           class="plain"
           aria-label="Cancel the firing at {clock_text(start)}"
-          on.click={session.cancel_firing(index)}
+          on.answer={session.cancel_firing(index)}
         >
           <Icon name={icons.x}/>
-        </button>
+        </Answer>
       } else {
         <span class="figure">{clock_text(start)}</span>
       }

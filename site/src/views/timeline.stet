@@ -2,6 +2,7 @@
 import icons { Icon }
 import ../rules/timing { clock_text, shift_minutes }
 import ../session
+import ./answer { Answer }
 import ./axis { percent }
 import ./chart { Chart }
 import ./clock { Clock }
@@ -40,15 +41,15 @@ pub view Timeline() {
 }
 
 view AddButton() {
-  <button
+  <Answer
     class="add small ghost"
     aria-label="Add a firing"
     data-tip="Add a firing of your own now, or click in this row for a later one"
     disabled={session.is_over}
-    on.click={if event.click_count <= 1 { add_near(session.now) }}
+    on.answer={add_near(session.now)}
   >
     <Icon name={icons.plus}/>"Fire"
-  </button>
+  </Answer>
 }
 
 view Legend() {
