@@ -42,6 +42,15 @@ test "Escape puts a dragged firing back" {
   expect text_of(tab, ".accepted") == "01:42"
 }
 
+test "a proposal that's accepted in the middle of a drag doesn't hand the drag to the next one" {
+  tab = open_console()
+  grab_at(tab, 107.0)
+  tab.press("a")
+  point_at_minute(tab, 108.0)
+  tab.pointer_up()
+  expect text_of(tab, ".accepted") == "01:42" and text_of(tab, ".headline") == "04:58–05:08"
+}
+
 test "a click in the row adds a firing, but not in the past" {
   tab = open_console()
   tab.click("Next decision")
