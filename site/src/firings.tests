@@ -51,6 +51,17 @@ test "a proposal that's accepted in the middle of a drag doesn't hand the drag t
   expect text_of(tab, ".accepted") == "01:42" and text_of(tab, ".headline") == "04:58–05:08"
 }
 
+test "what a shortcut does in the middle of a drag isn't changed by the rest of the drag" {
+  set_time_limit(120s)
+  tab = open_console()
+  grab_at(tab, 107.0)
+  tab.press(each("a", "s", "n", "r"))
+  (firings, clock) = (text_of(tab, ".firing"), text_of(tab, ".run"))
+  point_at_minute(tab, 110.0)
+  tab.pointer_up()
+  expect text_of(tab, ".firing") == firings and text_of(tab, ".run") == clock
+}
+
 test "a click in the row adds a firing, but not in the past" {
   tab = open_console()
   tab.click("Next decision")
