@@ -50,6 +50,11 @@ pub view Handle(label: Str, start: Int, choices: [Int], on.move: Int, on.dismiss
         @grab = none
         on.dismiss()
       }
+      // A shortcut can bring up another proposal, which the drag mustn't go on to move.
+      key if key.char_count() == 1 => {
+        @grab = none
+        return
+      }
       else => return
     }
 
