@@ -1,4 +1,4 @@
-import test_tabs { BrowserTab, css }
+import test_tabs { BrowserTab, css, role, wait }
 import ./steps { open_console, run_until, text_of }
 
 with test_tabs
@@ -62,4 +62,25 @@ test "an observation can be protected and given up, until it ends" {
   expect tab.count(css(".keep-out")) == 8
   run_until(tab, "00:38")
   expect tab.is_disabled("Protect Copernicus") and tab.count(css(".observation.kept")) == 1
+}
+
+test "the keyboard can bring up the times of an observation that has ended" {
+  tab = open_console()
+  tab.click("Next decision")
+  tab.focus("Protect Plato")
+  tab.press("shift+tab")
+  wait(1s)
+  expect tab.texts(role(:tooltip)) == ["Pleiades, 01:22–01:40, routine"]
+  tab.press("enter")
+  expect tab.attribute("Protect Pleiades", "aria-pressed") == "false"
+  expect not tab.has_text(css("body"), "can't be protected")
+}
+
+test "the keyboard can bring up why a firing is struck out" {
+  tab = open_console()
+  tab.click("Accept")
+  for _ in 0..3 { tab.press_in("Time of firing 1", "shift+right") }
+  for key in ["tab", "shift+tab"] { tab.press(key) }
+  wait(1s)
+  expect tab.texts(role(:tooltip)) == ["Safe mode calls this firing off."]
 }
