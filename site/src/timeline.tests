@@ -84,3 +84,15 @@ test "the keyboard can bring up why a firing is struck out" {
   wait(1s)
   expect tab.texts(role(:tooltip)) == ["Safe mode calls this firing off."]
 }
+
+test "whatever has a tooltip can take the focus, all through a shift" {
+  tab = open_console()
+  tab.click("Accept")
+  for _ in 0..3 { tab.press_in("Time of firing 1", "shift+right") }
+  loop {
+    expect tab.count(css(".called-off [data-tip]")) == 1
+    expect tab.count(css("[data-tip]")) == tab.count(css("[data-tip]:is(:enabled, [tabindex='0'])"))
+    if text_of(tab, ".time") == "12:00" { break }
+    tab.click(if tab.is_visible("Skip") { "Skip" } else { "Next decision" })
+  }
+}
