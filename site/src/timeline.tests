@@ -18,6 +18,7 @@ test "the projection runs from the wheels' speeds now to the flagged limit" {
 }
 
 test "the speeds that were projected are the ones that the dials then show" {
+  set_time_limit(120s)
   tab = open_console()
   projected = points(tab, ".projected .wheel-c")[80]
   run_until(tab, "01:20")

@@ -50,17 +50,15 @@ view Proposed(start: Int) {
 
 view Accepted(index: Int, start: Int) {
   live is_called_off = session.flight.at(start).mode != :firing(start)
+  live tip: Text? = if @is_called_off { "Safe mode calls this firing off." } else { none }
   live can_change = session.plan.can_change(index, session.now)
 
   <Stretch class="firing accepted" class.called-off={@is_called_off} span={firing_span(start)}>
-    <div
-      class="tag"
-      class.done={not @can_change}
-      data-tip={if @is_called_off { "Safe mode calls this firing off." } else { none }}
-    >
+    <div class="tag" class.done={not @can_change}>
       if @can_change {
         <Handle
           label="Time of firing {index + 1}"
+          tip={@tip}
           start={start}
           choices={session.shift.firing_choices(moving: index)}
           on.move={session.move_firing(index, value)}
@@ -74,7 +72,7 @@ view Accepted(index: Int, start: Int) {
           <Icon name={icons.x}/>
         </Answer>
       } else {
-        <span class="figure">{clock_text(start)}</span>
+        <span class="figure" data-tip={@tip} tabindex={if @is_called_off { 0 } else { none }}>{clock_text(start)}</span>
       }
     </div>
   </Stretch>

@@ -13,7 +13,7 @@
   font-size: 0.85rem;
   opacity: 1;
 }
-.observation:enabled:hover { filter: brightness(1.2) }
+.observation:not(.kept, .lost):hover { filter: brightness(1.2) }
 .observation[aria-pressed="true"] { background: var(--protected); color: #2b2817 }
 .observation.kept { background: #17382d; color: var(--good) }
 .observation.lost { background: #451a20; color: var(--alarm) }

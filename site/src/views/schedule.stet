@@ -14,6 +14,7 @@ pub view Schedule() {
   }
 }
 
+// One that has ended can still take the focus, so that its tooltip can be read.
 view Slot(index: Int, observation: Observation) {
   live has_ended = observation.span.end <= session.now
   live is_kept = outcome(observation, session.flight) == :kept
@@ -26,8 +27,8 @@ view Slot(index: Int, observation: Observation) {
     aria-label="Protect {observation.name}"
     aria-pressed={observation.is_protected}
     data-tip="{observation.name}, {observation.span.text()}, {@kind}"
-    disabled={@has_ended}
-    on.click={toggle(index, observation)}
+    aria-disabled={@has_ended}
+    on.click={if not @has_ended { toggle(index, observation) }}
   >
     if @has_ended {
       <Icon name={if @is_kept { icons.check } else { icons.x }}/>

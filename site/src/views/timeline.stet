@@ -40,11 +40,13 @@ pub view Timeline() {
   </section>
 }
 
+const add_tip = "Add a firing of your own now, or click in this row for a later one"
+
 view AddButton() {
   <Answer
     class="add small ghost"
     aria-label="Add a firing"
-    data-tip="Add a firing of your own now, or click in this row for a later one"
+    data-tip={if session.is_over { none } else { add_tip }}
     disabled={session.is_over}
     on.answer={add_near(session.now)}
   >
