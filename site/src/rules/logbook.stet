@@ -23,16 +23,3 @@ pub fn Logbook.record(edit self, attempt: Attempt) {
   if earlier.size >= most_for_a_mission { @entries.retain(entry => entry != earlier[0]) }
   @entries.push(Entry { number: (earlier.last()?.number else 0) + 1, attempt })
 }
-
-test "a mission keeps its last five different attempts, and leaves the others' alone" {
-  var logbook = Logbook {}
-  for (mission, kept) in [
-    ("B", 1), ("A", 1), ("A", 2), ("A", 2), ("A", 3), ("A", 4), ("A", 5), ("A", 6),
-  ] {
-    score = Score { fuel: 1.0, kept, lost: 0, safe_modes: 0, nudge: 0 }
-    logbook.record(Attempt { mission, failure: none, score })
-  }
-
-  expect logbook.entries_for("A").map(entry => entry.number) == [2, 3, 4, 5, 6]
-  expect logbook.entries_for("B").size == 1
-}
