@@ -20,3 +20,24 @@ test "a result that has just been repeated isn't the next to make way" {
   for kept in [1, 2, 3, 4, 5, 1, 6] { logbook.record(attempt_at("A", kept)) }
   expect logbook.entries_for("A").map(entry => entry.number) == [3, 4, 5, 1, 6]
 }
+
+type Kept = Int where 0 <= it <= 7
+
+test "each mission has the last five different results, under numbers of their own" (
+  flown: List<(Bool, Kept)>,
+) {
+  attempts = flown.map(((is_first, kept)) => attempt_at(if is_first { "A" } else { "B" }, kept))
+  var logbook = Logbook {}
+  for attempt in attempts { logbook.record(attempt) }
+  for mission in ["A", "B"] {
+    var newest_first = List<Attempt>()
+    for attempt in attempts.reversed() {
+      if attempt.mission == mission and not newest_first.has(attempt) { newest_first.push(attempt) }
+    }
+
+    newest_first.truncate(5)
+    entries = logbook.entries_for(mission)
+    expect entries.size == newest_first.size and entries.all(it => newest_first.has(it.attempt))
+    expect Set.of(entries.map(entry => entry.number)).size == entries.size
+  }
+}
