@@ -16,10 +16,16 @@ pub fn Logbook.entries_for(self, mission: Str) -> List<Entry> {
   @entries.filter(entry => entry.attempt.mission == mission)
 }
 
-// An attempt that came out the same as another isn't kept twice, and a mission's oldest makes way.
+// An attempt that came out the same as another keeps that one's number, and counts as the newest. A
+// mission's oldest makes way.
 pub fn Logbook.record(edit self, attempt: Attempt) {
   earlier = @entries_for(attempt.mission)
-  if earlier.any(entry => entry.attempt == attempt) { return }
+  if earlier.first_where(entry => entry.attempt == attempt) is some(same) {
+    @entries.retain(entry => entry != same)
+    @entries.push(same)
+    return
+  }
+
   if earlier.size >= most_for_a_mission { @entries.retain(entry => entry != earlier[0]) }
-  @entries.push(Entry { number: (earlier.last()?.number else 0) + 1, attempt })
+  @entries.push(Entry { number: (earlier.map(entry => entry.number).max() else 0) + 1, attempt })
 }
