@@ -1,5 +1,5 @@
 import test_tabs { css, wait }
-import ./steps { open_console, run_until, text_of }
+import ./steps { accept_to_the_end, open_console, run_until, text_of }
 
 with test_tabs
 
@@ -130,6 +130,29 @@ test "starting over asks first, if there's anything to lose" {
   tab.click("Start over")
   tab.click("Throw them away")
   expect not tab.is_visible("Failed")
+}
+
+test "the browser asks before a reload throws away a shift, even one in another mission" {
+  tab = open_console()
+  tab.click("Landing sites")
+  tab.reload()
+  expect tab.browser_messages().is_empty()
+  tab.click(each("Accept", "Earlier", "Skip", "Next decision", "Fail wheel A", "Protect Plato"))
+  if each(false, true) { tab.click("Landing sites") }
+  tab.reload()
+  expect tab.browser_messages() == ["Leave site?"]
+}
+
+test "the browser doesn't ask about a shift that's in the logbook, or has been thrown away" {
+  tab = open_console()
+  for label in ["Accept", "Landing sites", "First watch", "Start over", "Throw them away"] {
+    tab.click(label)
+  }
+
+  tab.reload()
+  accept_to_the_end(tab)
+  tab.reload()
+  expect tab.browser_messages().is_empty()
 }
 
 test "the keys in the help do what it says" {

@@ -72,7 +72,9 @@ view Accepted(index: Int, start: Int) {
           <Icon name={icons.x}/>
         </Answer>
       } else {
-        <span class="figure" data-tip={@tip} tabindex={if @is_called_off { 0 } else { none }}>{clock_text(start)}</span>
+        <span class="figure" data-tip={@tip} tabindex={if @is_called_off { 0 } else { none }}>
+          {clock_text(start)}
+        </span>
       }
     </div>
   </Stretch>

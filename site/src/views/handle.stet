@@ -10,7 +10,14 @@ data Grab { start: Int, pointer_id: Int, pointer_x: F64, minutes_a_pixel: F64 }
 
 // `choices` are the minutes that it may start at. The moves are sent as they're made, so that the
 // projection follows the pointer, and a drag that's interrupted moves it back.
-pub view Handle(label: Str, start: Int, choices: [Int], tip: Text? = none, on.move: Int, on.dismiss) {
+pub view Handle(
+  label: Str,
+  start: Int,
+  choices: [Int],
+  tip: Text? = none,
+  on.move: Int,
+  on.dismiss,
+) {
   var grab: Grab? = none
 
   fn begin(event: PointerEvent) {
