@@ -1,4 +1,5 @@
 // The page's state: the shift that's being flown, and its clock.
+import router
 import ./rules/flight { fly_with_firing }
 import ./rules/missions
 import ./rules/shift { Shift }
@@ -118,7 +119,21 @@ pub fn pause() { @is_running = false }
 pub fn open_mission(index: Int) {
   @parked[@mission_index] = @shift
   @mission_index = index
-  take_over(@parked.get(index) else Shift(missions.all[index]))
+  take_over(@parked.swap_remove(index) else Shift(missions.all[index]))
+}
+
+// A shift that's over is in the logbook.
+fn has_work_to_lose(flown: Shift, index: Int) -> Bool {
+  not flown.is_over() and (flown.now > 0 or flown != Shift(missions.all[index]))
+}
+
+pub live has_work = has_work_to_lose(@shift, @mission_index)
+live has_parked_work = @parked.any((index, waiting) => has_work_to_lose(waiting, index))
+
+task ask_before_leaving {
+  run while @has_work or @has_parked_work
+
+  await router.ask_before_leaving("Leave, and throw away the shifts in progress?")
 }
 
 pub fn start_over() { take_over(Shift(missions.all[@mission_index])) }

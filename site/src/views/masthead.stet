@@ -3,7 +3,6 @@ import icons { Icon }
 import widgets/dialog
 import widgets/tabs
 import ../rules/missions
-import ../rules/plan { Plan }
 import ../session
 
 const indexes: List<Int> = List.filled_by(missions.all.size, index => index)
@@ -34,9 +33,7 @@ pub view Masthead(on.help) {
 
 fn confirm_start_over() {
   session.pause()
-  is_untouched = session.now == 0 and session.plan == Plan(missions.all[session.mission_index])
-  if session.is_over
-      or is_untouched
+  if not session.has_work
       or await dialog.confirm(
         "Start this shift over?",
         detail: "Its firings and pictures will be thrown away.",
