@@ -121,3 +121,28 @@ test "the wheels' speeds match a plain model's, to within rounding" (starts: Lis
     }
   }
 }
+
+// Opposite wheels change together, and against the other two, so that the momentum is the same. Two
+// of the model's speeds go into each answer, which doubles the rounding.
+test "with a failed wheel, the other three match the model's too" (
+  starts: List<Start>,
+  failed: Wheel,
+  failed_at: Start,
+) {
+  for mission in missions.all {
+    var plan = Plan(mission)
+    for start in starts { _ = plan.add(start, 0) }
+    expect plan.fail_wheel(failed, failed_at)
+    flight = fly(plan)
+    for minute, row in model_speeds(mission, flight) {
+      if minute <= failed_at { continue }
+      speeds = flight.at(minute).craft.speeds
+      change = F64(speeds.of(failed)) - row[Int(failed)]
+      for wheel in Wheel.all {
+        sign = if Int(wheel) % 2 == Int(failed) % 2 { 1.0 } else { -1.0 }
+        expected = (row[Int(wheel)] + sign * change).clamp(-6000.0, 6000.0)
+        expect (F64(speeds.of(wheel)) - expected).abs() < 8.0
+      }
+    }
+  }
+}
