@@ -93,6 +93,14 @@ test "canceling a firing brings its proposal back, and leaves the later one" {
   expect tab.count(css(".accepted")) == 0
 }
 
+// The button passes to the next firing, and stays under the pointer if the two are side by side.
+test "a double click cancels only one firing" {
+  tab = open_console()
+  for _ in 0..2 { tab.click("Accept") }
+  tab.double_click("Cancel the firing at 01:42")
+  expect text_of(tab, ".accepted") == "04:58"
+}
+
 test "moving or canceling a later firing leaves the earlier one, the protection and the failed wheel" {
   tab = open_console()
   tab.click("Fail wheel A")
