@@ -11,6 +11,20 @@ It's written in Stet, whose pages are experimental. It has only been tried in Ch
     stet prove          # proves the claims
     stet release        # writes the site to site/dist
 
+## Open questions for the owner
+
+- **Should a start that's too early to help count as a gap?** It does. If no other is left, the
+  console says "No gap is late enough", but it still proposes one, and its alarm waits until those
+  have gone by. Ruling them out would cost a whole flight for each minute that's considered.
+- **Should a shift in progress be saved?** It isn't. The browser asks before a reload or a close,
+  but a crash, or a phone that discards the tab, still loses it.
+- **Should a firing that safe mode calls off give up its ten minutes?** It keeps them, and can't be
+  canceled once its time has come. So it can block a gap for nine minutes after safe mode ends.
+- **Should a protected picture count for more in the score?** It doesn't, so unprotecting one and
+  firing over it can beat the console.
+- **Should Skip pass over earlier gaps too?** It does, though the console may never have proposed
+  them. You can still move the next proposal into one, or choose **Propose it again**.
+
 ## How to use it
 
 - Pick one of the three missions and press **Run**, or **Next decision** to jump ahead.
@@ -40,11 +54,12 @@ says which of these it is, and it's proved that what it says is true of the prev
 |-|-|
 | This heads it off | No wheel is at 6,000 rpm in any minute of the firing, or from then through the limit's minute. |
 | This heads off safe mode, but wheel B touches its limit at 01:43 | A wheel is at 6,000 rpm in that minute, but no safe mode begins by the limit's minute. A late firing can do this. |
-| This is too early to head it off | Safe mode still begins by the limit's minute. A proposal that's moved onto nearly empty wheels can do this. |
+| This is too early to head it off | Safe mode still begins by the limit's minute. A proposal that's moved onto nearly empty wheels can do this. A firing in some other gap would put the limit off. |
+| No gap is late enough to head it off | That's so of this gap, and of every other that's left. |
 
 Choosing the words and the wheel's name is only tested. So is that the console's own proposals,
-accepted in turn, are never too early, which is tried in each mission with each wheel failing at
-several times.
+accepted in turn with nothing moved or unprotected, are never too early, which is tried in each
+mission with each wheel failing at several times.
 
 ## The rules, and how each is checked
 
@@ -58,25 +73,30 @@ sunlight changes it outside a five-minute burn. The body holds whatever the whee
 also proved that in every minute of a flight it holds just what its turn needs, along all three
 axes, unless a wheel is at its limit. Rounding can leave it 3 units more or less along each axis of
 the orbit's plane and 5 along the third, where a wheel holds one unit for each rpm. The wheels'
-geometry, that each sine and cosine is for the right angle, and the shape of a turn are only tested.
+geometry, that each sine and cosine is for the right angle, the shape of a turn, when the Sun
+shines, and that a wheel goes to its limit only when it has to, are only tested.
 
-**A proposed firing never overlaps a protected observation.** That's proved wherever the proposal
-is moved, and for accepted firings and your own as well. It's also proved that no protected picture
-is ever lost to a firing. Safe mode can still lose one.
+**A proposed firing never overlaps a protected observation.** That's proved wherever the proposal is
+moved, and for accepted firings and your own as well. It's also proved that no protected picture is
+ever lost to a firing. Safe mode can still lose one.
 
 **When no gap comes before a wheel's limit, the console says so.** It's proved that a wheel at its
 limit brings on safe mode unless the craft is already unloading, that the advice is about the first
-such limit, and that it's "no gap", and the alarm is on, exactly when there's none. A gap is a
-start, from now until the minute before the limit and after any earlier unloading, at which a whole
-firing fits in the shift clear of protected observations and other firings. It's also proved that
-the observations offered for unprotecting are just the protected ones that a firing in that time
-would overlap, and that the console picks the gap that it reckons cheapest. How it reckons that is
-only tested.
+such limit before 12:00, and that it's "no gap", and the alarm is on, exactly when there's none. A
+gap is a start, from now until the minute before the limit and after any earlier unloading, at which
+a whole firing fits in the shift clear of protected observations and other firings. With no such
+limit ahead, the console still names a wheel that will touch 6,000 rpm during an unloading or at
+12:00, and finding that minute is proved.
 
-**Each observation is counted once, as kept or lost.** It's proved that the kept, the lost and
-those to come add up to the whole schedule, that none is still to come at the end, and that a
-picture is kept exactly when no firing or safe mode touches any minute of it. The running totals
-and the final score are proved to be those counts.
+It's also proved that each offer to unprotect opens a gap, that every observation that would open
+one alone is offered, and that several are offered together only when none would. The gap that's
+opened may be too early to help. The console is proved to pick the gap that it reckons cheapest, and
+how it reckons that is only tested.
+
+**Each observation is counted once, as kept or lost.** It's proved that the kept, the lost and those
+to come add up to the whole schedule, that none is still to come at the end, and that a picture is
+kept exactly when no firing or safe mode touches any minute of it. The running totals and the final
+score are proved to be those counts.
 
 **The plan is what's flown.** It's proved that each planned firing is flown for its whole ten
 minutes unless it's due to start in safe mode, and that no other is. Safe mode begins only at a
@@ -84,18 +104,21 @@ limit, and lasts 45 minutes or to the end of the shift. Each burn costs at least
 leaves only its last minute's sunlight, no fuel goes at any other time, and a failed wheel only runs
 down. The exact fuel and the nudges are only tested.
 
-**The clock waits for you.** It's proved that the clock never passes a proposal that's due, that a
-proposal stays put as the clock runs toward it, and that a skip passes over just the gaps before the
-next protected observation. The clock also stops in the minute that an alarm comes on, and it stops
-early for nothing else but the end of the shift. That **Run** then stays paused is only tested.
+**The clock waits for you.** It's proved that the clock never passes a proposal that's due, and that
+a proposal stays put as the clock runs toward it. A skip passes over just the gaps that there are
+before the next protected observation, so one that opens later is still proposed. The clock also
+stops in the minute that an alarm comes on, and it stops early for nothing else but the end of the
+shift. That **Run** then stays paused is only tested.
 
 **A change does what was asked, and no more.** It's proved that adding, moving or canceling a firing
 leaves the other firings, every protection and the failed wheel alone, and likewise for protecting
-an observation or failing a wheel. It's proved just when each is refused, that a refusal changes
-nothing, and that no change rewrites a minute that has been flown.
+an observation or failing a wheel. What you've skipped, and where you've moved the proposal, are
+forgotten just when such a change moves the coming limit. It's proved just when each is refused,
+that a refusal changes nothing, and that no change rewrites a minute that has been flown.
 
-Also only tested: the wheels' speeds against a plain floating-point model, the comparison with other
-plans, the logbook, and keeping a shift while another mission is open.
+Also only tested: the wheels' speeds against a plain floating-point model, with four wheels and with
+three, the comparison with other plans, the logbook, keeping a shift while another mission is open,
+and asking before one is left.
 
 ## What was decided where the brief is silent
 
@@ -107,11 +130,9 @@ plans, the logbook, and keeping a shift while another mission is open.
 - At 6,000 rpm the craft goes into safe mode, unless it's already firing or in safe mode. It unloads
   by itself at twice the fuel, does no science for 45 minutes, and calls off any firing that's due
   to start meanwhile.
-- A gap counts even if a firing there is too early to help. The proposal then says so, and you can
-  still accept it.
 - Only one wheel can fail, since two can't point the craft.
 - The last five different results for each mission are kept in the browser. A shift in progress
-  survives a change of mission, but not a reload.
+  survives a change of mission, and the browser asks before a reload throws it away.
 
 ## The code
 
