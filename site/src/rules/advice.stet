@@ -200,6 +200,10 @@ pub fn ways_to_make_room(plan: Plan, flight: Flight, now: Int, limit: Int) -> Li
   var ways = List<List<Int>>()
   earliest = max(now, steady_since(flight, limit))
   for start in earliest..limit {
+    invariant every way in ways {
+      not way.is_empty() and makes_room(plan, flight, now, limit, way)
+    }
+
     invariant every past in earliest..start {
       ways.has(blockers(plan, past)) or blockers(plan, past).is_empty() or not plan.is_free(past)
     }
