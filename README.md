@@ -11,20 +11,6 @@ It's written in Stet, whose pages are experimental. It has only been tried in Ch
     stet prove          # proves the claims
     stet release        # writes the site to site/dist
 
-## Open questions for the owner
-
-- **Should a start that's too early to help count as a gap?** It does. If no other is left, the
-  console says "No gap is late enough", but it still proposes one, and its alarm waits until those
-  have gone by. Ruling them out would cost a whole flight for each minute that's considered.
-- **Should a shift in progress be saved?** It isn't. The browser asks before a reload or a close,
-  but a crash, or a phone that discards the tab, still loses it.
-- **Should a firing that safe mode calls off give up its ten minutes?** It keeps them, and can't be
-  canceled once its time has come. So it can block a gap for nine minutes after safe mode ends.
-- **Should a protected picture count for more in the score?** It doesn't, so unprotecting one and
-  firing over it can beat the console.
-- **Should Skip pass over earlier gaps too?** It does, though the console may never have proposed
-  them. You can still move the next proposal into one, or choose **Propose it again**.
-
 ## How to use it
 
 - Pick one of the three missions and press **Run**, or **Next decision** to jump ahead.
@@ -37,6 +23,24 @@ It's written in Stet, whose pages are experimental. It has only been tried in Ch
 - **Fail it**, under a wheel, lets that wheel run down and leaves the work to the other three.
 - Below the timeline are your pictures, and your fuel against always accepting, never firing and
   your earlier tries. The console is cautious, and each mission has a plan that beats it.
+
+## How a shift is judged
+
+**Protected lost** is how many of the lost pictures were protected when the mission was handed over,
+whether a firing or safe mode took them. What you protect or unprotect during the shift never
+changes which ones count. The sheet of pictures marks each such loss.
+
+The verdict weighs fuel, pictures kept and protected lost against accepting every proposal:
+
+| The debrief says | When you're |
+|-|-|
+| You beat the console | no worse on all three, and better on one |
+| The console did better | no better on all three, and worse on one |
+| Level with the console | equal on all three |
+| A different trade | better on one, and worse on another |
+
+It gives each side's protected losses, if it has any. If you lost more of them than the console, and
+had no safe mode, its hint names all of yours.
 
 ## What accepting a proposal promises
 
@@ -129,10 +133,16 @@ and asking before one is left.
   it removes, depending on how the craft is facing.
 - At 6,000 rpm the craft goes into safe mode, unless it's already firing or in safe mode. It unloads
   by itself at twice the fuel, does no science for 45 minutes, and calls off any firing that's due
-  to start meanwhile.
+  to start meanwhile. A firing that's called off keeps its ten minutes.
+- A start that's too early to help is still a gap, since the console says that it's too early.
+- **Skip** also passes over earlier gaps. You can still move the next proposal into one, or choose
+  **Propose it again**.
 - Only one wheel can fail, since two can't point the craft.
-- The last five different results for each mission are kept in the browser. A shift in progress
-  survives a change of mission, and the browser asks before a reload throws it away.
+- The last five different results for each mission are kept in the browser. Results that differ only
+  in Protected lost are different. A try that was stored without that figure shows "–", and no new
+  result counts as a repeat of it.
+- A shift in progress isn't saved. It survives a change of mission, and the browser asks before a
+  reload throws it away.
 
 ## The code
 
