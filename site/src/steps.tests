@@ -1,5 +1,5 @@
 // Steps that the page tests share.
-import test_tabs { BrowserTab, css, open_tab, wait }
+import test_tabs { BoundingBox, BrowserTab, css, open_tab, wait }
 
 // At this frame rate and the normal pace, each frame is one minute of the shift.
 pub fn open_console() -> BrowserTab {
@@ -25,4 +25,16 @@ pub fn accept_to_the_end(tab: BrowserTab) {
   while text_of(tab, ".time") != "12:00" {
     tab.click(if tab.is_visible("Accept") { "Accept" } else { "Next decision" })
   }
+}
+
+// Whether all of `inner` is within `outer`, but for rounding.
+pub fn is_within(inner: BoundingBox, outer: BoundingBox) -> Bool {
+  outer.x - 0.1 <= inner.x
+    and inner.x + inner.width <= outer.x + outer.width + 0.1
+    and outer.y - 0.1 <= inner.y
+    and inner.y + inner.height <= outer.y + outer.height + 0.1
+}
+
+pub fn are_apart(boxes: [BoundingBox]) -> Bool {
+  boxes.all(box => boxes.count(other => box.overlaps(other)) == 1)
 }
