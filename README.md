@@ -19,6 +19,9 @@ It's written in Stet, whose pages are experimental. It has only been tried in Ch
   **Later**. The clock holds at a proposal until you answer.
 - Click in the timeline's bottom row to add a firing of your own. Any firing can be moved or
   canceled until it begins.
+- A firing's tag hangs from the foot of its band. One that starts less than 70 minutes before the
+  next hangs a line lower than that one's. After seven lines they begin again at the top, so however
+  many there are, no tag hides another.
 - Click an observation to protect or unprotect it. When there's no gap, that's how to make one.
 - **Fail it**, under a wheel, lets that wheel run down and leaves the work to the other three.
 - Below the timeline are your pictures, and your fuel against always accepting, never firing and
@@ -119,6 +122,9 @@ leaves the other firings, every protection and the failed wheel alone, and likew
 an observation or failing a wheel. What you've skipped, and where you've moved the proposal, are
 forgotten just when such a change moves the coming limit. It's proved just when each is refused,
 that a refusal changes nothing, and that no change rewrites a minute that has been flown.
+
+**No tag hides another.** It's proved that two tags in the same line are for firings at least 70
+minutes apart. That a tag is no wider than that, and stays clear of the Fire button, is only tested.
 
 Also only tested: the wheels' speeds against a plain floating-point model, with four wheels and with
 three, the comparison with other plans, the logbook, keeping a shift while another mission is open,

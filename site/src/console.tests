@@ -108,8 +108,7 @@ test "a double click does what one click does, on each button that answers or ca
     ["Skip"],
     ["Skip", "Skip", "Propose it again"],
     ["Add a firing"],
-    // The two tags overlap, and a click on the first brings its button to the front.
-    ["Add a firing", "Add a firing", "Time of firing 1", "Cancel the firing at 00:00"],
+    ["Add a firing", "Add a firing", "Cancel the firing at 00:00"],
     ["Fail wheel A"],
     ["Next decision"],
     ["Skip", "Skip", "Next decision"],

@@ -30,6 +30,20 @@ test "a dragged proposal follows the pointer, and stops short of a protected obs
   expect text_of(tab, ".accepted") == "00:42"
 }
 
+test "a drag goes on as its tag changes lines to pass another" {
+  tab = open_console()
+  tab.click("Accept")
+  grab_at(tab, 205.2)
+  tab.pointer_up()
+  wait(1s)
+  grab_at(tab, 107.0)
+  point_at_minute(tab, 185.0)
+  expect text_of(tab, ".accepted") == "03:00 | 03:20"
+  point_at_minute(tab, 225.0)
+  tab.pointer_up()
+  expect text_of(tab, ".accepted") == "03:40 | 03:20"
+}
+
 test "Escape puts a dragged firing back" {
   tab = open_console()
   tab.click("Accept")

@@ -93,3 +93,13 @@ test "four firings back to back are in plain view at the very end of the shift" 
   tab.click("Cancel the firing at 11:50")
   expect text_of(tab, ".accepted") == "11:40 | 11:30 | 11:20"
 }
+
+test "a crowd of firings leaves each tag in plain view" {
+  set_time_limit(120s)
+  tab = open_console()
+  tab.resize(360, 800)
+  for label in ["Protect Shackleton", "Protect Plato"] { tab.click(label) }
+  for _ in 0..16 { tab.press_in("Add a firing", "enter") }
+  expect tab.texts(css(".accepted")).last() == "02:30"
+  expect_plain_view(tab)
+}

@@ -1,36 +1,37 @@
-#firings { position: absolute; inset: 0; border-radius: 5px; background: #ffa34710; cursor: copy }
+#firings { position: relative; border-radius: 5px; background: #ffa34710; cursor: copy }
 
-.firing { top: 0; bottom: 0 }
+.firing { --band: #ffa34745; --edge: 1px solid var(--fire); top: 0 }
+.proposed { --band: #ffa3471c; --edge: 1px dashed var(--fire) }
+.called-off { --band: #ffffff14; --edge: 1px solid var(--routine) }
 
-/* A band runs up through the chart, to show what the firing overlaps. */
+/* A band runs up from the tag and through the chart, to show what the firing overlaps. */
 .firing::before {
   content: "";
   position: absolute;
-  inset: auto 0 100%;
-  height: calc(var(--chart-height) + 4px);
-  background: #ffa34745;
+  inset: calc(-4px - var(--chart-height)) 0 27px;
+  border-left: var(--edge);
+  background: var(--band);
   pointer-events: none;
 }
-.proposed::before { border-inline: 1px dashed var(--fire); background: #ffa3471c }
-.called-off::before { background: #ffffff14 }
+.proposed::before { border-right: var(--edge) }
 
+/* However large the browser's text, a tag has to fit in the `tag_minutes` of rules/tags.stet. */
 .tag {
   position: absolute;
-  left: 50%;
+  bottom: 0;
+  left: 0;
   z-index: 1;
   display: flex;
-  translate: -50%;
   border: 1.5px solid transparent;
-  border-radius: 7px;
+  border-radius: 0 7px 7px;
   background: var(--fire);
   color: #2a1500;
-  font-size: 0.82rem;
+  font-size: min(0.82rem, 14px);
   font-weight: 700;
   line-height: 25px;
 }
-.tag:focus-within, .tag:hover { z-index: 3 }
 .tag button { display: grid; place-items: center; width: 22px; min-height: 0; padding: 0; color: inherit }
 .tag span { padding: 0 7px }
 .tag.done { background: #5b3a18; color: #ffd5aa; cursor: default }
-.proposed .tag { z-index: 2; border: 1.5px dashed var(--fire); background: #251a10; color: var(--fire) }
+.proposed .tag { border: 1.5px dashed var(--fire); background: #251a10; color: var(--fire) }
 .called-off .tag { background: var(--accent); color: var(--muted-foreground); text-decoration: line-through }

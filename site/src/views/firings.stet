@@ -3,17 +3,31 @@ import icons { Icon }
 import widgets/toasts
 import ../rules/choices { nearest }
 import ../rules/plan { firing_minutes, firing_span }
+import ../rules/tags { tag_lines }
 import ../rules/timing { clock_text, shift_minutes }
 import ../session
 import ./answer { Answer }
 import ./axis { Stretch }
 import ./handle { Handle }
 
+// In pixels, from the top of the row to the bottom of the tags in a line.
+fn depth(line: Int) -> Int { 28 + 31 * line }
+
 pub view Firings() {
+  live starts = session.plan.firings + if session.proposal is some(start) { [start] } else { [] }
+  live lines = tag_lines(@starts)
+
   // Clicking in the row is for a pointer. With a keyboard, the button beside it adds a firing.
-  <div id="firings" role="presentation" on.click={if event.target_is_self { add_at(event) }}>
-    for index, start in session.plan.firings key index { <Accepted index={index} start={start}/> }
-    if session.proposal is some(start) { <Proposed start={start}/> }
+  <div
+    id="firings"
+    role="presentation"
+    style.height="{depth(@lines.values().max() else 0)}px"
+    on.click={if event.target_is_self { add_at(event) }}
+  >
+    for index, start in session.plan.firings key index {
+      <Accepted index={index} start={start} line={@lines[start]}/>
+    }
+    if session.proposal is some(start) { <Proposed start={start} line={@lines[start]}/> }
   </div>
 }
 
@@ -34,8 +48,8 @@ pub fn add_near(minute: Int) {
   }
 }
 
-view Proposed(start: Int) {
-  <Stretch class="firing proposed" span={firing_span(start)}>
+view Proposed(start: Int, line: Int) {
+  <Stretch class="firing proposed" span={firing_span(start)} style.height="{depth(line)}px">
     <div class="tag">
       <Handle
         label="Proposed firing time"
@@ -48,12 +62,17 @@ view Proposed(start: Int) {
   </Stretch>
 }
 
-view Accepted(index: Int, start: Int) {
+view Accepted(index: Int, start: Int, line: Int) {
   live is_called_off = session.flight.at(start).mode != :firing(start)
   live tip: Text? = if @is_called_off { "Safe mode calls this firing off." } else { none }
   live can_change = session.plan.can_change(index, session.now)
 
-  <Stretch class="firing accepted" class.called-off={@is_called_off} span={firing_span(start)}>
+  <Stretch
+    class="firing accepted"
+    class.called-off={@is_called_off}
+    span={firing_span(start)}
+    style.height="{depth(line)}px"
+  >
     <div class="tag" class.done={not @can_change}>
       if @can_change {
         <Handle

@@ -1,7 +1,8 @@
 .timeline { --chart-height: 208px; padding-block: 12px 8px }
 header { display: flex; flex-wrap: wrap; align-items: center; justify-content: space-between; gap: 8px 16px }
 
-.scroller { margin-top: 8px; padding: 0 10px 4px 54px; overflow-x: auto }
+/* The room on the right is for the tag of a firing at the very end. */
+.scroller { margin-top: 8px; padding: 0 70px 4px 54px; overflow-x: auto }
 .rows { position: relative; display: grid; gap: 4px }
 
 .hours { position: relative; height: 16px; color: var(--muted-foreground); font-size: 0.72rem }

@@ -9,7 +9,7 @@ import ./clock { Clock }
 import ./firings { Firings, add_near }
 import ./schedule { Schedule }
 
-// In pixels. On a narrower screen the timeline scrolls sideways.
+// In pixels. On a narrower screen the timeline scrolls sideways. `tags.tag_minutes` depends on it.
 const least_width = 860
 const minutes_between_scrolls = 15
 
@@ -33,7 +33,7 @@ pub view Timeline() {
         </div>
         <div class="lane"><span class="lane-name">"Science"</span><Schedule/></div>
         <Chart/>
-        <div class="lane"><AddButton/><Firings/></div>
+        <div><AddButton/><Firings/></div>
         <div class="cursor" style.left="{percent(F64(session.now) + session.fraction)}%"></div>
       </div>
     </div>
