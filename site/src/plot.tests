@@ -1,6 +1,7 @@
 // Reads back where the names on the plot are drawn.
+import random
 import test_tabs { css }
-import ./steps { are_apart, open_console, text_of }
+import ./steps { are_apart, is_within, open_console, text_of }
 
 with test_tabs
 
@@ -11,4 +12,25 @@ test "the trainee's name isn't printed over the console's when their dots are cl
   for label in ["The long stare", "Accept", "Accept"] { tab.click(label) }
   expect text_of(tab, names) == "Never fire | Always accept | Your plan"
   expect are_apart(tab.bounding_boxes(css(names)))
+}
+
+test "the three names are apart and on the plot, however a plan is made" {
+  set_time_limit(240s)
+  tab = open_console()
+  (width, mission) = each((1280, "First watch"), (800, "Landing sites"), (360, "The long stare"))
+  tab.resize(width, 800)
+  tab.click(mission)
+  if each(false, true) { tab.click("Fail wheel D") }
+  var rng = random.new(width)
+  for _ in 0..10 {
+    boxes = tab.bounding_boxes(css(names))
+    plot = tab.bounding_box(css(".comparison svg[role=img]"))
+    expect boxes.size == 3 and are_apart(boxes) and boxes.all(box => is_within(box, plot))
+    if tab.is_visible("Accept") {
+      if rng.below(3) == 0 { tab.press_in("Proposed firing time", "home") }
+      tab.press("a")
+    } else {
+      tab.press("n")
+    }
+  }
 }
