@@ -126,6 +126,9 @@ that a refusal changes nothing, and that no change rewrites a minute that has be
 **No tag hides another.** It's proved that two tags in the same line are for firings at least 70
 minutes apart. That a tag is no wider than that, and stays clear of the Fire button, is only tested.
 
+**The three names on the plot never overlap.** It's proved that the room set aside for each is clear
+of the other two, and of all three dots. That the words fit in that room is only tested.
+
 Also only tested: the wheels' speeds against a plain floating-point model, with four wheels and with
 three, the comparison with other plans, the logbook, keeping a shift while another mission is open,
 and asking before one is left.

@@ -1,5 +1,6 @@
 // Fuel spent against pictures kept, with a dot for each way of flying the shift.
-import ../results { Contender, Pilot }
+import ../results { Contender }
+import ../rules/names { Spot, name_offsets }
 import ../session
 
 const left = 34.0
@@ -24,14 +25,21 @@ fn y_of(kept: Int) -> F64 {
 }
 
 pub view Plot() {
+  live tries = results.contenders.filter(it => it.pilot == :earlier)
+  live named = results.contenders.filter(it => it.pilot != :earlier)
+  live offsets = name_offsets(@named.map(it => spot_of(it)))
+
   <svg
     viewBox="0 0 464 206"
     role="img"
     aria-label="Fuel spent against pictures kept, as in the table below"
   >
     <Axes/>
-    for contender in results.contenders.reversed() key contender.name {
-      <Dot contender={contender}/>
+    for contender in @tries.reversed() key contender.name {
+      <Dot contender={contender} offset={4}/>
+    }
+    for index, contender in reverse @named key contender.name {
+      <Dot contender={contender} offset={@offsets[index]}/>
     }
   </svg>
 }
@@ -56,18 +64,24 @@ view Axes() {
   <text class="hint" x={left + 6.0} y={top + 15.0}>"↖ better"</text>
 }
 
-// The trainee's is a ring with its name above, so that it can be told from a dot in the same place.
-view Dot(contender: Contender) {
-  live x = x_of(F64(contender.score.fuel.units) / 10.0)
+// The trainee's name goes above if it can, so that it can be told from a dot in the same place.
+fn spot_of(contender: Contender) -> Spot {
+  Spot {
+    x: x_of(grams_of(contender)).round().to_int_clamped(),
+    y: y_of(contender.score.kept).round().to_int_clamped(),
+    letters: contender.label.char_count(),
+    prefers_above: contender.pilot == :trainee,
+  }
+}
+
+fn grams_of(contender: Contender) -> F64 { F64(contender.score.fuel.units) / 10.0 }
+
+// The trainee's is a ring. `offset` is how far down its label goes.
+view Dot(contender: Contender, offset: Int) {
+  live x = x_of(grams_of(contender))
 
   <g class="dot by-{contender.pilot.name}" transform="translate({@x} {y_of(contender.score.kept)})">
     <circle r={if contender.pilot is :trainee | :earlier { 8 } else { 5 }}/>
-    <text y={label_offset(contender.pilot)}>{contender.label}</text>
+    <text y={offset}>{contender.label}</text>
   </g>
-}
-
-table label_offset(pilot: Pilot) -> Int {
-  :trainee => -13
-  :earlier => 4
-  else     => 21
 }
