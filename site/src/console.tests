@@ -18,7 +18,8 @@ test "a proposal says when a wheel will touch its limit all the same, and no saf
   tab.click("Fail wheel C")
   expect text_of(tab, ".headline") == "01:41–01:51"
   expect text_of(tab, ".reason")
-    .ends_with("This heads off safe mode, but wheel B touches its limit at 01:43.")
+    == "Without this firing, wheel B reaches its limit at 01:42. "
+      + "This heads off safe mode, but wheel B touches its limit at 01:43."
 
   tab.click("Accept")
   run_until(tab, "01:43")
