@@ -28,6 +28,28 @@ test "a proposal says when a wheel will touch its limit all the same, and no saf
   expect text_of(tab, ".doing") == "Coasting"
 }
 
+test "a proposal begins with \"Without this firing\" just when it gives a second time for a limit" {
+  set_time_limit(120s)
+  var openings = Set<Text>()
+  for failed in ["A", "B", "C", "D"] {
+    for accepted in [0, 2, 4] {
+      tab = open_console()
+      tab.click("Fail wheel {failed}")
+      for _ in 0..accepted { tab.press("a") }
+      if not tab.is_visible("Accept") { continue }
+      for key in ["home", "end"] {
+        tab.press_in("Proposed firing time", key)
+        (flag, said) = (text_of(tab, ".limit-flag"), text_of(tab, ".reason"))
+        opening = if said.contains("touches") { "Without this firing, wheel" } else { "Wheel" }
+        expect said.starts_with("{opening} {flag.replace("at limit", "reaches its limit at")}. ")
+        openings.add(opening)
+      }
+    }
+  }
+
+  expect openings.size == 2
+}
+
 // The shadow begins at 01:14, so the wheels are still empty when that firing ends.
 test "a proposal that's moved onto empty wheels doesn't say that it heads off the limit" {
   tab = open_console()
