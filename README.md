@@ -60,7 +60,7 @@ says which of these it is, and it's proved that what it says is true of the prev
 | The console says | It means |
 |-|-|
 | This heads it off | No wheel is at 6,000 rpm in any minute of the firing, or from then through the limit's minute. |
-| This heads off safe mode, but wheel B touches its limit at 01:43 | A wheel is at 6,000 rpm in that minute, but no safe mode begins by the limit's minute. A late firing can do this. |
+| This heads off safe mode, but wheel B touches its limit at 01:43 | A wheel is at 6,000 rpm in that minute, but no safe mode begins by the limit's minute. A late firing can do this. This kind alone begins "Without this firing", since it gives two times. |
 | This is too early to head it off | Safe mode still begins by the limit's minute. A proposal that's moved onto nearly empty wheels can do this. A firing in some other gap would put the limit off. |
 | No gap is late enough to head it off | That's so of this gap, and of every other that's left. |
 

@@ -7,7 +7,7 @@ import ../rules/timing { clock_text, shift_minutes }
 import ../session
 import ./answer { Answer }
 import ./debrief { Debrief }
-import ./proposal { Proposal }
+import ./proposal { Proposal, warning }
 
 pub view ConsolePanel() {
   <section
@@ -21,18 +21,13 @@ pub view ConsolePanel() {
       match session.advice {
         :clear if session.is_over => <Debrief/>
         :clear => <AllClear/>
-        :fire(limit, _) => <Proposal warning={warning(limit)}/>
+        :fire(_, _) => <Proposal/>
         :all_skipped(limit) => <AllSkipped limit={limit}/>
         :no_gap(limit) => <NoGap limit={limit}/>
       }
     </div>
     <Totals/>
   </section>
-}
-
-fn warning(limit: Int) -> Text {
-  wheel = session.flight.at(limit).craft.speeds.fastest()
-  "Wheel {wheel.label} reaches its limit at {clock_text(limit)}."
 }
 
 const safe_mode_cost =

@@ -10,7 +10,7 @@ import ./answer { Answer }
 
 const step_minutes = 5
 
-pub view Proposal(warning: Str) {
+pub view Proposal() {
   start = session.proposal else return
   preview = session.preview else return
   limit = session.limit else return
@@ -19,7 +19,7 @@ pub view Proposal(warning: Str) {
     if session.is_holding { "The clock is holding for your answer" } else { "Proposed firing" }
   </h2>
   <p class="headline figure">{firing_span(start).text()}</p>
-  <p class="reason">"{warning} {promise(preview, start, limit)}"</p>
+  <p class="reason">{reason(preview, start, limit)}</p>
   <Costs start={start} preview={preview}/>
 
   <div class="answers">
@@ -30,16 +30,22 @@ pub view Proposal(warning: Str) {
   </div>
 }
 
-fn promise(preview: Flight, start: Int, limit: Int) -> Text {
+pub fn warning(limit: Int, opening: Str = "Wheel") -> Text {
+  wheel = session.flight.at(limit).craft.speeds.fastest()
+  "{opening} {wheel.label} reaches its limit at {clock_text(limit)}."
+}
+
+fn reason(preview: Flight, start: Int, limit: Int) -> Text {
   match relief(preview, start, limit) {
-    :heads_off => "This heads it off."
+    :heads_off => "{warning(limit)} This heads it off."
     :touches_limit(minute) => {
       wheel = preview.at(minute).craft.speeds.fastest()
-      "This heads off safe mode, but wheel {wheel.label} touches its limit at {clock_text(minute)}."
+      warning(limit, opening: "Without this firing, wheel")
+        + " This heads off safe mode, but wheel {wheel.label} touches its limit at {clock_text(minute)}."
     }
     :too_early if can_be_put_off(session.plan, session.flight, session.now, limit) =>
-      "This is too early to head it off."
-    :too_early => "No gap is late enough to head it off. Unprotect a later observation."
+      "{warning(limit)} This is too early to head it off."
+    :too_early => "{warning(limit)} No gap is late enough to head it off. Unprotect a later observation."
   }
 }
 
