@@ -1,5 +1,5 @@
 import test_tabs { css }
-import ./steps { accept_to_the_end, open_console, text_of }
+import ./steps { accept_to_the_end, open_console, skip_to_the_end, text_of }
 
 with test_tabs
 
@@ -23,4 +23,25 @@ test "each picture says how it was lost, and the totals agree with the sheet" {
   expect text_of(tab, "li .lost .fate") == "Lost to a firing | Lost to safe mode"
   expect tab.count(css("li .fate.kept")) == 16
   expect tab.texts(css(".totals dd"))[1..] == ["16", "2", "0"]
+}
+
+test "a loss is marked as protected by how the picture was handed over, and not by how it was left" {
+  tab = open_console()
+  for label in ["Protect Clavius", "Protect Cabeus"] { tab.click(label) }
+  skip_to_the_end(tab)
+  expect tab.texts(css("li .lost figcaption")) == [
+    "Clavius Lost to safe mode",
+    "Daedalus Lost to safe mode",
+    "Cabeus Protected, lost to safe mode",
+    "Jackson Protected, lost to safe mode",
+  ]
+}
+
+test "a protected picture's fate fits its frame, on a phone too" {
+  set_time_limit(120s)
+  tab = open_console()
+  tab.resize(each(1280, 360), 800)
+  skip_to_the_end(tab)
+  expect text_of(tab, ".latest .fate") == "Protected, lost to safe mode"
+  expect not tab.overflows_horizontally(css("figure"))
 }

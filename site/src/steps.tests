@@ -27,6 +27,12 @@ pub fn accept_to_the_end(tab: BrowserTab) {
   }
 }
 
+pub fn skip_to_the_end(tab: BrowserTab) {
+  while text_of(tab, ".time") != "12:00" {
+    tab.click(if tab.is_visible("Skip") { "Skip" } else { "Next decision" })
+  }
+}
+
 // Whether all of `inner` is within `outer`, but for rounding.
 pub fn is_within(inner: BoundingBox, outer: BoundingBox) -> Bool {
   outer.x - 0.1 <= inner.x

@@ -11,6 +11,7 @@ pub fn look(start: Int, end: Int, is_protected: Bool = false, tilt: Int = 0) -> 
     span: Span { start, end },
     tilt,
     is_protected,
+    came_protected: is_protected,
   }
 }
 

@@ -6,11 +6,22 @@ import ./vector { Vector }
 pub const all: List<Mission> = [first_watch(), landing_sites(), long_stare()]
 
 fn routine(name: Str, subject: Subject, start: Int, end: Int, tilt: Int = 0) -> Observation {
-  Observation { name, subject, span: Span { start, end }, tilt, is_protected: false }
+  Observation {
+    name,
+    subject,
+    span: Span { start, end },
+    tilt,
+    is_protected: false,
+    came_protected: false,
+  }
 }
 
 fn protected(name: Str, subject: Subject, start: Int, end: Int, tilt: Int = 0) -> Observation {
-  Observation { ..routine(name, subject, start, end, tilt: tilt), is_protected: true }
+  Observation {
+    ..routine(name, subject, start, end, tilt: tilt),
+    is_protected: true,
+    came_protected: true,
+  }
 }
 
 fn first_watch() -> Mission {

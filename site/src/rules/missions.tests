@@ -32,3 +32,9 @@ test "sunlight doesn't push in the Moon's shadow" {
   expect first_watch().sunlight_at(73) == Vector { x: 44, y: 20, z: 36 }
   expect first_watch().sunlight_at(74) == Vector {}
 }
+
+test "each observation remembers whether it was handed over protected" {
+  for mission in all {
+    expect mission.observations.all(it => it.came_protected == it.is_protected)
+  }
+}

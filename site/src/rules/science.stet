@@ -40,6 +40,15 @@ pub proof fn firings_spare_protected_observations(plan: Plan, observation: Obser
   claim outcome(observation, flight.fly(plan)) != :lost_to_firing
 }
 
+// Unprotecting a picture doesn't excuse its loss, and protecting one doesn't add to the blame.
+pub fn is_protected_loss(observation: Observation, flight: Flight) -> Bool {
+  claim result == (observation.came_protected and any minute in observation.span.start..observation.span.end {
+    flight.at(minute).mode != :steady
+  })
+
+  observation.came_protected and outcome(observation, flight) != :kept
+}
+
 pub data Tally { kept: Int = 0, lost: Int = 0, to_come: Int = 0 }
 
 // An observation is counted when it ends.

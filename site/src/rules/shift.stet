@@ -3,7 +3,7 @@ import ./advice { Advice, has_no_gap, is_gap }
 import ./flight { Flight, decide_alike, fly, fly_with_firing, have_same_past, lasts }
 import ./mission { Mission }
 import ./plan { Failure, Plan, differs_only_in_firings, differs_only_in_protection, firing_minutes }
-import ./science { Tally, outcome }
+import ./science { Tally, is_protected_loss, outcome }
 import ./timing { shift_minutes }
 import ./wheels { Wheel, limit_rpm }
 
@@ -329,6 +329,11 @@ pub fn Shift.set_protected(edit self, index: Int, is_protected: Bool) -> Bool {
   }
 
   claim @keeps_answers_of(old self)
+
+  // It never changes which pictures count as protected losses.
+  claim every i, it in old @plan.mission.observations {
+    is_protected_loss(@plan.mission.observations[i], @flight) == is_protected_loss(it, old @flight)
+  }
 
   var plan = @plan
   if not plan.set_protected(index, is_protected, @now) { return false }

@@ -13,7 +13,7 @@ li, figure { margin: 0 }
 
 figcaption { display: grid; margin-top: 4px; font-size: 0.8rem; line-height: 1.3; text-align: start }
 b { overflow: hidden; color: var(--foreground); font-weight: 600; text-overflow: ellipsis; white-space: nowrap }
-.fate { color: var(--muted-foreground); white-space: nowrap }
+.fate { color: var(--muted-foreground) }
 .fate.kept { color: var(--good) }
 
 /* A lost picture is smeared, as if the craft had shaken. */

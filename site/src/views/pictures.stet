@@ -6,10 +6,12 @@ import ../rules/timing { clock_text }
 import ../session
 import ./photo { Photo }
 
-table verdict(result: Outcome) -> Str {
-  :kept              => "Kept"
-  :lost_to_firing    => "Lost to a firing"
-  :lost_to_safe_mode => "Lost to safe mode"
+table verdict(result: Outcome, came_protected: Bool) -> Str {
+  :kept              | _     => "Kept"
+  :lost_to_firing    | false => "Lost to a firing"
+  :lost_to_firing    | true  => "Protected, lost to a firing"
+  :lost_to_safe_mode | false => "Lost to safe mode"
+  :lost_to_safe_mode | true  => "Protected, lost to safe mode"
 }
 
 pub view Pictures() {
@@ -47,7 +49,7 @@ view Frame(observation: Observation) {
     <figcaption>
       <b>{observation.name}</b>
       <span class="fate" class.kept={@has_ended and @result == :kept}>
-        if @has_ended { {verdict(@result)} } else { "Due at {clock_text(observation.span.end)}" }
+        if @has_ended { {verdict(@result, observation.came_protected)} } else { "Due at {clock_text(observation.span.end)}" }
       </span>
     </figcaption>
   </figure>
