@@ -1,6 +1,6 @@
 // How the trainee's plan comes out, beside the other ways of flying the same shift.
 import storage
-import ./rules/logbook { Attempt, Entry, Logbook }
+import ./rules/logbook { Attempt, Entry, Figures, Logbook }
 import ./rules/missions
 import ./rules/score { Score, always_accepting, never_firing, score }
 import ./rules/timing { clock_text }
@@ -9,7 +9,7 @@ import ./session
 pub type Pilot = trainee | console | nobody | earlier
 
 // `label` is what's written by its dot on the plot.
-pub data Contender { name: Text, label: Text, pilot: Pilot, score: Score }
+pub data Contender { name: Text, label: Text, pilot: Pilot, score: Figures }
 
 // The others fly the mission as it was handed over, and suffer the same failure at the same time.
 live original = missions.all[session.mission_index]
@@ -20,7 +20,7 @@ pub live console = always_accepting(@original, @failure)
 live nobody = never_firing(@original, @failure)
 
 live logbook = storage.slot("logbook", Logbook {})
-live attempt = Attempt { mission: @original.title, failure: @failure, score: @trainee }
+live attempt = Attempt { mission: @original.title, failure: @failure, score: Figures.of(@trainee) }
 
 // A shift that has just ended is in the logbook too, and is only shown once.
 live earlier = @logbook.value.entries_for(@original.title)
@@ -41,7 +41,7 @@ task record_attempt {
 }
 
 fn named(name: Str, pilot: Pilot, result: Score) -> Contender {
-  Contender { name, label: name, pilot, score: result }
+  Contender { name, label: name, pilot, score: Figures.of(result) }
 }
 
 fn from_logbook(entry: Entry) -> Contender {

@@ -1,21 +1,22 @@
-import test_tabs { BrowserTab, css, wait }
-import ./steps { accept_to_the_end, open_console, run_until, text_of }
+import test_tabs { BrowserTab, css, role, wait }
+import ./steps { accept_to_the_end, is_within, open_console, run_until, text_of }
 
 with test_tabs
 
-// A row of the comparison: the plan's name, its fuel, and its pictures kept and lost.
+// A row of the comparison: the plan's name, its fuel, and its pictures kept, lost and protected
+// lost.
 fn row(tab: BrowserTab, index: Int) -> Text {
-  tab.texts(css(".comparison td"))[index * 5..index * 5 + 4].join(" | ")
+  tab.texts(css(".comparison td"))[index * 6..index * 6 + 5].join(" | ")
 }
 
 test "the comparison follows the plan as it's made" {
   tab = open_console()
-  expect row(tab, 0) == "Your plan | 353.4 | 14 | 4"
-  expect row(tab, 1) == "Always accept | 161.2 | 18 | 0"
-  expect row(tab, 2) == "Never fire | 353.4 | 14 | 4"
+  expect row(tab, 0) == "Your plan | 353.4 | 14 | 4 | 2"
+  expect row(tab, 1) == "Always accept | 161.2 | 18 | 0 | 0"
+  expect row(tab, 2) == "Never fire | 353.4 | 14 | 4 | 2"
   for _ in 0..3 { tab.click("Accept") }
-  expect row(tab, 0) == "Your plan | 161.2 | 18 | 0"
-  nudge = tab.texts(css(".comparison td"))[4]
+  expect row(tab, 0) == "Your plan | 161.2 | 18 | 0 | 0"
+  nudge = tab.texts(css(".comparison td"))[5]
   tab.click("Next decision")
   expect text_of(tab, ".nudge") == "Orbit nudged {nudge} m"
 }
@@ -31,7 +32,7 @@ test "the other plans don't get the benefit of what the trainee unprotects" {
   tab = open_console()
   tab.click("The long stare")
   tab.click("Protect Rising plume")
-  expect row(tab, 1) == "Always accept | 303.3 | 14 | 2"
+  expect row(tab, 1) == "Always accept | 303.3 | 14 | 2 | 2"
   accept_to_the_end(tab)
   expect text_of(tab, ".headline") == "You beat the console"
 }
@@ -41,7 +42,7 @@ test "the other plans suffer the same failure" {
   tab.click("Next decision")
   tab.click("Fail wheel C")
   expect tab.is_visible("Always accept and Never fire also lose wheel C at 01:42.")
-  expect row(tab, 1) != "Always accept | 161.2 | 18 | 0"
+  expect row(tab, 1) != "Always accept | 161.2 | 18 | 0 | 0"
 
   // The trainee hasn't accepted anything yet, so those two plans are the same.
   expect row(tab, 2) == row(tab, 0).replace("Your plan", "Never fire")
@@ -69,7 +70,61 @@ test "a finished shift is kept for comparison, once, even after a reload" {
   expect tab.count(css(".dot")) == 3
   tab.click("First watch")
   tab.reload()
-  expect tab.count(css(".dot")) == 4 and row(tab, 3) == "Try 1 | 162.6 | 17 | 1"
+  expect tab.count(css(".dot")) == 4 and row(tab, 3) == "Try 1 | 162.6 | 17 | 1 | 0"
+}
+
+test "each plan has its own count of protected losses" {
+  tab = open_console()
+  for label in ["The long stare", "Accept", "Accept"] { tab.click(label) }
+  expect text_of(tab, ".comparison th")
+    == "Plan | Fuel, g | Kept | Lost | Protected lost | Nudge, m"
+  expect row(tab, 0) == "Your plan | 320.8 | 12 | 4 | 2"
+  expect row(tab, 1) == "Always accept | 303.3 | 14 | 2 | 2"
+  expect row(tab, 2) == "Never fire | 371.0 | 11 | 5 | 3"
+}
+
+test "protecting one lost picture, or unprotecting another, doesn't change the count" {
+  tab = open_console()
+  for label in ["Protect Clavius", "Protect Cabeus"] {
+    tab.click(label)
+    expect row(tab, 0) == "Your plan | 353.4 | 14 | 4 | 2"
+  }
+}
+
+// This is what the page stored before it counted protected losses.
+const older_logbook = `{"entries":[`
+  + `{"number":1,"attempt":{"mission":"First watch",`
+  + `"score":{"fuel":162.6,"kept":17,"lost":1,"safe_modes":0,"nudge":424}}},`
+  + `{"number":2,"attempt":{"mission":"First watch","failure":{"wheel":"d","minute":0},`
+  + `"score":{"fuel":196.8,"kept":18,"lost":0,"safe_modes":0,"nudge":386}}}]}`
+
+test "a try from before protected losses were counted still shows, and isn't repeated by a new one" {
+  tab = open_console()
+  tab.store(:local, "logbook", older_logbook)
+  tab.reload()
+  tab.click("Earlier")
+  accept_to_the_end(tab)
+  expect row(tab, 0) == "You | 162.6 | 17 | 1 | 0" and row(tab, 3) == "Try 1 | 162.6 | 17 | 1 | –"
+  tab.reload()
+  expect row(tab, 3) == "Try 1 | 162.6 | 17 | 1 | –"
+  expect row(tab, 4) == "Try 2, no D from 00:00 | 196.8 | 18 | 0 | –"
+  expect row(tab, 5) == "Try 3 | 162.6 | 17 | 1 | 0"
+}
+
+// The panel is at its narrowest on a phone, and just where it moves up beside the pictures.
+test "the comparison can be read without scrolling sideways, even with a long name in it" {
+  set_time_limit(120s)
+  tab = open_console()
+  tab.store(:local, "logbook", older_logbook)
+  tab.resize(each(360, 1101), 800)
+  expect tab.is_visible("Lost") and tab.is_visible("Protected lost")
+  expect tab.is_visible("Try 2, no D from 00:00")
+  if each(false, true) { tab.click(role(:button, "Protected lost")) }
+  expect tab.texts(css(".comparison th")).size
+    == tab.texts(css(".comparison tbody tr:first-child td")).size
+  panel = tab.bounding_box(css(".comparison"))
+  expect tab.bounding_boxes(css(".comparison :is(th, td)")).all(cell => is_within(cell, panel))
+  expect not tab.overflows_horizontally(css(".comparison :has(table), .comparison :is(th, td)"))
 }
 
 test "a logbook that can't be read is ignored" {

@@ -2,11 +2,30 @@
 import json { Json }
 import ./plan { Failure }
 import ./score { Score }
+import ./thrusters { Grams }
 
 const most_for_a_mission = 5
 
+// A score as the logbook has it. One that was stored before protected losses were counted has none
+// there, so it's never equal to a new one.
+pub data Figures {
+  fuel: Grams,
+  kept: Int,
+  lost: Int,
+  protected_lost: Int? = none,
+  safe_modes: Int,
+  nudge: Int,
+}
+
+pub fn Figures.of(score: Score) -> Figures {
+  claim result.protected_lost == some(score.protected_lost)
+
+  Score { fuel, kept, lost, protected_lost, safe_modes, nudge } = score
+  Figures { fuel, kept, lost, protected_lost, safe_modes, nudge }
+}
+
 // `mission` is the mission's title.
-pub data Attempt { mission: Text, failure: Failure?, score: Score }
+pub data Attempt { mission: Text, failure: Failure?, score: Figures }
 pub data Entry { number: Int, attempt: Attempt }
 
 pub data Logbook { entries: List<Entry> = [] }

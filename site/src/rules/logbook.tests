@@ -1,5 +1,5 @@
-fn attempt_at(mission: Str, kept: Int) -> Attempt {
-  score = Score { fuel: 1.0, kept, lost: 0, safe_modes: 0, nudge: 0 }
+fn attempt_at(mission: Str, kept: Int, protected_lost: Int? = 0) -> Attempt {
+  score = Figures { fuel: 1.0, kept, lost: 2, protected_lost, safe_modes: 0, nudge: 0 }
   Attempt { mission, failure: none, score }
 }
 
@@ -19,6 +19,16 @@ test "a result that has just been repeated isn't the next to make way" {
   var logbook = Logbook {}
   for kept in [1, 2, 3, 4, 5, 1, 6] { logbook.record(attempt_at("A", kept)) }
   expect logbook.entries_for("A").map(entry => entry.number) == [3, 4, 5, 1, 6]
+}
+
+test "results that differ only in protected losses are different, and so is one that has no count" {
+  var logbook = Logbook {
+    entries: [Entry { number: 1, attempt: attempt_at("A", 9, protected_lost: none) }],
+  }
+
+  for count in [0, 1, 0] { logbook.record(attempt_at("A", 9, protected_lost: count)) }
+  expect logbook.entries.map(it => (it.number, it.attempt.score.protected_lost))
+    == [(1, none), (3, some(1)), (2, some(0))]
 }
 
 type Kept = Int where 0 <= it <= 7

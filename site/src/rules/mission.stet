@@ -10,8 +10,14 @@ pub type Subject = crater | rille | ice | heat | earth | stars | glow
 
 // `tilt` is how far the camera turns from straight down, in degrees. The trainee can change
 // `is_protected`, and `came_protected` is what it was when the mission was handed over.
-pub data Observation { name: Text, subject: Subject, span: Span, tilt: Int, is_protected: Bool, came_protected: Bool }
-  where 0 <= span.start < span.end <= shift_minutes
+pub data Observation {
+  name: Text,
+  subject: Subject,
+  span: Span,
+  tilt: Int,
+  is_protected: Bool,
+  came_protected: Bool,
+} where 0 <= span.start < span.end <= shift_minutes
 
 // `momentum` is what the craft holds at the start, and `sunlight` is what each sunlit minute adds.
 pub data Mission {

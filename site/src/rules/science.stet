@@ -42,9 +42,10 @@ pub proof fn firings_spare_protected_observations(plan: Plan, observation: Obser
 
 // Unprotecting a picture doesn't excuse its loss, and protecting one doesn't add to the blame.
 pub fn is_protected_loss(observation: Observation, flight: Flight) -> Bool {
-  claim result == (observation.came_protected and any minute in observation.span.start..observation.span.end {
-    flight.at(minute).mode != :steady
-  })
+  claim result
+    == (observation.came_protected and any minute in observation.span.start..observation.span.end {
+      flight.at(minute).mode != :steady
+    })
 
   observation.came_protected and outcome(observation, flight) != :kept
 }

@@ -2,17 +2,27 @@
 import ./flight { Flight, fly }
 import ./mission { Mission }
 import ./plan { Failure, Plan }
-import ./science
+import ./science { is_protected_loss }
 import ./shift { Shift }
 import ./thrusters { Grams }
 import ./timing { shift_minutes }
 
 // `nudge` is how far the orbit has been moved, in meters.
-pub data Score { fuel: Grams, kept: Int, lost: Int, safe_modes: Int, nudge: Int }
+pub data Score {
+  fuel: Grams,
+  kept: Int,
+  lost: Int,
+  protected_lost: Int,
+  safe_modes: Int,
+  nudge: Int,
+}
 
 pub fn score(mission: Mission, flight: Flight) -> Score {
   claim result.kept + result.lost == mission.observations.size
   claim result.kept == mission.observations.count(it => science.outcome(it, flight) == :kept)
+  claim result.protected_lost
+    == mission.observations.count(it => it.came_protected and science.outcome(it, flight) != :kept)
+  claim result.protected_lost <= result.lost
   claim result.fuel == flight.samples[shift_minutes].fuel
 
   tally = science.tally(mission.observations, flight, shift_minutes)
@@ -21,6 +31,7 @@ pub fn score(mission: Mission, flight: Flight) -> Score {
     fuel: last.fuel,
     kept: tally.kept,
     lost: tally.lost,
+    protected_lost: mission.observations.count(it => is_protected_loss(it, flight)),
     safe_modes: flight.unloadings().count(it => it.is_safe_mode),
     nudge: last.nudge_meters(),
   }

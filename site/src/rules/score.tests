@@ -3,7 +3,7 @@ import ./missions
 import ./wheels { Wheel }
 
 fn result_of(kept: Int, fuel: Grams) -> Score {
-  Score { fuel, kept, lost: 0, safe_modes: 0, nudge: 0 }
+  Score { fuel, kept, lost: 0, protected_lost: 0, safe_modes: 0, nudge: 0 }
 }
 
 test "a score is better only if it's no worse in both fuel and pictures" {

@@ -7,7 +7,7 @@ import ../rules/timing { clock_text }
 import ../session
 import ./plot { Plot }
 
-data Row { name: Text, fuel: Grams, kept: Int, lost: Int, nudge: Int }
+data Row { name: Text, fuel: Grams, kept: Int, lost: Int, protected_lost: Int?, nudge: Int }
 Row is fields.Fields
 
 fn row_of(contender: Contender) -> Row {
@@ -17,6 +17,7 @@ fn row_of(contender: Contender) -> Row {
     fuel: score.fuel,
     kept: score.kept,
     lost: score.lost,
+    protected_lost: score.protected_lost,
     nudge: score.nudge,
   }
 }
@@ -27,6 +28,7 @@ pub view Comparison() {
     column("fuel", "Fuel, g"),
     column("kept", "Kept"),
     column("lost", "Lost"),
+    column("protected_lost", "Protected lost"),
     column("nudge", "Nudge, m", cell_class: "wide-only"),
   ]
   live table = data_table.table(results.contenders.map(it => row_of(it)), row => row.name, @columns)
@@ -34,7 +36,15 @@ pub view Comparison() {
   <section class="comparison panel" aria-label="Fuel against pictures">
     <h2 class="eyebrow">"Fuel against pictures, by the end of the shift"</h2>
     <Plot/>
-    <data_table.Table table={@table} label="Plans compared" cards={false}/>
+    <data_table.Table table={@table} label="Plans compared" cards={false}>
+      view cell(row, field) {
+        if field == "protected_lost" and row.protected_lost is none {
+          "–"
+        } else {
+          {@table.cell_text(row, field)}
+        }
+      }
+    </data_table.Table>
     if session.plan.failure is some(failure) {
       <small>
         "Always accept and Never fire also lose wheel {failure.wheel.label} at {clock_text(failure.minute)}."

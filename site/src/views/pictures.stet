@@ -49,7 +49,11 @@ view Frame(observation: Observation) {
     <figcaption>
       <b>{observation.name}</b>
       <span class="fate" class.kept={@has_ended and @result == :kept}>
-        if @has_ended { {verdict(@result, observation.came_protected)} } else { "Due at {clock_text(observation.span.end)}" }
+        if @has_ended {
+          {verdict(@result, observation.came_protected)}
+        } else {
+          "Due at {clock_text(observation.span.end)}"
+        }
       </span>
     </figcaption>
   </figure>

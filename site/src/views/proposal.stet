@@ -45,7 +45,8 @@ fn reason(preview: Flight, start: Int, limit: Int) -> Text {
     }
     :too_early if can_be_put_off(session.plan, session.flight, session.now, limit) =>
       "{warning(limit)} This is too early to head it off."
-    :too_early => "{warning(limit)} No gap is late enough to head it off. Unprotect a later observation."
+    :too_early =>
+      "{warning(limit)} No gap is late enough to head it off. Unprotect a later observation."
   }
 }
 
