@@ -105,6 +105,17 @@ to come add up to the whole schedule, that none is still to come at the end, and
 kept exactly when no firing or safe mode touches any minute of it. The running totals and the final
 score are proved to be those counts.
 
+**Protected lost counts exactly the lost pictures that were handed over protected.** It's proved that
+a score counts each observation that's marked as handed over protected and isn't kept, once, and no
+other, and that each is among its Lost. It's also proved that protecting or unprotecting changes
+neither that mark nor which pictures count. That the three missions carry the right marks is only
+tested.
+
+**Nobody beats the console after losing more protected pictures than it does.** It's proved that the
+verdict is the one in the table above, and that a flight with more protected losses than another is
+never judged better than it, or level with it. Flying the console's side, and the debrief's words
+and hint, are only tested.
+
 **The plan is what's flown.** It's proved that each planned firing is flown for its whole ten
 minutes unless it's due to start in safe mode, and that no other is. Safe mode begins only at a
 limit, and lasts 45 minutes or to the end of the shift. Each burn costs at least its warm-up and
@@ -157,6 +168,7 @@ and asking before one is left.
 
 site/src/rules has the simulation and its claims, with no vars or views. Start at craft.stet, and
 go on to plan, flight, advice and shift. The longer lemmas are in site/src/rules/proofs.
+tags.stet and names.stet, also in rules, lay out the firings' tags and the plot's names.
 session.stet and results.stet hold the page's state, and site/src/views draws it.
 
 The page uses Stet's look, data_table, icons, tabs, dialog, toasts, tooltips and shortcuts. These

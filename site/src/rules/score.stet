@@ -66,8 +66,14 @@ fn accept_until(edit shift: Shift, end: Int) {
 pub type Verdict = better | same | trade | worse
 
 pub fn Score.against(self, other: Score) -> Verdict {
-  is_no_worse = @kept >= other.kept and @fuel <= other.fuel
-  is_no_better = @kept <= other.kept and @fuel >= other.fuel
+  spec has_gain = @fuel < other.fuel or @kept > other.kept or @protected_lost < other.protected_lost
+  spec has_loss = @fuel > other.fuel or @kept < other.kept or @protected_lost > other.protected_lost
+  claim (result is :better | :trade) == has_gain and (result is :worse | :trade) == has_loss
+
+  is_no_worse =
+    @kept >= other.kept and @fuel <= other.fuel and @protected_lost <= other.protected_lost
+  is_no_better =
+    @kept <= other.kept and @fuel >= other.fuel and @protected_lost >= other.protected_lost
   verdict(is_no_worse, is_no_better)
 }
 
@@ -76,4 +82,17 @@ table verdict(is_no_worse: Bool, is_no_better: Bool) -> Verdict {
   true  | false => :better
   false | true  => :worse
   false | false => :trade
+}
+
+// Whatever it saves, a flight that loses more protected pictures is never said to beat another.
+pub proof fn losing_protected_pictures_never_wins(
+  mission: Mission,
+  flight: Flight,
+  other_mission: Mission,
+  other: Flight,
+) {
+  claim if score(mission, flight).against(score(other_mission, other)) is :better | :same {
+    mission.observations.count(it => is_protected_loss(it, flight))
+      <= other_mission.observations.count(it => is_protected_loss(it, other))
+  }
 }

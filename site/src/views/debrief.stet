@@ -1,6 +1,7 @@
 // What the console says once the shift is over.
 import icons { Icon }
 import ../results
+import ../rules/science { is_protected_loss }
 import ../rules/score { Score, Verdict }
 import ../session
 import ./answer { Answer }
@@ -18,7 +19,8 @@ pub view Debrief() {
   <h2 class="eyebrow">"Shift complete"</h2>
   <p class="headline verdict-{@verdict.name}">{headline(@verdict)}</p>
   <p class="reason">
-    "You kept {summary(results.trainee)}. Accepting every proposal keeps {summary(results.console)}."
+    "You kept {summary(results.trainee, "lost")}. "
+    "Accepting every proposal keeps {summary(results.console, "loses")}."
   </p>
   <p class="muted">{hint()}</p>
   <div class="answers">
@@ -28,13 +30,17 @@ pub view Debrief() {
   </div>
 }
 
-fn summary(score: Score) -> Text {
-  "{score.kept.with_noun("picture", "pictures")} on {score.fuel} g"
+fn summary(score: Score, verb: Str) -> Text {
+  kept = "{score.kept.with_noun("picture", "pictures")} on {score.fuel} g"
+  if score.protected_lost == 0 { return kept }
+  "{kept}, and {verb} {score.protected_lost.with_noun("protected picture", "protected pictures")}"
 }
 
-fn hint() -> Str {
+fn hint() -> Text {
   if results.trainee.safe_modes > 0 {
     "Safe mode is the costly way to unload. One firing before the limit is cheaper, even over a picture."
+  } else if results.trainee.protected_lost > results.console.protected_lost {
+    "You gave up {protected_losses()} protected when the mission was handed over. Try firing in a gap, or over a routine picture."
   } else if results.trainee.against(results.console) != :better {
     "Try running the wheels closer to their limit, and watch how the fuel changes as a firing moves."
   } else if session.plan.failure is none {
@@ -42,4 +48,10 @@ fn hint() -> Str {
   } else {
     "And you did it after losing a wheel."
   }
+}
+
+fn protected_losses() -> Text {
+  names = session.mission.observations.filter(it => is_protected_loss(it, session.flight)).map(it => it.name)
+  last = names.size - 1
+  if last == 0 { "{names[0]}, which was" } else { "{names[..last].join(", ")} and {names[last]}, which were" }
 }

@@ -1,0 +1,92 @@
+import test_tabs { BrowserTab, css }
+import ./steps { accept_to_the_end, open_console, skip_to_the_end, text_of }
+
+with test_tabs
+
+fn frame(tab: BrowserTab, name: Str) -> List<Text> {
+  tab.texts(css("li figcaption", showing: name))
+}
+
+fn hint(tab: BrowserTab) -> Text { text_of(tab, ".advice .muted") }
+
+test "throwing away a protected picture doesn't beat the console" {
+  tab = open_console()
+  for label in ["Landing sites", "Protect Taurus-Littrow"] { tab.click(label) }
+  accept_to_the_end(tab)
+  expect tab.count(css(".accepted")) == 4 and text_of(tab, ".headline") == "A different trade"
+  expect text_of(tab, ".reason")
+    == "You kept 23 pictures on 202.8 g, and lost 1 protected picture. "
+      + "Accepting every proposal keeps 21 pictures on 246.0 g."
+  expect hint(tab)
+    == "You gave up Taurus-Littrow, which was protected when the mission was handed over. "
+      + "Try firing in a gap, or over a routine picture."
+  expect frame(tab, "Taurus-Littrow") == ["Taurus-Littrow Protected, lost to a firing"]
+
+  tab.reload()
+  tab.click("Landing sites")
+  expect tab.texts(css(".comparison td"))[18..23] == ["Try 1", "202.8", "23", "1", "1"]
+}
+
+test "losing only a routine picture can still beat the console" {
+  tab = open_console()
+  for label in ["Landing sites", "Protect Moscoviense"] { tab.click(label) }
+  accept_to_the_end(tab)
+  expect tab.count(css(".accepted")) == 4 and text_of(tab, ".headline") == "You beat the console"
+  expect text_of(tab, ".reason")
+    == "You kept 23 pictures on 204.3 g. Accepting every proposal keeps 21 pictures on 246.0 g."
+  expect frame(tab, "Tycho") == ["Tycho Lost to a firing"]
+}
+
+test "losing fewer protected pictures on more fuel is a trade" {
+  tab = open_console()
+  for label in [
+    "The long stare",
+    "Protect Rising plume",
+    "Accept",
+    "Accept",
+    "Accept",
+    "Skip",
+    "Skip",
+  ] {
+    tab.click(label)
+  }
+
+  skip_to_the_end(tab)
+  expect text_of(tab, ".accepted") == "01:12 | 04:20 | 07:24"
+  expect text_of(tab, ".headline") == "A different trade"
+  expect text_of(tab, ".reason")
+    == "You kept 14 pictures on 307.0 g, and lost 1 protected picture. "
+      + "Accepting every proposal keeps 14 pictures on 303.3 g, and loses 2 protected pictures."
+  expect frame(tab, "Amundsen") == ["Amundsen Lost to safe mode"]
+}
+
+// Shackleton is from 00:52 to 01:12, Plato from 02:02 to 02:28, and Earthrise from 03:56 to 04:18.
+test "the hint names every protected picture that was given up" {
+  set_time_limit(120s)
+  tab = open_console()
+  for label in ["Protect Shackleton", "Protect Plato", "Protect Earthrise"] { tab.click(label) }
+  for number, tens in [6, 12, 22] {
+    tab.press_in("Add a firing", "enter")
+    for _ in 0..tens { tab.press_in("Time of firing {number + 1}", "shift+right") }
+  }
+
+  expect text_of(tab, ".accepted") == "01:00 | 02:10 | 04:00"
+  accept_to_the_end(tab)
+  expect text_of(tab, ".reason").contains(", and lost 3 protected pictures. ")
+  expect hint(tab).starts_with("You gave up Shackleton, Plato and Earthrise, which were protected")
+}
+
+test "after a safe mode the hint is about that, whatever was lost" {
+  tab = open_console()
+  skip_to_the_end(tab)
+  expect text_of(tab, ".reason").contains(", and lost 2 protected pictures. ")
+  expect hint(tab).starts_with("Safe mode is the costly way to unload.")
+}
+
+test "the hint doesn't name protected losses that are no more than the console's" {
+  tab = open_console()
+  for label in ["The long stare", "Protect Rising plume"] { tab.click(label) }
+  accept_to_the_end(tab)
+  expect text_of(tab, ".reason").contains(", and lost 1 protected picture. ")
+  expect hint(tab).starts_with("Now fail a wheel")
+}
