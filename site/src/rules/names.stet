@@ -51,6 +51,7 @@ pub fn name_offsets(spots: [Spot]) -> List<Int> {
 
   var taken = spots.map(spot => spot.dot()), offsets = List<Int>()
   for done, spot in spots {
+    // `taken` has all the dots, and then the names so far, each clear of whatever comes before it.
     invariant offsets.size == done and taken.size == spots.size + done
     invariant every j, other in spots { taken[j] == other.dot() }
     invariant every i in 0..done { taken[spots.size + i] == spots[i].name(offsets[i]) }

@@ -51,7 +51,13 @@ fn hint() -> Text {
 }
 
 fn protected_losses() -> Text {
-  names = session.mission.observations.filter(it => is_protected_loss(it, session.flight)).map(it => it.name)
+  names = session.mission.observations
+    .filter(it => is_protected_loss(it, session.flight))
+    .map(it => it.name)
   last = names.size - 1
-  if last == 0 { "{names[0]}, which was" } else { "{names[..last].join(", ")} and {names[last]}, which were" }
+  if last == 0 {
+    "{names[0]}, which was"
+  } else {
+    "{names[..last].join(", ")} and {names[last]}, which were"
+  }
 }
