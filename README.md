@@ -105,11 +105,11 @@ to come add up to the whole schedule, that none is still to come at the end, and
 kept exactly when no firing or safe mode touches any minute of it. The running totals and the final
 score are proved to be those counts.
 
-**Protected lost counts exactly the lost pictures that were handed over protected.** It's proved that
-a score counts each observation that's marked as handed over protected and isn't kept, once, and no
-other, and that each is among its Lost. It's also proved that protecting or unprotecting changes
-neither that mark nor which pictures count. That the three missions carry the right marks is only
-tested.
+**Protected lost counts exactly the lost pictures that were handed over protected.** It's proved
+that a score counts each observation that's marked as handed over protected and isn't kept, once,
+and no other, and that each is among its Lost. It's also proved that protecting or unprotecting
+changes neither that mark nor which pictures count. That the three missions carry the right marks is
+only tested.
 
 **Nobody beats the console after losing more protected pictures than it does.** It's proved that the
 verdict is the one in the table above, and that a flight with more protected losses than another is

@@ -40,7 +40,7 @@ fn hint() -> Text {
   if results.trainee.safe_modes > 0 {
     "Safe mode is the costly way to unload. One firing before the limit is cheaper, even over a picture."
   } else if results.trainee.protected_lost > results.console.protected_lost {
-    "You gave up {protected_losses()} protected when the mission was handed over. Try firing in a gap, or over a routine picture."
+    "{what_was_given_up()} Try firing in a gap, or over a routine picture."
   } else if results.trainee.against(results.console) != :better {
     "Try running the wheels closer to their limit, and watch how the fuel changes as a firing moves."
   } else if session.plan.failure is none {
@@ -50,14 +50,16 @@ fn hint() -> Text {
   }
 }
 
-fn protected_losses() -> Text {
+fn what_was_given_up() -> Text {
   names = session.mission.observations
     .filter(it => is_protected_loss(it, session.flight))
     .map(it => it.name)
   last = names.size - 1
-  if last == 0 {
+  subject = if last == 0 {
     "{names[0]}, which was"
   } else {
     "{names[..last].join(", ")} and {names[last]}, which were"
   }
+
+  "You gave up {subject} protected when the mission was handed over."
 }
