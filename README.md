@@ -45,6 +45,37 @@ The verdict weighs fuel, pictures kept and protected lost against accepting ever
 It gives each side's protected losses, if it has any. If you lost more of them than the console, and
 had no safe mode, its hint names all of yours.
 
+## The planner
+
+The console looks one limit ahead, and the planner looks at all that's left of the shift. It keeps
+what has been flown, any unloading that has begun, the failed wheel and the present protections. It
+chooses afresh every firing that could still be canceled, at any minute where you could put one, and
+skips don't bind it. It picks the plan that ranks first, over the whole shift, by:
+
+1. fewest safe modes,
+2. fewest Protected lost,
+3. fewest Lost,
+4. least fuel,
+5. fewest firings,
+6. the earliest first firing, then the earliest second, and so on.
+
+**Plan the rest** works until 12:00. It pauses the clock, and shows the firings that it chose, each
+safe mode that's still to begin, and the whole shift's figures beside those of your present plan.
+**Adopt** puts those firings in place of all that could still be canceled, as one change, and
+**Close** leaves them alone. While the plan is shown, no key runs the clock or answers a proposal.
+
+If a safe mode is still to begin, the planner offers each observation that, unprotected alone, gives
+a plan with fewer safe modes, in rank order. Choosing one unprotects it, and shows the new plan
+without adopting it.
+
+Opening the planner marks the shift as helped, until you start over. The verdict is the same, but
+the debrief says so, and the try is named "with help". A helped result is never a repeat of an
+unhelped one, and tries that were stored before there was a planner are unhelped.
+
+At 12:00 the comparison gains a **Planner** row and dot, and the debrief gives its result and its
+firing times. It unprotects every observation at 00:00, and flies the first-ranked plan. If you
+failed a wheel, it loses that wheel at that minute, and plans again.
+
 ## What accepting a proposal promises
 
 Until you change the plan again, it's proved that:
