@@ -58,17 +58,27 @@ pub fn Craft.turn(edit self, heading: Int, rate: Int, failed: Wheel?) {
   claim @holds_just_its_turn(rate)
   claim if failed is some(wheel) { @has_run_down(wheel, old self) }
 
-  var wanted = wheels.share(@momentum.minus(Vector { z: rate * inertia }).rotated(-heading))
-  if failed is some(wheel) {
-    wanted = wanted.with_wheel_at(wheel, coasted(@speeds.of(wheel)))
-  }
-
+  @speeds = @pose_after_turn(heading, rate, failed).speeds_for(@momentum)
   @heading = heading
-  @speeds = wanted.limited()
   @body = @momentum.minus(@speeds.momentum().rotated(heading))
   prove if not @is_at_limit() { @body.x.abs() <= 3 and @body.y.abs() <= 3 } by {
     vector.rotates_back(@momentum.minus(Vector { z: rate * inertia }), heading, @speeds.momentum())
   }
+}
+
+// All that the wheels' speeds depend on, apart from the momentum. `failed` is a wheel with no
+// power, and the speed that it has run down to.
+pub data Pose { heading: Int, rate: Int = 0, failed: (Wheel, Int)? = none }
+
+pub fn Craft.pose_after_turn(self, heading: Int, rate: Int, failed: Wheel?) -> Pose {
+  wheel = failed else return Pose { heading, rate }
+  Pose { heading, rate, failed: (wheel, coasted(@speeds.of(wheel))) }
+}
+
+pub fn Pose.speeds_for(self, momentum: Vector) -> Speeds {
+  var wanted = wheels.share(momentum.minus(Vector { z: @rate * inertia }).rotated(-@heading))
+  if @failed is some((wheel, rpm)) { wanted = wanted.with_wheel_at(wheel, rpm) }
+  wanted.limited()
 }
 
 // Friction takes a fifth of an unpowered wheel's speed each minute.

@@ -1,6 +1,6 @@
 // Flies a plan from the start of the shift to its end. The console's projection and what then
 // happens are both read from this one flight, so they can't disagree.
-import ./craft { Craft }
+import ./craft { Craft, Pose }
 import ./plan { Failure, Plan, differs_only_in_firings, differs_only_in_protection, firing_minutes }
 import ./thrusters { Burn, Grams, burn_minutes, warm_up }
 import ./timing { Span, shift_minutes }
@@ -263,6 +263,28 @@ fn next_mode(plan: Plan, mode: Mode, craft: Craft, minute: Int) -> Mode {
     _ if plan.firings.has(minute) => :firing(minute)
     else => :steady
   }
+}
+
+// What a minute holds for the craft, whatever is fired: its pose at the start, and the Sun's push.
+pub data Conditions { pose: Pose, sunlight: Vector }
+
+// `flight` is the plan's own, and says how far a failed wheel has run down.
+pub fn conditions_at(plan: Plan, flight: Flight, minute: Int) -> Conditions {
+  require 0 <= minute < shift_minutes
+
+  heading = plan.mission.heading_at(minute)
+  pose = if minute == 0 {
+    Pose { heading }
+  } else {
+    before = flight.samples[minute - 1].craft
+    before.pose_after_turn(
+      heading,
+      plan.mission.turn_rate_at(minute),
+      plan.failed_wheel(minute - 1),
+    )
+  }
+
+  Conditions { pose, sunlight: plan.mission.sunlight_at(minute) }
 }
 
 pub fn Flight.at(self, minute: Int) -> Sample {

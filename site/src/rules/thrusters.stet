@@ -18,20 +18,26 @@ pub data Burn { impulse: Vector = Vector {}, fuel: Grams = 0.0, nudge: Vector = 
 // One minute of an unloading that began `elapsed` minutes ago. The burn leaves no momentum behind.
 pub fn burn(craft: Craft, elapsed: Int) -> Burn {
   if not (0 <= elapsed < burn_minutes) { return Burn {} }
-  held = craft.momentum
-  left = burn_minutes - elapsed
-  impulse = Vector { x: -held.x / left, y: -held.y / left, z: -held.z / left }
-
-  // Each of the craft's axes has thrusters of its own, so the cost depends on how it's facing.
-  along_axes = impulse.rotated(-craft.heading)
-  effort = along_axes.x.abs() + along_axes.y.abs() + along_axes.z.abs()
-  decigrams = effort.ceil_div(momentum_per_decigram)
+  impulse = impulse_for(craft.momentum, elapsed)
+  decigrams = decigrams_for(impulse, craft.heading)
 
   Burn {
     impulse,
     fuel: Grams.units(decigrams) + if elapsed == 0 { warm_up } else { 0.0 },
     nudge: Vector { x: decigrams / decigrams_per_meter }.rotated(craft.heading - 90),
   }
+}
+
+pub fn impulse_for(held: Vector, elapsed: Int) -> Vector {
+  left = burn_minutes - elapsed
+  Vector { x: -held.x / left, y: -held.y / left, z: -held.z / left }
+}
+
+// Each of the craft's axes has thrusters of its own, so the cost depends on how it's facing.
+pub fn decigrams_for(impulse: Vector, heading: Int) -> Int {
+  along_axes = impulse.rotated(-heading)
+  effort = along_axes.x.abs() + along_axes.y.abs() + along_axes.z.abs()
+  effort.ceil_div(momentum_per_decigram)
 }
 
 test "a burn is cheapest when the momentum lies along one of the craft's axes" {
