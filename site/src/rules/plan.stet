@@ -114,6 +114,26 @@ pub fn Plan.cancel(edit self, index: Int, now: Int) -> Bool {
   true
 }
 
+// Cancels every firing that still can be.
+pub fn Plan.cancel_from(edit self, now: Int) {
+  claim @firings == (old @firings).filter(start => start < now)
+  claim differs_only_in_firings(self, old self)
+
+  @firings = @firings.filter(start => start < now)
+}
+
+// Whether the two differ in nothing but firings that could still be canceled.
+pub fn Plan.is_alternative_to(self, other: Plan, now: Int) -> Bool {
+  claim result
+    == (differs_only_in_firings(self, other)
+      and every minute in 0..now { @firings.has(minute) == other.firings.has(minute) })
+
+  @mission == other.mission
+    and @failure == other.failure
+    and @firings.all(start => start >= now or other.firings.has(start))
+    and other.firings.all(start => start >= now or @firings.has(start))
+}
+
 // A firing can be moved or canceled until it has begun.
 pub fn Plan.can_change(self, index: Int, now: Int) -> Bool {
   claim result == (0 <= index < @firings.size and @firings[index] >= now)
