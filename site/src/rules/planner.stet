@@ -1,5 +1,6 @@
 // Finds the plan that ranks first, of all that could be flown from now on.
 import ./advice { spoiled_by }
+import ./flight { fly }
 import ./forecast { ByUnloading, Coast, Forecast, Kind }
 import ./mission { Observation }
 import ./plan { Plan }
@@ -25,6 +26,33 @@ pub fn best_plan(plan: Plan, now: Int) -> Plan {
   require plan.failure is not some(failure) or failure.minute <= now
 
   with_starts(plan, now, search(Forecast(plan), plan, now).starts)
+}
+
+// The best plan with the observation at `index` unprotected.
+pub data Offer { index: Int, rank: Rank }
+
+// The offers are in rank order.
+pub data Outlook { plan: Plan, offers: List<Offer> }
+
+pub fn outlook(plan: Plan, now: Int) -> Outlook {
+  require 0 <= now <= shift_minutes
+  require plan.failure is not some(failure) or failure.minute <= now
+
+  forecast = Forecast(plan)
+  rank = search(forecast, plan, now)
+  best = with_starts(plan, now, rank.starts)
+  if fly(best).next_limit(now + 1) is none { return Outlook { plan: best, offers: [] } }
+
+  var offers = List<Offer>()
+  for index, observation in plan.mission.observations {
+    var freed = copy plan
+    if observation.is_protected and freed.set_protected(index, false, now) {
+      offer = Offer { index, rank: search(forecast, freed, now) }
+      if offer.rank.safe_modes < rank.safe_modes { offers.push(offer) }
+    }
+  }
+
+  Outlook { plan: best, offers: offers.sorted_by(offer => offer.rank) }
 }
 
 fn with_starts(plan: Plan, now: Int, starts: [Int]) -> Plan {

@@ -47,7 +47,9 @@ test "a firing that safe mode called off keeps its ten minutes" {
 }
 
 // The six rules of ranking, read off a whole flight.
-fn standing(plan: Plan) -> (Int, Int, Int, Grams, Int, List<Int>) {
+type Standing = (Int, Int, Int, Grams, Int, List<Int>)
+
+fn standing(plan: Plan) -> Standing {
   it = score(plan.mission, fly(plan))
   (it.safe_modes, it.protected_lost, it.lost, it.fuel, plan.firings.size, plan.firings.sorted())
 }
@@ -99,6 +101,29 @@ test "the planner agrees with flying every plan" (seed: u32, now: Minute, failed
   }
 
   expect best_plan(plan, now) == best_of_all(flown, now)
+}
+
+test "the offers are just the observations that would save a safe mode, in rank order" {
+  set_time_limit(120s)
+  var rng = random.new(each(0..8))
+  plan = narrow_plan(edit rng)
+  now = each(0, 200, 400)
+  best = best_plan(plan, now)
+  var expected = List<(Standing, Int)>()
+  for index, _ in plan.mission.observations {
+    var freed = copy plan
+    if not freed.set_protected(index, false, now) { continue }
+    result = standing(best_plan(freed, now))
+    if result.0 < standing(best).0 { expected.push((result, index)) }
+  }
+
+  found = outlook(plan, now)
+  expect found.plan == best
+  expect found.offers.map(it => (as_standing(it.rank), it.index)) == expected.sorted()
+}
+
+fn as_standing(rank: Rank) -> Standing {
+  (rank.safe_modes, rank.protected_lost, rank.lost, rank.fuel, rank.firings, rank.starts)
 }
 
 type MissionIndex = Int where 0 <= it <= 2

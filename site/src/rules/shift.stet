@@ -303,6 +303,19 @@ pub fn Shift.cancel_firing(edit self, index: Int) {
   if plan.cancel(index, @now) { @replan(plan) }
 }
 
+// Takes another plan's firings in place of all that could still be canceled, as one change.
+pub fn Shift.adopt(edit self, plan: Plan) {
+  claim if plan.is_alternative_to(old @plan, old @now) {
+    @plan == plan and @flight == fly(plan)
+  } else {
+    self == old self
+  }
+
+  claim @keeps_past_of(old self) and @keeps_answers_of(old self)
+
+  if plan.is_alternative_to(@plan, @now) { @replan(plan) }
+}
+
 pub fn Shift.fail_wheel(edit self, wheel: Wheel) {
   claim if old @now < shift_minutes and old @plan.failure is none {
     @plan.failure == Failure { wheel, minute: @now }

@@ -1,6 +1,7 @@
 import ./advice { Relief }
 import ./helpers { look, steady_climb }
 import ./missions
+import ./planner
 
 // The limit comes at minute 60, with gaps from 0 to 10 and from 40 to 59.
 fn two_gaps() -> Shift { Shift(steady_climb([look(20, 40, is_protected: true)])) }
@@ -76,6 +77,33 @@ test "giving up an observation's protection opens a gap" {
   expect shift.proposal() == 48
 }
 
+test "adopting a plan is one change, so a skip stands if the limit does" {
+  var shift = two_gaps()
+  expect shift.add_firing(40) and shift.advice().limit() == 136
+  shift.skip()
+  var other = copy shift.plan
+  other.cancel_from(0)
+  expect other.add(600, 0) and other.add(40, 0)
+  shift.adopt(other)
+  expect shift.plan.firings == [600, 40] and shift.advice() == :all_skipped(136)
+}
+
+test "a plan isn't adopted if it has another past, other protections or another failure" {
+  var shift = two_gaps()
+  expect shift.add_firing(0)
+  shift.run(1)
+  var other = copy shift.plan
+  match each(0..3) {
+    0 => other.cancel_from(0)
+    1 => expect other.set_protected(0, false, 1)
+    else => expect other.fail_wheel(:a, 1)
+  }
+
+  before = copy shift
+  shift.adopt(other)
+  expect shift == before
+}
+
 type Minute = Int where 0 <= it <= 720
 type Index = Int where 0 <= it <= 15
 type MissionIndex = Int where 0 <= it <= 2
@@ -90,6 +118,7 @@ type Step =
   | cancel(Index)
   | protect(Index, Bool)
   | fail_wheel(Wheel)
+  | adopt
 
 fn take_step(edit shift: Shift, step: Step) {
   match step {
@@ -102,6 +131,7 @@ fn take_step(edit shift: Shift, step: Step) {
     :cancel(index) => shift.cancel_firing(index % 3)
     :protect(index, is_protected) => _ = shift.set_protected(index, is_protected)
     :fail_wheel(wheel) => shift.fail_wheel(wheel)
+    :adopt => shift.adopt(planner.best_plan(shift.plan, shift.now))
   }
 }
 
