@@ -13,6 +13,7 @@ import ./views/help { Help }
 import ./views/masthead { Masthead }
 import ./views/orbit { Orbit }
 import ./views/pictures { Pictures }
+import ./views/planner { Planner }
 import ./views/timeline { Timeline }
 import ./views/unloadings { Unloadings }
 
@@ -30,7 +31,7 @@ var listener = shortcuts.Listener()
 var shows_help = false
 
 fn press(event: KeyEvent) {
-  if event.repeat { return }
+  if event.repeat or session.shows_planner { return }
   match @listener.press(event, commands) else return {
     :run => session.toggle_clock()
     :next => session.jump_ahead()
@@ -58,6 +59,7 @@ view Page() {
     if @shows_help {
       <Help on.close={@shows_help = false}><shortcuts.Sheet commands={commands}/></Help>
     }
+    if session.shows_planner { <Planner/> }
     <Darkroom/>
     <dialog.ConfirmDialog/>
     <toasts.ToastList/>

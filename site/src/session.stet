@@ -2,6 +2,7 @@
 import router
 import ./rules/flight { fly_with_firing }
 import ./rules/missions
+import ./rules/plan { Plan }
 import ./rules/shift { Shift }
 import ./rules/timing { shift_minutes }
 import ./rules/wheels { Wheel }
@@ -20,6 +21,7 @@ var parked = Map<Int, Shift>()
 
 pub var is_running = false
 pub var pace = Pace.normal
+pub var shows_planner = false
 
 // How much of the current minute has gone. Only the drawings use it, to move smoothly.
 pub var fraction = 0.0
@@ -115,6 +117,18 @@ pub fn move_firing(index: Int, start: Int) {
 
 pub fn cancel_firing(index: Int) { @shift.cancel_firing(index) }
 pub fn pause() { @is_running = false }
+
+pub fn open_planner() {
+  @is_running = false
+  @shows_planner = true
+}
+
+pub fn close_planner() { @shows_planner = false }
+
+pub fn adopt(chosen: Plan) {
+  @shift.adopt(chosen)
+  close_planner()
+}
 
 pub fn open_mission(index: Int) {
   @parked[@mission_index] = @shift

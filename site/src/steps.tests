@@ -10,6 +10,11 @@ pub fn open_console() -> BrowserTab {
 
 pub fn text_of(tab: BrowserTab, selector: Literal) -> Text { tab.texts(css(selector)).join(" | ") }
 
+// The table's rows, each of which has so many cells.
+pub fn rows_of(tab: BrowserTab, cells: Literal, columns: Int) -> List<Text> {
+  tab.texts(css(cells)).chunks(columns).map(row => row.join(" | "))
+}
+
 pub fn run_until(tab: BrowserTab, time: Str) {
   tab.click("Run")
   for _ in 0..2000 {

@@ -16,6 +16,9 @@ pub view Clock() {
     <Answer disabled={session.is_over or session.is_holding} on.answer={session.jump_ahead()}>
       <Icon name={icons.skip_forward}/>"Next decision"
     </Answer>
+    <Answer disabled={session.is_over} on.answer={session.open_planner()}>
+      <Icon name={icons.route}/>"Plan the rest"
+    </Answer>
     <span class="time figure" role="timer" aria-label="Shift clock">{clock_text(session.now)}</span>
     <div class="segmented" role="group" aria-label="Pace">
       for pace in Pace.all {

@@ -31,14 +31,18 @@ header { display: flex; flex-wrap: wrap; align-items: center; justify-content: s
 
 .add { position: absolute; right: calc(100% + 4px); gap: 1px; width: 50px; min-height: 28px; padding: 0; color: var(--fire) }
 
+/* It wraps beside the clock if it can, so that the rows don't jump when the clock begins to hold. */
 .legend {
   display: flex;
+  flex: 1 1 17rem;
   flex-wrap: wrap;
   gap: 2px 14px;
+  max-width: max-content;
   margin: 0;
   padding: 0;
   color: var(--muted-foreground);
   font-size: 0.8rem;
+  line-height: 1.2;
   list-style: none;
 }
 .legend li { display: flex; align-items: center; gap: 6px; margin: 0 }

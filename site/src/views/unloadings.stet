@@ -9,19 +9,19 @@ data Row { time: Text, event: Text, peak_rpm: Int, fuel: Grams, nudge: Int, over
 Row is fields.Fields
 
 fn row_of(unloading: Unloading) -> Row {
-  overlapped = session.mission.observations.filter(it => it.span.overlaps(unloading.span))
   Row {
     time: unloading.span.text(),
     event: event_name(unloading.is_safe_mode, unloading.has_begun(session.now)),
     peak_rpm: unloading.peak_rpm,
     fuel: unloading.fuel,
     nudge: unloading.nudge,
-    overlaps: if overlapped.is_empty() {
-      "No pictures"
-    } else {
-      overlapped.map(it => it.name).join(", ")
-    },
+    overlaps: what_it_spoils(unloading),
   }
+}
+
+pub fn what_it_spoils(unloading: Unloading) -> Text {
+  overlapped = session.mission.observations.filter(it => it.span.overlaps(unloading.span))
+  if overlapped.is_empty() { "No pictures" } else { overlapped.map(it => it.name).join(", ") }
 }
 
 table event_name(is_safe_mode: Bool, has_begun: Bool) -> Str {

@@ -1,0 +1,132 @@
+// Opens the planner during a shift. Figures are fuel, Kept, Lost and Protected lost.
+import test_tabs { BrowserTab, css, wait }
+import ./steps { is_within, open_console, rows_of, run_until, skip_to_the_end, text_of }
+
+with test_tabs
+
+fn planner_after(labels: [Text]) -> BrowserTab {
+  tab = open_console()
+  for label in labels { tab.click(label) }
+  tab.click("Plan the rest")
+  tab
+}
+
+fn firings(tab: BrowserTab) -> List<Text> { rows_of(tab, ".chosen td", 3) }
+fn times(tab: BrowserTab) -> Text { firings(tab).map(row => row.first_bytes(5)).join(" ") }
+fn safe_modes(tab: BrowserTab) -> List<Text> { rows_of(tab, ".unavoidable td", 3) }
+fn figures(tab: BrowserTab) -> List<Text> { rows_of(tab, ".figures td", 5) }
+
+test "the plan is shown beside the present one, and is only flown if it's adopted" {
+  tab = planner_after([])
+  expect times(tab) == "00:06 04:18 07:46" and safe_modes(tab).is_empty()
+  expect text_of(tab, ".figures th") == "Plan | Fuel, g | Kept | Lost | Protected lost"
+  expect figures(tab)
+    == ["This plan | 140.8 | 18 | 0 | 0", "Your present plan | 353.4 | 14 | 4 | 2"]
+  tab.click("Close")
+  expect tab.count(css(".accepted")) == 0 and not tab.is_visible("Adopt")
+
+  for label in ["Plan the rest", "Adopt"] { tab.click(label) }
+  expect text_of(tab, ".accepted") == "00:06 | 04:18 | 07:46" and not tab.is_visible("Adopt")
+  expect text_of(tab, ".headline") == "No limit ahead"
+  tab.click("Next decision")
+  expect text_of(tab, ".totals dd") == "140.8 g | 18 | 0 | 0" and tab.is_disabled("Plan the rest")
+}
+
+test "a firing that's due in this very minute is chosen afresh" {
+  tab = planner_after(["Landing sites", "Accept", "Next decision", "Accept"])
+  expect text_of(tab, ".time") == "03:24" and text_of(tab, ".accepted") == "00:52 | 03:24"
+  expect times(tab) == "03:56 06:39 09:18" and firings(tab)[1].ends_with("| Tycho")
+  expect figures(tab)[0] == "This plan | 200.1 | 23 | 1 | 0"
+  shown = firings(tab)
+  tab.click("Adopt")
+  expect text_of(tab, ".accepted") == "00:52 | 03:56 | 06:39 | 09:18"
+  flown = tab.texts(css(".unloadings td")).chunks(6).map(it => "{it[0]} | {it[3]} | {it[5]}")
+  expect flown[1..] == shown
+
+  for label in ["Start over", "Throw them away", "Protect Tycho", "Plan the rest"] {
+    tab.click(label)
+  }
+
+  expect times(tab) == "00:51 03:22 07:00 09:18" and firings(tab)[2].ends_with("| Faustini")
+  expect figures(tab)[0] == "This plan | 204.4 | 23 | 1 | 0"
+}
+
+test "a safe mode that can't be avoided is listed, and the console still proposes after it's adopted" {
+  tab = planner_after(["The long stare"])
+  expect times(tab) == "00:38 07:32 09:10"
+  [safe_mode] = safe_modes(tab) else panic("not one safe mode")
+  expect safe_mode.starts_with("04:20–05:05 |") and safe_mode.ends_with("| Rising plume")
+  expect figures(tab)[0] == "This plan | 280.5 | 15 | 1 | 1"
+  tab.click("Adopt")
+  expect text_of(tab, ".headline") == "02:40–02:50"
+  skip_to_the_end(tab)
+  expect text_of(tab, ".totals dd") == "280.5 g | 15 | 1 | 0"
+}
+
+test "the plan allows for a failed wheel, and can fire at once" {
+  tab = planner_after(["Next decision", "Fail wheel C"])
+  expect times(tab) == "01:42 04:18 07:12 09:14"
+  expect figures(tab)[0] == "This plan | 177.2 | 18 | 0 | 0"
+}
+
+test "a safe mode that has just begun counts in the figures, but isn't listed" {
+  tab = planner_after(["Skip", "Skip", "Next decision"])
+  expect text_of(tab, ".time") == "02:35" and times(tab) == "05:40 07:46"
+  expect figures(tab)[0] == "This plan | 195.1 | 16 | 2 | 0"
+  expect tab.count(css(".unavoidable")) == 0
+}
+
+test "adopting takes out a firing that isn't needed, and leaves those that were flown" {
+  set_time_limit(120s)
+  tab = open_console()
+  for _ in 0..3 { tab.click("Accept") }
+  flown = text_of(tab, ".accepted")
+
+  // Most of the way is ten minutes to a frame, which is quicker to test.
+  tab.set_frame_rate(4)
+  for label in ["Fast", "Run"] { tab.click(label) }
+  wait(16s)
+  for label in ["Pause", "Normal"] { tab.click(label) }
+  tab.set_frame_rate(10)
+  run_until(tab, "11:00")
+  for label in ["Add a firing", "Plan the rest"] { tab.click(label) }
+  expect tab.is_visible("No more firings are needed") and firings(tab).is_empty()
+  expect figures(tab)[0] == "This plan | 161.2 | 18 | 0 | 0"
+  expect figures(tab)[1].starts_with("Your present plan | 201.9 |")
+  expect text_of(tab, ".accepted") == "{flown} | 11:00"
+  tab.click("Adopt")
+  expect text_of(tab, ".accepted") == flown
+}
+
+test "skips don't bind the planner" {
+  expect times(planner_after(["Skip", "Skip"])) == "00:06 04:18 07:46"
+}
+
+test "the planner pauses the clock, and no key runs it or answers a proposal until it's closed" {
+  tab = planner_after(["Run"])
+  before = text_of(tab, ".time, .advice")
+  for key in ["r", "n", "a", "s"] { tab.press(key) }
+  wait(1s)
+  tab.press("escape")
+  expect text_of(tab, ".time, .advice") == before and tab.is_visible("Run")
+  expect tab.is_focused("Plan the rest")
+  tab.press("a")
+  expect text_of(tab, ".accepted") == "01:42"
+}
+
+test "a double click opens the planner, and neither closes it nor adopts its plan" {
+  set_time_limit(120s)
+  tab = open_console()
+  tab.resize(each(360, 1280), 800)
+  tab.double_click("Plan the rest")
+  expect is_within(tab.bounding_box("Adopt"), tab.bounding_box(css(".planner")))
+  expect tab.count(css(".accepted")) == 0
+}
+
+test "the timeline stays put when the clock begins to hold" {
+  tab = open_console()
+  top = tab.bounding_box(css(".hours")).y - tab.bounding_box(css(".timeline")).y
+  tab.click("Next decision")
+  expect tab.is_visible("Holding for your answer")
+  expect tab.bounding_box(css(".hours")).y - tab.bounding_box(css(".timeline")).y == top
+}
