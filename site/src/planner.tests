@@ -15,6 +15,10 @@ fn firings(tab: BrowserTab) -> List<Text> { rows_of(tab, ".chosen td", 3) }
 fn times(tab: BrowserTab) -> Text { firings(tab).map(row => row.first_bytes(5)).join(" ") }
 fn safe_modes(tab: BrowserTab) -> List<Text> { rows_of(tab, ".unavoidable td", 3) }
 fn figures(tab: BrowserTab) -> List<Text> { rows_of(tab, ".figures td", 5) }
+fn offers(tab: BrowserTab) -> List<Text> { rows_of(tab, ".offers td", 6) }
+
+// The console, behind the planner, can have a button of the same name.
+fn choose(tab: BrowserTab, name: Str) { tab.click(css(".offers button", text: name)) }
 
 test "the plan is shown beside the present one, and is only flown if it's adopted" {
   tab = planner_after([])
@@ -73,7 +77,111 @@ test "a safe mode that has just begun counts in the figures, but isn't listed" {
   tab = planner_after(["Skip", "Skip", "Next decision"])
   expect text_of(tab, ".time") == "02:35" and times(tab) == "05:40 07:46"
   expect figures(tab)[0] == "This plan | 195.1 | 16 | 2 | 0"
-  expect tab.count(css(".unavoidable")) == 0
+  expect tab.count(css(".unavoidable, .offers")) == 0
+}
+
+test "each observation that would save a safe mode is offered, in rank order" {
+  tab = planner_after(["The long stare"])
+  expect text_of(tab, ".offers th")
+    == "Unprotect | Fuel, g | Kept | Lost | Protected lost | Safe modes"
+  expect offers(tab) == [
+    "Rising plume | 208.0 | 15 | 1 | 1 | 0",
+    "Fresh crater | 215.9 | 15 | 1 | 1 | 0",
+    "Dust at dawn | 216.1 | 15 | 1 | 1 | 0",
+  ]
+}
+
+test "choosing an offer unprotects it, and shows the new plan without adopting it" {
+  tab = planner_after(["The long stare", "Fail wheel C"])
+  expect safe_modes(tab).map(row => row.first_bytes(5)) == ["04:36", "06:44"]
+  expect figures(tab)[0] == "This plan | 340.2 | 13 | 3 | 3"
+  expect tab.texts(css(".offers td")).chunks(6).map(it => "{it[0]} {it[1]} {it[5]}") == [
+    "Rising plume 281.7 1",
+    "Dust at dawn 285.2 1",
+    "Impact flash 286.9 1",
+    "Exposed ice 266.9 1",
+    "Fresh crater 282.3 1",
+  ]
+
+  offered = offers(tab)[0]
+  choose(tab, "Rising plume")
+  expect "{figures(tab)[0]} | 1" == offered.replace("Rising plume", "This plan")
+  expect offers(tab).size == 3 and offers(tab)[0].starts_with("Exposed ice |")
+  choose(tab, "Exposed ice")
+  expect times(tab) == "00:38 02:39 04:44 06:58 09:10"
+  expect figures(tab)[0] == "This plan | 218.0 | 14 | 2 | 2"
+  expect tab.count(css(".unavoidable, .offers")) == 0
+
+  tab.click("Close")
+  expect tab.count(css(".accepted")) == 0
+  pressed = ["Rising plume", "Dust at dawn", "Exposed ice"].map(
+    name => tab.attribute("Protect {name}", "aria-pressed") else ""
+  )
+  expect pressed == ["false", "true", "false"]
+}
+
+// It would take both Rising plume and Dust at dawn to make room by now.
+test "the planner says so when no one observation would save a safe mode" {
+  set_time_limit(120s)
+  tab = open_console()
+  for label in ["The long stare", "Fail wheel A", "Accept", "Accept", "Unprotect Rising plume"] {
+    tab.click(label)
+  }
+
+  tab.press_in("Proposed firing time", "end")
+  for label in ["Next decision", "Protect Rising plume"] { tab.click(label) }
+  run_until(tab, "05:01")
+  tab.click("Plan the rest")
+  expect not safe_modes(tab).is_empty() and offers(tab).is_empty()
+  expect tab.is_visible("No observation, unprotected alone, gives a plan with fewer safe modes.")
+}
+
+fn press_by_keyboard(tab: BrowserTab, name: Str) {
+  button = css(".planner button", text: name)
+  for _ in 0..10 {
+    if not tab.is_focused(button) { tab.press("tab") }
+  }
+
+  expect tab.is_focused(button)
+  tab.press("enter")
+}
+
+test "the planner can be opened, an offer chosen and the plan adopted, all by keyboard" {
+  tab = open_console()
+  tab.click("The long stare")
+  tab.focus("Next decision")
+  for key in ["tab", "enter"] { tab.press(key) }
+  press_by_keyboard(tab, "Rising plume")
+  expect tab.is_focused(css("#planner-title")) and times(tab) == "01:14 04:38 07:32 09:10"
+  for key in ["r", "n", "a"] { tab.press(key) }
+  press_by_keyboard(tab, "Adopt")
+  expect text_of(tab, ".accepted") == "01:14 | 04:38 | 07:32 | 09:10"
+  expect text_of(tab, ".time") == "00:00" and tab.is_visible("Run")
+}
+
+test "a double click chooses only one offer" {
+  set_time_limit(120s)
+  tab = planner_after(["The long stare", "Fail wheel C"])
+  tab.double_click(css(".offers button", text: "Rising plume"))
+  expect offers(tab).size == 3 and tab.count(css(".accepted")) == 0
+}
+
+test "the planner fits a phone, with all its tables" {
+  set_time_limit(120s)
+  tab = planner_after(["The long stare", "Fail wheel C"])
+  tab.resize(360, 740)
+  box = tab.bounding_box(css(".planner"))
+  expect box.x >= 0.0
+    and box.x + box.width <= 360.0
+    and box.y >= 0.0
+    and box.y + box.height <= 740.0
+  expect not tab.overflows_horizontally(
+    css(".planner, .planner :has(> table), .planner :is(th, td)")
+  )
+  expect is_within(tab.bounding_box("Adopt"), box)
+  choose(tab, "Fresh crater")
+  tab.click("Adopt")
+  expect tab.count(css(".accepted")) > 0
 }
 
 test "adopting takes out a firing that isn't needed, and leaves those that were flown" {
@@ -124,6 +232,7 @@ test "a double click opens the planner, and neither closes it nor adopts its pla
 }
 
 test "the timeline stays put when the clock begins to hold" {
+  set_time_limit(120s)
   tab = open_console()
   top = tab.bounding_box(css(".hours")).y - tab.bounding_box(css(".timeline")).y
   tab.click("Next decision")

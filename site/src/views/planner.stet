@@ -1,10 +1,11 @@
 // The planner's plan for the rest of the shift, to adopt or to leave.
 import fields
 import extra/data_table { column }
+import icons { Icon }
 import widgets/dialog
 import ../results
 import ../rules/flight { Unloading, fly }
-import ../rules/planner { outlook }
+import ../rules/planner { Offer, Rank, outlook }
 import ../rules/score { Score, score }
 import ../rules/thrusters { Grams }
 import ../rules/timing { clock_text }
@@ -41,6 +42,16 @@ pub view Planner() {
       <h3 class="eyebrow">"The whole shift"</h3>
       <Figures planned={score(session.mission, @flight)}/>
     </section>
+    if not @safe_modes.is_empty() {
+      <section class="offers">
+        <h3 class="eyebrow">"For fewer safe modes"</h3>
+        if @found.offers.is_empty() {
+          <p>"No observation, unprotected alone, gives a plan with fewer safe modes."</p>
+        } else {
+          <Offers offers={@found.offers}/>
+        }
+      </section>
+    }
     <footer>
       <Answer on.answer={session.close_planner()}>"Close"</Answer>
       <Answer class="primary" on.answer={session.adopt(@found.plan)}>"Adopt"</Answer>
@@ -91,4 +102,53 @@ view Figures(planned: Score) {
   live table = data_table.table(@rows, row => row.name, figure_columns("Plan"))
 
   <data_table.Table table={@table} label="The whole shift" cards={false}/>
+}
+
+data OfferRow {
+  index: Int,
+  name: Text,
+  fuel: Grams,
+  kept: Int,
+  lost: Int,
+  protected_lost: Int,
+  safe_modes: Int,
+}
+
+OfferRow is fields.Fields
+
+fn offer_row(offer: Offer) -> OfferRow {
+  Rank { fuel, lost, protected_lost, safe_modes, .. } = offer.rank
+  observations = session.mission.observations
+  OfferRow {
+    index: offer.index,
+    name: observations[offer.index].name,
+    fuel,
+    kept: observations.size - lost,
+    lost,
+    protected_lost,
+    safe_modes,
+  }
+}
+
+// The button that was pressed goes away, so the new plan is read from its heading.
+fn unprotect(index: Int) {
+  _ = session.set_protected(index, false)
+  Window.focus("planner-title")
+}
+
+view Offers(offers: [Offer]) {
+  live columns = figure_columns("Unprotect") + [column("safe_modes", "Safe modes", sortable: false)]
+  live table = data_table.table(offers.map(it => offer_row(it)), row => row.name, @columns)
+
+  <data_table.Table table={@table} label="Observations to unprotect" cards={false}>
+    view cell(row, field) {
+      if field == "name" {
+        <Answer class="small" aria-label="Unprotect {row.name}" on.answer={unprotect(row.index)}>
+          <Icon name={icons.lock_open}/>{row.name}
+        </Answer>
+      } else {
+        {@table.cell_text(row, field)}
+      }
+    }
+  </data_table.Table>
 }
