@@ -20,7 +20,13 @@ pub live console = always_accepting(@original, @failure)
 live nobody = never_firing(@original, @failure)
 
 live logbook = storage.slot("logbook", Logbook {})
-live attempt = Attempt { mission: @original.title, failure: @failure, score: Figures.of(@trainee) }
+
+live attempt = Attempt {
+  mission: @original.title,
+  failure: @failure,
+  score: Figures.of(@trainee),
+  is_helped: session.is_helped,
+}
 
 // A shift that has just ended is in the logbook too, and is only shown once.
 live earlier = @logbook.value.entries_for(@original.title)
@@ -46,8 +52,9 @@ fn named(name: Str, pilot: Pilot, result: Score) -> Contender {
 
 fn from_logbook(entry: Entry) -> Contender {
   handicap = entry.attempt.failure.map(it => ", no {it.wheel.label} from {clock_text(it.minute)}")
+  help = if entry.attempt.is_helped { ", with help" } else { "" }
   Contender {
-    name: "Try {entry.number}{handicap else ""}",
+    name: "Try {entry.number}{handicap else ""}{help}",
     label: "{entry.number}",
     pilot: :earlier,
     score: entry.attempt.score,

@@ -19,6 +19,10 @@ pub var shift = Shift(missions.all[0])
 // The other missions' shifts wait here, so that switching between them loses nothing.
 var parked = Map<Int, Shift>()
 
+// The missions in whose present shift the planner has been opened.
+var helped = Set<Int>()
+pub live is_helped = @helped.has(@mission_index)
+
 pub var is_running = false
 pub var pace = Pace.normal
 pub var shows_planner = false
@@ -121,6 +125,7 @@ pub fn pause() { @is_running = false }
 pub fn open_planner() {
   @is_running = false
   @shows_planner = true
+  @helped.add(@mission_index)
 }
 
 pub fn close_planner() { @shows_planner = false }
@@ -150,7 +155,10 @@ task ask_before_leaving {
   await router.ask_before_leaving("Leave, and throw away the shifts in progress?")
 }
 
-pub fn start_over() { take_over(Shift(missions.all[@mission_index])) }
+pub fn start_over() {
+  _ = @helped.swap_remove(@mission_index)
+  take_over(Shift(missions.all[@mission_index]))
+}
 
 fn take_over(take next: Shift) {
   @shift = next

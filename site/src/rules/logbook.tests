@@ -31,6 +31,15 @@ test "results that differ only in protected losses are different, and so is one 
     == [(1, none), (3, some(1)), (2, some(0))]
 }
 
+test "a helped result is a repeat only of another helped one" {
+  var logbook = Logbook {}
+  for is_helped in [false, true, false, true] {
+    logbook.record(Attempt { ..attempt_at("A", 9), is_helped })
+  }
+
+  expect logbook.entries.map(it => (it.number, it.attempt.is_helped)) == [(1, false), (2, true)]
+}
+
 type Kept = Int where 0 <= it <= 7
 
 test "each mission has the last five different results, under numbers of their own" (

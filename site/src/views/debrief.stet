@@ -22,6 +22,7 @@ pub view Debrief() {
     "You kept {summary(results.trainee, "lost")}. "
     "Accepting every proposal keeps {summary(results.console, "loses")}."
   </p>
+  if session.is_helped { <p>"You had the planner's help."</p> }
   <p class="muted">{hint()}</p>
   <div class="answers">
     <Answer class="primary" on.answer={session.start_over()}>

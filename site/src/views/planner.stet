@@ -1,7 +1,7 @@
 // The planner's plan for the rest of the shift, to adopt or to leave.
 import fields
-import extra/data_table { column }
 import icons { Icon }
+import extra/data_table { column }
 import widgets/dialog
 import ../results
 import ../rules/flight { Unloading, fly }
