@@ -155,6 +155,12 @@ test "the browser doesn't ask about a shift that's in the logbook, or has been t
   expect tab.browser_messages().is_empty()
 }
 
+test "the help explains the planner, and Protected lost" {
+  tab = open_console()
+  tab.click("How it works")
+  expect tab.is_visible("What the planner does") and tab.is_visible("What Protected lost counts")
+}
+
 test "the keys in the help do what it says" {
   tab = open_console()
   tab.press("s")

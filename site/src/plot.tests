@@ -1,7 +1,7 @@
 // Reads back where the names on the plot are drawn.
 import random
 import test_tabs { css }
-import ./steps { are_apart, is_within, open_console, text_of }
+import ./steps { are_apart, is_within, open_console, skip_to_the_end, text_of }
 
 with test_tabs
 
@@ -14,7 +14,26 @@ test "the trainee's name isn't printed over the console's when their dots are cl
   expect are_apart(tab.bounding_boxes(css(names)))
 }
 
-test "the three names are apart and on the plot, however a plan is made" {
+test "the four names are apart and on the plot at 12:00, even when dots coincide" {
+  set_time_limit(240s)
+  tab = open_console()
+  (width, labels): (Int, List<Text>) = each(
+    (1280, ["Plan the rest", "Adopt"]),
+    (360, ["Accept", "Accept", "Accept"]),
+    (800, ["The long stare"]),
+    (360, ["Landing sites", "Fail wheel D", "Plan the rest", "Adopt"]),
+  )
+
+  for label in labels { tab.click(label) }
+  skip_to_the_end(tab)
+  tab.resize(width, 800)
+  boxes = tab.bounding_boxes(css(names))
+  plot = tab.bounding_box(css(".comparison svg[role=img]"))
+  expect text_of(tab, names) == "Planner | Never fire | Always accept | You"
+  expect are_apart(boxes) and boxes.all(box => is_within(box, plot))
+}
+
+test "the names are apart and on the plot, however a plan is made" {
   set_time_limit(240s)
   tab = open_console()
   (width, mission) = each((1280, "First watch"), (800, "Landing sites"), (360, "The long stare"))
@@ -25,7 +44,8 @@ test "the three names are apart and on the plot, however a plan is made" {
   for _ in 0..10 {
     boxes = tab.bounding_boxes(css(names))
     plot = tab.bounding_box(css(".comparison svg[role=img]"))
-    expect boxes.size == 3 and are_apart(boxes) and boxes.all(box => is_within(box, plot))
+    expect boxes.size == if text_of(tab, ".time") == "12:00" { 4 } else { 3 }
+    expect are_apart(boxes) and boxes.all(box => is_within(box, plot))
     if tab.is_visible("Accept") {
       if rng.below(3) == 0 { tab.press_in("Proposed firing time", "home") }
       tab.press("a")

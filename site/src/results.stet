@@ -1,12 +1,14 @@
 // How the trainee's plan comes out, beside the other ways of flying the same shift.
 import storage
+import ./rules/flight { fly }
 import ./rules/logbook { Attempt, Entry, Figures, Logbook }
 import ./rules/missions
+import ./rules/planner { flown_alone }
 import ./rules/score { Score, always_accepting, never_firing, score }
 import ./rules/timing { clock_text }
 import ./session
 
-pub type Pilot = trainee | console | nobody | earlier
+pub type Pilot = trainee | console | nobody | planner | earlier
 
 // `label` is what's written by its dot on the plot.
 pub data Contender { name: Text, label: Text, pilot: Pilot, score: Figures }
@@ -18,6 +20,10 @@ live failure = session.plan.failure
 pub live trainee = score(session.mission, session.flight)
 pub live console = always_accepting(@original, @failure)
 live nobody = never_firing(@original, @failure)
+
+// The planner's result would give the answer away, and takes a while, so it waits for the end.
+pub live planners_plan = if session.is_over { flown_alone(@original, @failure) } else { none }
+pub live planner = @planners_plan.map(plan => score(plan.mission, fly(plan)))
 
 live logbook = storage.slot("logbook", Logbook {})
 
@@ -36,7 +42,9 @@ pub live contenders: List<Contender> = [
   named(if session.is_over { "You" } else { "Your plan" }, :trainee, @trainee),
   named("Always accept", :console, @console),
   named("Never fire", :nobody, @nobody),
-] + @earlier.map(entry => from_logbook(entry))
+]
+  + (if @planner is some(result) { [named("Planner", :planner, result)] } else { [] })
+  + @earlier.map(entry => from_logbook(entry))
 
 task record_attempt {
   restart on session.is_over, session.mission_index

@@ -1,5 +1,5 @@
 import test_tabs { BrowserTab, css, role, wait }
-import ./steps { accept_to_the_end, is_within, open_console, run_until, text_of }
+import ./steps { accept_to_the_end, is_within, open_console, run_until, skip_to_the_end, text_of }
 
 with test_tabs
 
@@ -50,6 +50,49 @@ test "the other plans suffer the same failure" {
   expect text_of(tab, ".headline") == "Level with the console"
 }
 
+const planner_note = "The planner unprotects every observation at 00:00, and flies its best plan."
+
+test "the planner's row, dot and words come at 12:00, and not before" {
+  tab = open_console()
+  tab.click("Landing sites")
+  while text_of(tab, ".time") != "12:00" {
+    expect tab.count(css(".comparison tbody tr")) == 3
+    expect tab.count(css(".by-planner, .planner-note, .planners-result")) == 0
+    tab.click(if tab.is_visible("Accept") { "Accept" } else { "Next decision" })
+  }
+
+  expect text_of(tab, ".headline") == "Level with the console"
+  expect not text_of(tab, ".advice").contains("help")
+  expect row(tab, 2).starts_with("Never fire") and row(tab, 3) == "Planner | 198.3 | 23 | 1 | 0"
+  expect text_of(tab, ".by-planner") == "Planner" and text_of(tab, ".planner-note") == planner_note
+  expect text_of(tab, ".planners-result")
+    == "The planner keeps 23 pictures on 198.3 g. It fires at 00:51, 03:22, 06:39 and 09:18."
+  tab.click("Fly it again")
+  expect tab.count(css(".by-planner")) == 0 and row(tab, 3).starts_with("Try 1 |")
+}
+
+test "the planner's row may fire over what the trainee kept protected" {
+  tab = open_console()
+  for label in ["The long stare", "Plan the rest", "Adopt"] { tab.click(label) }
+  skip_to_the_end(tab)
+  expect row(tab, 0) == "You | 280.5 | 15 | 1 | 1" and row(tab, 3) == "Planner | 208.0 | 15 | 1 | 1"
+  expect text_of(tab, ".planners-result")
+    == "The planner keeps 15 pictures on 208.0 g, and loses 1 protected picture. "
+      + "It fires at 01:14, 04:38, 07:32 and 09:10."
+}
+
+test "a failure surprises the planner's row, which can then do worse than the trainee" {
+  tab = open_console()
+  for label in ["Next decision", "Fail wheel C", "Plan the rest", "Adopt", "Next decision"] {
+    tab.click(label)
+  }
+
+  expect row(tab, 0) == "You | 177.2 | 18 | 0 | 0" and row(tab, 3) == "Planner | 187.5 | 18 | 0 | 0"
+  expect text_of(tab, ".planners-result").ends_with("at 00:06, 03:06, 04:18, 07:12 and 09:14.")
+  expect text_of(tab, ".planner-note")
+    == "{planner_note} The failure surprises it too: it loses wheel C at 01:42, and plans again."
+}
+
 test "the debrief says when the console did better" {
   tab = open_console()
   tab.click("Earlier")
@@ -65,7 +108,7 @@ test "a finished shift is kept for comparison, once, even after a reload" {
   tab = open_console()
   tab.click("Earlier")
   accept_to_the_end(tab)
-  expect tab.count(css(".dot")) == 3
+  expect tab.count(css(".dot")) == 4 and tab.count(css(".by-earlier")) == 0
   tab.click("Landing sites")
   expect tab.count(css(".dot")) == 3
   tab.click("First watch")
@@ -104,7 +147,7 @@ test "a try from before protected losses were counted still shows, and isn't rep
   tab.reload()
   tab.click("Earlier")
   accept_to_the_end(tab)
-  expect row(tab, 0) == "You | 162.6 | 17 | 1 | 0" and row(tab, 3) == "Try 1 | 162.6 | 17 | 1 | –"
+  expect row(tab, 0) == "You | 162.6 | 17 | 1 | 0" and row(tab, 4) == "Try 1 | 162.6 | 17 | 1 | –"
   tab.reload()
   expect row(tab, 3) == "Try 1 | 162.6 | 17 | 1 | –"
   expect row(tab, 4) == "Try 2, no D from 00:00 | 196.8 | 18 | 0 | –"

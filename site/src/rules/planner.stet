@@ -2,8 +2,8 @@
 import ./advice { spoiled_by }
 import ./flight { fly }
 import ./forecast { ByUnloading, Coast, Forecast, Kind }
-import ./mission { Observation }
-import ./plan { Plan }
+import ./mission { Mission, Observation }
+import ./plan { Failure, Plan }
 import ./thrusters { Grams }
 import ./timing { shift_minutes }
 
@@ -26,6 +26,17 @@ pub fn best_plan(plan: Plan, now: Int) -> Plan {
   require plan.failure is not some(failure) or failure.minute <= now
 
   with_starts(plan, now, search(Forecast(plan), plan, now).starts)
+}
+
+// What the planner flies when it has the shift to itself, with nothing protected. The failure is as
+// much of a surprise as it was to the trainee.
+pub fn flown_alone(mission: Mission, failure: Failure?) -> Plan {
+  var plan = Plan(mission)
+  for index in 0..mission.observations.size { _ = plan.set_protected(index, false, 0) }
+  plan = best_plan(plan, 0)
+  known = failure else return plan
+  _ = plan.fail_wheel(known.wheel, known.minute)
+  best_plan(plan, known.minute)
 }
 
 // The best plan with the observation at `index` unprotected.

@@ -128,6 +128,15 @@ fn as_standing(rank: Rank) -> Standing {
 
 type MissionIndex = Int where 0 <= it <= 2
 
+// The debrief gives its firings as they're listed, and says that it fires.
+test "left to itself, the planner flies every firing that it lists, whichever wheel fails" {
+  set_time_limit(120s)
+  failure = Failure { wheel: each(Wheel.all), minute: each(0, 250, 719) }
+  plan = flown_alone(missions.all[each(0..3)], failure)
+  flown = fly(plan).unloadings().filter(it => not it.is_safe_mode).map(it => it.span.start)
+  expect plan.failure == failure and plan.firings == flown and not flown.is_empty()
+}
+
 test "in a real mission, no firing is better moved, added or left out" (
   index: MissionIndex,
   now: Minute,

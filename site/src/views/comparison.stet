@@ -50,5 +50,14 @@ pub view Comparison() {
         "Always accept and Never fire also lose wheel {failure.wheel.label} at {clock_text(failure.minute)}."
       </small>
     }
+    if session.is_over {
+      <small class="planner-note">
+        "The planner unprotects every observation at 00:00, and flies its best plan."
+        if session.plan.failure is some(failure) {
+          " The failure surprises it too: it loses wheel {failure.wheel.label} at "
+          "{clock_text(failure.minute)}, and plans again."
+        }
+      </small>
+    }
   </section>
 }

@@ -3,6 +3,7 @@ import icons { Icon }
 import ../results
 import ../rules/science { is_protected_loss }
 import ../rules/score { Score, Verdict }
+import ../rules/timing { clock_text }
 import ../session
 import ./answer { Answer }
 
@@ -22,6 +23,12 @@ pub view Debrief() {
     "You kept {summary(results.trainee, "lost")}. "
     "Accepting every proposal keeps {summary(results.console, "loses")}."
   </p>
+  if results.planner is some(result) and results.planners_plan is some(plan) {
+    <p class="planners-result">
+      "The planner keeps {summary(result, "loses")}. "
+      "It fires at {listed(plan.firings.map(start => clock_text(start)))}."
+    </p>
+  }
   if session.is_helped { <p>"You had the planner's help."</p> }
   <p class="muted">{hint()}</p>
   <div class="answers">
@@ -55,12 +62,11 @@ fn what_was_given_up() -> Text {
   names = session.mission.observations
     .filter(it => is_protected_loss(it, session.flight))
     .map(it => it.name)
-  last = names.size - 1
-  subject = if last == 0 {
-    "{names[0]}, which was"
-  } else {
-    "{names[..last].join(", ")} and {names[last]}, which were"
-  }
+  verb = if names.size == 1 { "was" } else { "were" }
+  "You gave up {listed(names)}, which {verb} protected when the mission was handed over."
+}
 
-  "You gave up {subject} protected when the mission was handed over."
+fn listed(items: [Text]) -> Text {
+  last = items.size - 1
+  if last == 0 { items[0] } else { "{items[..last].join(", ")} and {items[last]}" }
 }

@@ -43,6 +43,23 @@ pub view Help(children: view(), on.close) {
           "cautious, so you can beat it. Then fail a wheel, and try on three."
         </p>
       </section>
+      <section>
+        <h3>"What the planner does"</h3>
+        <p>
+          "The console looks one limit ahead, and Plan the rest looks at all that's left of the "
+          "shift. It picks the firings with the fewest safe modes, then the fewest Protected lost, "
+          "the fewest Lost and the least fuel. Opening it marks your shift as helped. At 12:00 you "
+          "see what it would have flown with nothing protected."
+        </p>
+      </section>
+      <section>
+        <h3>"What Protected lost counts"</h3>
+        <p>
+          "It's how many of the lost pictures were protected when the mission was handed over, "
+          "whether a firing or safe mode took them. Unprotecting one makes room for a firing, but "
+          "its loss still counts. You can't beat the console if you lose more of them than it does."
+        </p>
+      </section>
     </div>
     children()
     <footer><button class="primary" on.click={on.close()}>"Got it"</button></footer>

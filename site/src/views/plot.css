@@ -9,5 +9,6 @@ text { fill: var(--muted-foreground); font-size: 11px; text-anchor: middle }
 .by-trainee circle { fill: none; stroke: currentColor; stroke-width: 2.5 }
 .by-console { color: var(--fire) }
 .by-nobody { color: var(--alarm) }
+.by-planner { color: var(--good) }
 .by-earlier { color: var(--routine) }
 .by-earlier text { fill: white }
