@@ -68,16 +68,16 @@ pub fn Craft.turn(edit self, heading: Int, rate: Int, failed: Wheel?) {
 
 // All that the wheels' speeds depend on, apart from the momentum. `failed` is a wheel with no
 // power, and the speed that it has run down to.
-pub data Pose { heading: Int, rate: Int = 0, failed: (Wheel, Int)? = none }
+pub data Pose { heading: Int, rate: Int = 0, failed: Wheel? = none, failed_rpm: Int = 0 }
 
 pub fn Craft.pose_after_turn(self, heading: Int, rate: Int, failed: Wheel?) -> Pose {
   wheel = failed else return Pose { heading, rate }
-  Pose { heading, rate, failed: (wheel, coasted(@speeds.of(wheel))) }
+  Pose { heading, rate, failed, failed_rpm: coasted(@speeds.of(wheel)) }
 }
 
 pub fn Pose.speeds_for(self, momentum: Vector) -> Speeds {
   var wanted = wheels.share(momentum.minus(Vector { z: @rate * inertia }).rotated(-@heading))
-  if @failed is some((wheel, rpm)) { wanted = wanted.with_wheel_at(wheel, rpm) }
+  if @failed is some(wheel) { wanted = wanted.with_wheel_at(wheel, @failed_rpm) }
   wanted.limited()
 }
 

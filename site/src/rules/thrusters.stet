@@ -29,6 +29,8 @@ pub fn burn(craft: Craft, elapsed: Int) -> Burn {
 }
 
 pub fn impulse_for(held: Vector, elapsed: Int) -> Vector {
+  require 0 <= elapsed < burn_minutes
+
   left = burn_minutes - elapsed
   Vector { x: -held.x / left, y: -held.y / left, z: -held.z / left }
 }
