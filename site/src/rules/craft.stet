@@ -17,6 +17,7 @@ pub type Craft {
   // All of the momentum is in the wheels and the body.
   claim @momentum == @body.plus(@speeds.momentum().rotated(@heading))
   claim @speeds.peak() <= limit_rpm
+  claim every wheel: Wheel { @speeds.of(wheel).abs() <= limit_rpm }
 
 pub fn Craft.new(heading: Int, momentum: Vector) -> Craft {
   claim result.momentum == momentum and result.heading == heading
@@ -41,6 +42,11 @@ pub spec fn Craft.has_run_down(self, wheel: Wheel, before: Craft) -> Bool {
   @speeds.of(wheel) == 0 or @speeds.of(wheel).abs() < before.speeds.of(wheel).abs()
 }
 
+// How it slows depends on nothing but its own speed.
+pub spec fn Craft.has_coasted(self, wheel: Wheel, before: Craft) -> Bool {
+  @speeds.of(wheel) == coasted(before.speeds.of(wheel))
+}
+
 // Takes a push from outside, which the body holds until the next turn hands it to the wheels.
 pub fn Craft.push(edit self, impulse: Vector) {
   claim @momentum == (old @momentum).plus(impulse)
@@ -57,9 +63,11 @@ pub fn Craft.turn(edit self, heading: Int, rate: Int, failed: Wheel?) {
   claim @heading == heading
   claim @holds_just_its_turn(rate)
   claim if failed is some(wheel) { @has_run_down(wheel, old self) }
+  claim if failed is some(wheel) { @has_coasted(wheel, old self) }
 
-  @speeds = @pose_after_turn(heading, rate, failed).speeds_for(@momentum)
+  failed_rpm = if failed is some(wheel) { coasted(@speeds.of(wheel)) } else { 0 }
   @heading = heading
+  @speeds = Pose { heading, rate, failed, failed_rpm }.speeds_for(@momentum)
   @body = @momentum.minus(@speeds.momentum().rotated(heading))
   prove if not @is_at_limit() { @body.x.abs() <= 3 and @body.y.abs() <= 3 } by {
     vector.rotates_back(@momentum.minus(Vector { z: rate * inertia }), heading, @speeds.momentum())
@@ -70,15 +78,21 @@ pub fn Craft.turn(edit self, heading: Int, rate: Int, failed: Wheel?) {
 // power, and the speed that it has run down to.
 pub data Pose { heading: Int, rate: Int = 0, failed: Wheel? = none, failed_rpm: Int = 0 }
 
-pub fn Craft.pose_after_turn(self, heading: Int, rate: Int, failed: Wheel?) -> Pose {
-  wheel = failed else return Pose { heading, rate }
-  Pose { heading, rate, failed, failed_rpm: coasted(@speeds.of(wheel)) }
-}
-
 pub fn Pose.speeds_for(self, momentum: Vector) -> Speeds {
+  claim if @failed is some(wheel) and @failed_rpm.abs() <= limit_rpm {
+    result.of(wheel) == @failed_rpm
+  }
+
   var wanted = wheels.share(momentum.minus(Vector { z: @rate * inertia }).rotated(-@heading))
   if @failed is some(wheel) { wanted = wanted.with_wheel_at(wheel, @failed_rpm) }
   wanted.limited()
+}
+
+pub spec fn Craft.holds(self, pose: Pose) -> Bool {
+  opaque
+  @heading == pose.heading
+    and pose.speeds_for(@momentum) returns _
+    and @speeds == pose.speeds_for(@momentum)
 }
 
 // Friction takes a fifth of an unpowered wheel's speed each minute.

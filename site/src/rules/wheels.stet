@@ -35,6 +35,11 @@ pub fn Speeds.peak(self) -> Int {
   max(max(@a.abs(), @b.abs()), max(@c.abs(), @d.abs()))
 }
 
+// Unlike `peak`, this can't overflow, so a claim can ask it of any flight.
+pub spec fn Speeds.reach_limit(self) -> Bool {
+  @a.abs() >= limit_rpm or @b.abs() >= limit_rpm or @c.abs() >= limit_rpm or @d.abs() >= limit_rpm
+}
+
 pub fn Speeds.fastest(self) -> Wheel {
   claim @of(result).abs() == @peak()
 
