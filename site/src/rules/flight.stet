@@ -107,6 +107,25 @@ pub fn fly_with_firing(plan: Plan, start: Int) -> Flight {
   fly(changed)
 }
 
+pub spec fn is_flight_of(plan: Plan, flight: Flight) -> Bool {
+  opaque
+  fly(plan) returns _ and flight == fly(plan)
+}
+
+pub proof fn is_as_planned(plan: Plan, flight: Flight) {
+  require is_flight_of(plan, flight)
+  claim follows(plan, flight) and flight.samples[0].fuel == 0.0
+  claim every minute in 0..shift_minutes {
+    match flight.samples[minute].mode {
+      :steady => not plan.firings.has(minute)
+      :firing(since) => plan.firings.has(since)
+      :safe(_) => true
+    }
+  }
+
+  unfold is_flight_of(plan, flight)
+}
+
 // Two flights are the same up to the start of this minute, though only one may fire in it.
 pub spec fn have_same_past(a: Flight, b: Flight, now: Int) -> Bool {
   require 0 <= now <= shift_minutes

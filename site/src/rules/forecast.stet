@@ -43,10 +43,6 @@ pub spec fn is_steady(flight: Flight, start: Int, end: Int) -> Bool {
 // Something for each unloading that could begin, by its kind and its minute.
 pub data ByUnloading<T> { firings: List<T>, safe_modes: List<T> }
 
-pub fn ByUnloading.at(self, kind: Kind, start: Int) -> read T {
-  if kind == :firing { @firings[start] } else { @safe_modes[start] }
-}
-
 // The craft left to itself, from the start of the shift or the end of an unloading. The span ends
 // when a wheel reaches its limit, or with the shift. `fuels` has what a burn would cost in each of
 // its minutes, and then at the limit.

@@ -6,10 +6,10 @@ import ./wheels { Wheel }
 test "a coast lasts until the limit, and counts the sunlight since the burn's last minute" {
   forecast = Forecast(Plan(steady_climb([])))
   expect forecast.first.span == Span { start: 0, end: 60 }
-  expect forecast.after.at(:firing, 0).span == Span { start: 10, end: 64 }
-  expect forecast.after.at(:safe_mode, 60).span == Span { start: 105, end: 156 }
-  expect forecast.after.at(:firing, 700).span == Span { start: 710, end: 720 }
-  expect forecast.after.at(:safe_mode, 719).span == Span { start: 720, end: 720 }
+  expect forecast.after.firings[0].span == Span { start: 10, end: 64 }
+  expect forecast.after.safe_modes[60].span == Span { start: 105, end: 156 }
+  expect forecast.after.firings[700].span == Span { start: 710, end: 720 }
+  expect forecast.after.safe_modes[719].span == Span { start: 720, end: 720 }
 }
 
 type Minute = Int where 0 <= it < 720
@@ -34,7 +34,11 @@ test "a forecast has each limit and the fuel for each unloading, whatever is fir
       (if unloading.is_safe_mode { Kind.safe_mode } else { Kind.firing }, unloading.span.start)
     expect if kind == :safe_mode { ahead.span.end == start } else { ahead.span.has(start) }
     expect ahead.fuel(kind, start) == unloading.fuel
-    ahead = forecast.after.at(kind, start)
+    ahead = if kind == :firing {
+      forecast.after.firings[start]
+    } else {
+      forecast.after.safe_modes[start]
+    }
   }
 
   expect ahead.span.end == shift_minutes

@@ -122,11 +122,14 @@ pub fn Plan.cancel_from(edit self, now: Int) {
   @firings = @firings.filter(start => start < now)
 }
 
-// Whether the two differ in nothing but firings that could still be canceled.
+// The two differ in nothing but firings that could still be canceled.
+pub spec fn are_alternatives(a: Plan, b: Plan, now: Int) -> Bool {
+  differs_only_in_firings(a, b)
+    and every minute in 0..now { a.firings.has(minute) == b.firings.has(minute) }
+}
+
 pub fn Plan.is_alternative_to(self, other: Plan, now: Int) -> Bool {
-  claim result
-    == (differs_only_in_firings(self, other)
-      and every minute in 0..now { @firings.has(minute) == other.firings.has(minute) })
+  claim result == are_alternatives(self, other, now)
 
   @mission == other.mission
     and @failure == other.failure

@@ -1,31 +1,48 @@
 // Finds the plan that ranks first, of all that could be flown from now on.
 import ./advice { spoiled_by }
-import ./flight { fly }
-import ./forecast { ByUnloading, Coast, Forecast, Kind }
+import ./flight { Flight, fly, follows, is_flight_of, share_a_course }
+import ./forecast { ByUnloading, Coast, Forecast, Kind, begun, end_of, goes_as_foretold, is_steady }
 import ./mission { Mission, Observation }
-import ./plan { Failure, Plan }
+import ./plan { Failure, Plan, are_alternatives, firing_minutes }
+import ./rank { Rank, Standing, overlapping, standing, standing_from, with_unloading }
 import ./thrusters { Grams }
 import ./timing { shift_minutes }
 
-// How a shift comes out, or what's left of one. The lesser ranks first, going by the first field in
-// which two differ. `starts` has the firings' minutes, in order.
-pub data Rank {
-  safe_modes: Int = 0,
-  protected_lost: Int = 0,
-  lost: Int = 0,
-  fuel: Grams = 0.0,
-  firings: Int = 0,
-  starts: List<Int> = [],
+part proofs/planner
+
+// No other choice of the firings that could still be canceled ranks above this plan's.
+pub spec fn ranks_first(plan: Plan, now: Int) -> Bool {
+  every own: Flight {
+    every rival: Plan {
+      every other: Flight {
+        if is_flight_of(plan, own)
+            and are_alternatives(rival, plan, now)
+            and is_flight_of(rival, other) {
+          standing(plan.mission, own) <= standing(plan.mission, other)
+        }
+      }
+    }
+  }
 }
 
-pub Rank is Ordered
+// Safe mode calls off none of the firings that are still to come.
+pub spec fn flies_them_all(plan: Plan, now: Int) -> Bool {
+  every own: Flight {
+    if is_flight_of(plan, own) {
+      every start in plan.firings { start < now or begun(own, start) == :firing }
+    }
+  }
+}
 
 // A wheel that fails later is a surprise, which no plan can allow for.
 pub fn best_plan(plan: Plan, now: Int) -> Plan {
   require 0 <= now <= shift_minutes
   require plan.failure is not some(failure) or failure.minute <= now
+  claim are_alternatives(result, plan, now)
+    and ranks_first(result, now)
+    and flies_them_all(result, now)
 
-  with_starts(plan, now, search(Forecast(plan), plan, now).starts)
+  with_starts(plan, now, search(Forecast(plan), plan, now))
 }
 
 // What the planner flies when it has the shift to itself, with nothing protected. The failure is as
@@ -48,10 +65,12 @@ pub data Outlook { plan: Plan, offers: List<Offer> }
 pub fn outlook(plan: Plan, now: Int) -> Outlook {
   require 0 <= now <= shift_minutes
   require plan.failure is not some(failure) or failure.minute <= now
+  claim are_alternatives(result.plan, plan, now) and ranks_first(result.plan, now)
+  claim flies_them_all(result.plan, now)
 
   forecast = Forecast(plan)
-  rank = search(forecast, plan, now)
-  best = with_starts(plan, now, rank.starts)
+  least = search(forecast, plan, now)
+  best = with_starts(plan, now, least)
   if fly(best).next_limit(now + 1) is none { return Outlook { plan: best, offers: [] } }
 
   var offers = List<Offer>()
@@ -59,22 +78,33 @@ pub fn outlook(plan: Plan, now: Int) -> Outlook {
     var freed = copy plan
     if observation.is_protected and freed.set_protected(index, false, now) {
       offer = Offer { index, rank: search(forecast, freed, now) }
-      if offer.rank.safe_modes < rank.safe_modes { offers.push(offer) }
+      if offer.rank.safe_modes < least.safe_modes { offers.push(offer) }
     }
   }
 
   Outlook { plan: best, offers: offers.sorted_by(offer => offer.rank) }
 }
 
-fn with_starts(plan: Plan, now: Int, starts: [Int]) -> Plan {
+fn with_starts(plan: Plan, now: Int, least: Rank) -> Plan {
+  proved require 0 <= now <= shift_minutes and is_least(least, plan, now)
+  claim are_alternatives(result, plan, now)
+    and ranks_first(result, now)
+    and flies_them_all(result, now)
+
   var changed = copy plan
   changed.cancel_from(now)
-  for start in starts {
+  for done, start in least.starts {
+    invariant are_alternatives(changed, plan, now)
+    invariant every minute in now..shift_minutes {
+      changed.firings.has(minute) == least.starts[..done].has(minute)
+    }
+
     if start >= now and not changed.add(start, now) {
       panic("the search chose a start with no room")
     }
   }
 
+  proof least_ranks_first(least, plan, changed, now)
   changed
 }
 
@@ -83,7 +113,19 @@ type Freedom = must_fire | may_fire | cannot_fire
 
 data Opening { freedom: Freedom, spoiled: List<Observation> }
 
+// `openings` has each minute of the shift.
+type Schedule { observations: List<Observation>, openings: List<Opening> }
+  claim @openings.size == shift_minutes
+  claim every start, it in @openings {
+    it.spoiled == overlapping(@observations, start, start + firing_minutes)
+  }
+
+// `kept` has just the firings that can't be canceled.
 fn opening(kept: Plan, now: Int, start: Int) -> Opening {
+  require 0 <= start < shift_minutes
+  claim result.spoiled == overlapping(kept.mission.observations, start, start + firing_minutes)
+  claim result.is_right_for(kept, now, start)
+
   freedom = if kept.firings.has(start) {
     Freedom.must_fire
   } else if start >= now and kept.has_room(start) {
@@ -95,38 +137,95 @@ fn opening(kept: Plan, now: Int, start: Int) -> Opening {
   Opening { freedom, spoiled: spoiled_by(kept, start) }
 }
 
-// Works back from the end of the shift, and finds the best way on from each unloading.
 fn search(forecast: Forecast, plan: Plan, now: Int) -> Rank {
+  require 0 <= now <= shift_minutes
+  claim if forecast.is_for(plan) and (plan.failure is not some(failure) or failure.minute <= now) {
+    is_least(result, plan, now)
+  }
+
   var kept = copy plan
   kept.cancel_from(now)
-  openings = List.filled_by(shift_minutes, start => opening(kept, now, start))
+  schedule = Schedule {
+    observations: copy plan.mission.observations,
+    openings: List.filled_by(shift_minutes, start => opening(kept, now, start)),
+  }
+
+  least = best_from_the_start(forecast, schedule)
+  proof if forecast.is_for(plan) and (plan.failure is not some(failure) or failure.minute <= now) {
+    covers_every_plan(least, forecast, plan, kept, schedule, now)
+  }
+
+  least
+}
+
+// Works back from the end of the shift, and finds the best way on from each unloading.
+fn best_from_the_start(forecast: Forecast, schedule: Schedule) -> Rank {
+  claim every flight: Flight {
+    if obeys(flight, schedule) and forecast.foretells(flight) {
+      bounds(result, schedule, flight, 0, 0)
+    }
+  }
 
   unknown = List.filled(shift_minutes, Rank {})
   var best = ByUnloading { firings: unknown, safe_modes: unknown }
   for start in reverse 0..shift_minutes {
-    if openings[start].freedom != :cannot_fire {
-      best.firings[start] = best_way(forecast.after.at(:firing, start), plan, openings, best)
+    invariant look_ahead(best)
+    invariant every flight: Flight {
+      if obeys(flight, schedule) and forecast.foretells(flight) {
+        all_bound(best, schedule, flight, start)
+      }
     }
 
-    best.safe_modes[start] = best_way(forecast.after.at(:safe_mode, start), plan, openings, best)
+    after_firing = if schedule.openings[start].freedom == :cannot_fire {
+      Rank {}
+    } else {
+      best_way(forecast.after.firings[start], schedule, best)
+    }
+
+    after_safe_mode = best_way(forecast.after.safe_modes[start], schedule, best)
+    spec before = best
+    best.firings[start] = after_firing
+    best.safe_modes[start] = after_safe_mode
+    prove every flight: Flight {
+      if obeys(flight, schedule) and forecast.foretells(flight) {
+        all_bound(best, schedule, flight, start)
+      }
+    } by {
+      one_more_bounds(before, best, forecast, schedule, flight, start)
+    }
   }
 
-  best_way(forecast.first, plan, openings, best)
+  best_way(forecast.first, schedule, best)
 }
 
 // A coast ends in a firing, or else runs its course.
-fn best_way(coast: Coast, plan: Plan, openings: [Opening], best: ByUnloading<Rank>) -> Rank {
+fn best_way(coast: Coast, schedule: Schedule, best: ByUnloading<Rank>) -> Rank {
+  proved require look_ahead(best)
+  require 0 <= coast.span.start <= coast.span.end <= shift_minutes
+  claim every start in result.starts { start >= coast.span.start }
+  claim is_best_from(result, coast, schedule, best, coast.span.start)
+
   limit = coast.span.end
   var way = Rank {}
   if limit < shift_minutes {
-    spoiled = plan.mission.observations.filter(it => it.span.overlaps(Kind.safe_mode.span(limit)))
-    way = by_way_of(coast, :safe_mode, limit, spoiled, best.at(:safe_mode, limit))
+    spoiled = schedule.observations.filter(it => it.span.overlaps(Kind.safe_mode.span(limit)))
+    prove spoiled == overlapping(schedule.observations, limit, end_of(:safe_mode, limit))
+    way = by_way_of(coast, :safe_mode, limit, spoiled, best.safe_modes[limit])
   }
 
+  proof is_best_at_the_end(way, coast, schedule, best)
   for start in reverse coast.span.start..limit {
-    opening = openings[start]
-    if opening.freedom == :cannot_fire { continue }
-    firing = by_way_of(coast, :firing, start, opening.spoiled, best.at(:firing, start))
+    invariant every later in way.starts { later >= start }
+    invariant is_best_from(way, coast, schedule, best, start)
+
+    opening = schedule.openings[start]
+    if opening.freedom == :cannot_fire {
+      proof is_best_a_minute_sooner(way, way, coast, schedule, best, start)
+      continue
+    }
+
+    firing = by_way_of(coast, :firing, start, opening.spoiled, best.firings[start])
+    proof is_best_a_minute_sooner(way, firing, coast, schedule, best, start)
     if opening.freedom == :must_fire or firing < way { way = firing }
   }
 
@@ -135,6 +234,8 @@ fn best_way(coast: Coast, plan: Plan, openings: [Opening], best: ByUnloading<Ran
 
 // An observation that began before the coast was lost to the unloading before it.
 fn by_way_of(coast: Coast, kind: Kind, start: Int, spoiled: [Observation], rest: Rank) -> Rank {
+  claim goes_by_way_of(result, coast, kind, start, spoiled, rest)
+
   Rank {
     safe_modes: rest.safe_modes + Int(kind == :safe_mode),
     protected_lost: rest.protected_lost

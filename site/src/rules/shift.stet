@@ -2,7 +2,10 @@
 import ./advice { Advice, has_no_gap, is_gap }
 import ./flight { Flight, decide_alike, fly, fly_with_firing, have_same_past, lasts }
 import ./mission { Mission }
-import ./plan { Failure, Plan, differs_only_in_firings, differs_only_in_protection, firing_minutes }
+import ./plan {
+  Failure, Plan, are_alternatives, differs_only_in_firings, differs_only_in_protection,
+  firing_minutes,
+}
 import ./science { Tally, is_protected_loss, outcome }
 import ./timing { shift_minutes }
 import ./wheels { Wheel, limit_rpm }
@@ -305,7 +308,7 @@ pub fn Shift.cancel_firing(edit self, index: Int) {
 
 // Takes another plan's firings in place of all that could still be canceled, as one change.
 pub fn Shift.adopt(edit self, plan: Plan) {
-  claim if plan.is_alternative_to(old @plan, old @now) {
+  claim if are_alternatives(plan, old @plan, old @now) {
     @plan == plan and @flight == fly(plan)
   } else {
     self == old self

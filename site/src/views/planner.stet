@@ -5,7 +5,8 @@ import extra/data_table { column }
 import widgets/dialog
 import ../results
 import ../rules/flight { Unloading, fly }
-import ../rules/planner { Offer, Rank, outlook }
+import ../rules/planner { Offer, outlook }
+import ../rules/rank { Rank }
 import ../rules/score { Score, score }
 import ../rules/thrusters { Grams }
 import ../rules/timing { clock_text }
