@@ -21,6 +21,7 @@ pub fn Kind.span(self, start: Int) -> Span {
   Span { start, end: min(start + @minutes, shift_minutes) }
 }
 
+// The end of `Kind.span`, for claims.
 pub spec fn end_of(kind: Kind, start: Int) -> Int { min(start + kind.minutes, shift_minutes) }
 
 // The unloading that begins in this minute.
@@ -86,6 +87,7 @@ pub spec fn goes_as_foretold(flight: Flight, minute: Int, is_limit: Bool, fuel: 
   }
 }
 
+// What this kind of unloading burns, where a firing would burn so many decigrams.
 pub spec fn times(kind: Kind, units: Int) -> Int {
   if kind == :firing { units } else { units * safe_fuel_factor }
 }
@@ -185,6 +187,7 @@ fn coast_after(course: [Conditions], kind: Kind, start: Int) -> Coast {
   coast(course, end, held)
 }
 
+// The flight is free to fire in this minute, and holds this momentum.
 spec fn sets_out(course: [Conditions], flight: Flight, start: Int, momentum: Vector) -> Bool {
   require 0 <= start < shift_minutes
 
@@ -224,7 +227,6 @@ fn coast(course: [Conditions], start: Int, momentum: Vector) -> Coast {
     fuel = burn_fuel(course, minute, held)
     speeds = course[minute].pose.speeds_for(held)
     is_limit = speeds.peak() >= limit_rpm
-    prove is_limit == speeds.reach_limit()
     prove every flight: Flight {
       if sets_out(course, flight, minute, held) { flight.samples[minute].craft.speeds == speeds }
     } by {

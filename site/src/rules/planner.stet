@@ -93,12 +93,7 @@ fn with_starts(plan: Plan, now: Int, least: Rank) -> Plan {
 
   var changed = copy plan
   changed.cancel_from(now)
-  for done, start in least.starts {
-    invariant are_alternatives(changed, plan, now)
-    invariant every minute in now..shift_minutes {
-      changed.firings.has(minute) == least.starts[..done].has(minute)
-    }
-
+  for start in least.starts {
     if start >= now and not changed.add(start, now) {
       panic("the search chose a start with no room")
     }

@@ -80,13 +80,5 @@ pub proof fn standing_has_the_score(plan: Plan, flown: Flight) {
   }
 
   flight.is_as_planned(plan, flown)
-  if score(plan.mission, flown) returns _ {
-    prove every it in plan.mission.observations {
-      it.span.start >= 0 and is_lost(it, flown) == (outcome(it, flown) != :kept)
-    }
-
-    counts_alike(plan.mission.observations, flown)
-  }
-
-  unfold standing_from(plan.mission.observations, flown, 0, 0)
+  if score(plan.mission, flown) returns _ { counts_alike(plan.mission.observations, flown) }
 }

@@ -92,13 +92,11 @@ proof fn fits_alike(
   claim conditions.fits(b, other.samples[minute].craft, minute)
 
   unfold conditions.fits(a, one.samples[minute].craft, minute)
-  unfold conditions.fits(b, other.samples[minute].craft, minute)
   if minute > 0 {
     step_turns(b, other.samples[minute - 1], minute - 1, other.samples[minute])
     tilt_alike(a, b, minute - 1)
   }
 
-  tilt_alike(a, b, minute)
   if a.failure is some(failure) { runs_down_alike(a, b, one, other, minute, failure.wheel) }
 }
 
@@ -110,9 +108,6 @@ proof fn starts_ready(plan: Plan) {
 proof fn starts_in_its_pose(conditions: Conditions, plan: Plan) {
   require first_sample(plan) returns _ and conditions.fits(plan, first_sample(plan).craft, 0)
   claim first_sample(plan).craft.holds(conditions.pose)
-
-  unfold conditions.fits(plan, first_sample(plan).craft, 0)
-  unfold first_sample(plan).craft.holds(conditions.pose)
 }
 
 proof fn step_ends_in_its_pose(

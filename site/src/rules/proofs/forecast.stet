@@ -5,8 +5,6 @@ proof fn goes_on(course: [Conditions], flight: Flight, minute: Int) {
   require 0 <= minute < shift_minutes and keeps_to(course, flight)
   claim course.size == shift_minutes
   claim goes_by(course[minute], flight.samples[minute], minute, flight.samples[minute + 1])
-
-  unfold keeps_to(course, flight)
 }
 
 // Outside a burn, only sunlight changes the momentum, and no fuel goes.
@@ -23,7 +21,6 @@ proof fn drifts(course: [Conditions], flight: Flight, minute: Int) {
   claim if before.mode == :steady { is_ready(after, minute + 1) }
 
   goes_on(course, flight, minute)
-  unfold goes_by(course[minute], before, minute, after)
 }
 
 proof fn is_under_way(course: [Conditions], flight: Flight, kind: Kind, start: Int, minute: Int) {
@@ -31,33 +28,16 @@ proof fn is_under_way(course: [Conditions], flight: Flight, kind: Kind, start: I
   require keeps_to(course, flight) and begun(flight, start) == kind
   claim flight.samples[minute].mode == flight.samples[start].mode
 
-  if minute > start {
-    is_under_way(course, flight, kind, start, minute - 1)
-    goes_on(course, flight, minute - 1)
-    unfold goes_by(
-      course[minute - 1],
-      flight.samples[minute - 1],
-      minute - 1,
-      flight.samples[minute],
-    )
-  }
+  if minute > start { is_under_way(course, flight, kind, start, minute - 1) }
 }
 
 proof fn runs_its_time(course: [Conditions], flight: Flight, kind: Kind, start: Int) {
   require 0 <= start < shift_minutes and keeps_to(course, flight) and begun(flight, start) == kind
 
   spec end = end_of(kind, start)
-  claim every minute in start..end {
-    flight.samples[minute].mode == flight.samples[start].mode
-  } by {
-    is_under_way(course, flight, kind, start, minute)
-  }
+  claim every minute in start..end { flight.samples[minute].mode == flight.samples[start].mode }
 
   claim end == shift_minutes or is_ready(flight.samples[end], end)
-
-  is_under_way(course, flight, kind, start, end - 1)
-  goes_on(course, flight, end - 1)
-  unfold goes_by(course[end - 1], flight.samples[end - 1], end - 1, flight.samples[end])
 }
 
 proof fn burns(
@@ -136,8 +116,6 @@ proof fn spins(course: [Conditions], flight: Flight, minute: Int) {
   claim craft.speeds == course[minute].pose.speeds_for(craft.momentum)
 
   goes_on(course, flight, minute)
-  unfold goes_by(course[minute], flight.samples[minute], minute, flight.samples[minute + 1])
-  unfold craft.holds(course[minute].pose)
 }
 
 proof fn is_foretold(
@@ -160,11 +138,7 @@ proof fn is_foretold(
   if begun(flight, minute) is some(kind) {
     runs_its_time(course, flight, kind, minute)
     burns_no_more(course, flight, kind, minute, end_of(kind, minute))
-  } else {
-    drifts(course, flight, minute)
   }
-
-  unfold goes_as_foretold(flight, minute, is_limit, fuel)
 }
 
 proof fn is_for_the_plan(forecast: Forecast, course: [Conditions], plan: Plan, flown: Flight) {

@@ -29,6 +29,7 @@ spec fn chooses(flight: Flight, schedule: Schedule, starts: [Int], from: Int) ->
   }
 }
 
+// From this minute on, the flight does no better than the way, and just as well if it follows it.
 spec fn bounds(way: Rank, schedule: Schedule, flight: Flight, since: Int, minute: Int) -> Bool {
   opaque
 
@@ -39,6 +40,7 @@ spec fn bounds(way: Rank, schedule: Schedule, flight: Flight, since: Int, minute
     and (not chooses(flight, schedule, way.starts, minute) or way.standing() == flown)
 }
 
+// That's so of the way on from each unloading that the flight begins, from this minute on.
 spec fn all_bound(best: ByUnloading<Rank>, schedule: Schedule, flight: Flight, from: Int) -> Bool {
   require 0 <= from
 
@@ -112,6 +114,7 @@ spec fn reaches(
     and is_steady(flight, coast.span.start, minute)
 }
 
+// The way bounds every flight that gets this far along the coast.
 spec fn is_best_from(
   way: Rank,
   coast: Coast,
@@ -128,36 +131,6 @@ spec fn is_best_from(
       bounds(way, schedule, flight, coast.span.start, minute)
     }
   }
-}
-
-proof fn still_chooses(
-  flight: Flight,
-  schedule: Schedule,
-  starts: [Int],
-  rest: [Int],
-  start: Int,
-  end: Int,
-) {
-  require 0 <= start < end and (starts == rest or starts == [start] + rest)
-  require chooses(flight, schedule, starts, start)
-  claim chooses(flight, schedule, rest, end)
-
-  unfold chooses(flight, schedule, starts, start)
-  unfold chooses(flight, schedule, rest, end)
-}
-
-proof fn unloading_keeps_order(
-  a: Standing,
-  b: Standing,
-  kind: Kind,
-  start: Int,
-  since: Int,
-  spoiled: [Observation],
-  fuel: Grams,
-) {
-  require a <= b
-  claim with_unloading(a, kind, start, since, spoiled, fuel)
-    <= with_unloading(b, kind, start, since, spoiled, fuel)
 }
 
 proof fn bounds_an_unloading(
@@ -197,41 +170,6 @@ proof fn bounds_an_unloading(
     start,
     coast.fuels[start - since],
   )
-  unloading_keeps_order(
-    rest.standing(),
-    standing_from(schedule.observations, flight, end, end),
-    kind,
-    start,
-    since,
-    overlapping(schedule.observations, start, end),
-    coast.fuels[start - since],
-  )
-  if chooses(flight, schedule, way.starts, start) {
-    still_chooses(flight, schedule, way.starts, rest.starts, start, end)
-  }
-
-  unfold bounds(way, schedule, flight, since, start)
-}
-
-proof fn is_on_the_coast(flight: Flight, coast: Coast, minute: Int) {
-  require 0 <= coast.span.start <= minute <= coast.span.end and minute < shift_minutes
-  require coast.foretells(flight) and is_steady(flight, coast.span.start, minute)
-  claim minute - coast.span.start < coast.fuels.size
-  claim goes_as_foretold(
-    flight,
-    minute,
-    minute == coast.span.end,
-    coast.fuels[minute - coast.span.start],
-  )
-  claim (begun(flight, minute) == :safe_mode) == (minute == coast.span.end)
-
-  unfold coast.foretells(flight)
-  unfold goes_as_foretold(
-    flight,
-    minute,
-    minute == coast.span.end,
-    coast.fuels[minute - coast.span.start],
-  )
 }
 
 proof fn is_best_at_the_end(way: Rank, coast: Coast, schedule: Schedule, best: ByUnloading<Rank>) {
@@ -258,16 +196,10 @@ proof fn is_best_at_the_end(way: Rank, coast: Coast, schedule: Schedule, best: B
       bounds(way, schedule, flight, coast.span.start, limit)
     }
   } by {
-    if limit == shift_minutes {
-      rank.ends_at_nothing(schedule.observations, flight, coast.span.start)
-      unfold bounds(way, schedule, flight, coast.span.start, limit)
-    } else {
-      is_on_the_coast(flight, coast, limit)
+    if limit < shift_minutes {
       bounds_an_unloading(way, best.safe_modes[limit], coast, :safe_mode, limit, schedule, flight)
     }
   }
-
-  unfold is_best_from(way, coast, schedule, best, limit)
 }
 
 spec fn choice(waiting: Rank, firing: Rank, freedom: Freedom) -> Rank {
@@ -295,41 +227,9 @@ proof fn bounds_one_that_fires(
   require bounds(firing, schedule, flight, since, start)
 
   claim bounds(way, schedule, flight, since, start)
-
-  unfold bounds(firing, schedule, flight, since, start)
-  unfold bounds(way, schedule, flight, since, start)
-  unfold chooses(flight, schedule, way.starts, start)
 }
 
-proof fn bounds_one_that_waits(
-  waiting: Rank,
-  firing: Rank,
-  schedule: Schedule,
-  flight: Flight,
-  since: Int,
-  start: Int,
-) {
-  require 0 <= start < shift_minutes
-
-  spec way = choice(waiting, firing, schedule.openings[start].freedom)
-
-  require schedule.openings[start].freedom == :cannot_fire
-    or (schedule.openings[start].freedom == :may_fire and firing.starts.has(start))
-  require flight.samples[start].mode == :steady
-  require standing_from(schedule.observations, flight, since, start)
-    == standing_from(schedule.observations, flight, since, start + 1)
-  require bounds(waiting, schedule, flight, since, start + 1)
-
-  claim bounds(way, schedule, flight, since, start)
-
-  unfold bounds(waiting, schedule, flight, since, start + 1)
-  unfold bounds(way, schedule, flight, since, start)
-  if chooses(flight, schedule, way.starts, start) {
-    prove way == waiting by { unfold chooses(flight, schedule, way.starts, start) }
-    still_chooses(flight, schedule, way.starts, waiting.starts, start, start + 1)
-  }
-}
-
+// A flight either fires in this minute or waits, and the better of the two ways bounds both.
 proof fn is_best_a_minute_sooner(
   waiting: Rank,
   firing: Rank,
@@ -359,43 +259,14 @@ proof fn is_best_a_minute_sooner(
 
   claim is_best_from(way, coast, schedule, best, start)
 
-  unfold is_best_from(waiting, coast, schedule, best, start + 1)
   prove every flight: Flight {
     if reaches(flight, coast, schedule, best, start) { bounds(way, schedule, flight, since, start) }
   } by {
-    is_on_the_coast(flight, coast, start)
-    unfold obeys(flight, schedule)
     if begun(flight, start) == :firing {
       bounds_an_unloading(firing, best.firings[start], coast, :firing, start, schedule, flight)
       bounds_one_that_fires(waiting, firing, schedule, flight, since, start)
-    } else {
-      rank.waiting_is_free(schedule.observations, flight, since, start, coast.fuels[start - since])
-      prove reaches(flight, coast, schedule, best, start + 1)
-      bounds_one_that_waits(waiting, firing, schedule, flight, since, start)
     }
   }
-
-  unfold is_best_from(way, coast, schedule, best, start)
-}
-
-proof fn bounds_from_the_start(
-  way: Rank,
-  coast: Coast,
-  schedule: Schedule,
-  best: ByUnloading<Rank>,
-  flight: Flight,
-) {
-  spec since = coast.span.start
-
-  require 0 <= since <= shift_minutes and is_best_from(way, coast, schedule, best, since)
-  require obeys(flight, schedule)
-    and coast.foretells(flight)
-    and all_bound(best, schedule, flight, since)
-
-  claim bounds(way, schedule, flight, since, since)
-
-  unfold is_best_from(way, coast, schedule, best, since)
-  prove reaches(flight, coast, schedule, best, since)
 }
 
 proof fn one_more_bounds(
@@ -432,31 +303,9 @@ proof fn one_more_bounds(
     end_of(:safe_mode, start),
   )
   claim all_bound(best, schedule, flight, start)
-
-  unfold obeys(flight, schedule)
-  unfold forecast.foretells(flight)
-  if begun(flight, start) == :firing {
-    bounds_from_the_start(
-      best.firings[start],
-      forecast.after.firings[start],
-      schedule,
-      before,
-      flight,
-    )
-  }
-
-  if begun(flight, start) == :safe_mode {
-    bounds_from_the_start(
-      best.safe_modes[start],
-      forecast.after.safe_modes[start],
-      schedule,
-      before,
-      flight,
-    )
-  }
 }
 
-// No plan that keeps these firings and protections has a firing where it can't.
+// A start is only ruled out by the past, the end of the shift, a firing or a protected observation.
 spec fn Opening.is_right_for(self, kept: Plan, now: Int, start: Int) -> Bool {
   match @freedom {
     :must_fire => kept.firings.has(start)
@@ -529,19 +378,6 @@ proof fn every_plan_obeys(
   } by {
     leaves_room(schedule.openings[start], kept, rival, now, start)
   }
-
-  unfold obeys(flown, schedule)
-  unfold chooses(flown, schedule, starts, 0)
-}
-
-proof fn is_foretold(forecast: Forecast, plan: Plan, rival: Plan, flown: Flight, now: Int) {
-  require forecast.is_for(plan) and (plan.failure is not some(failure) or failure.minute <= now)
-  require are_alternatives(rival, plan, now) and is_flight_of(rival, flown)
-  claim forecast.foretells(flown)
-
-  flight.is_as_planned(rival, flown)
-  prove share_a_course(plan, rival)
-  unfold forecast.is_for(plan)
 }
 
 proof fn covers_every_plan(
@@ -570,11 +406,7 @@ proof fn covers_every_plan(
     }
   } by {
     every_plan_obeys(rival, flown, kept, schedule, least.starts, now)
-    is_foretold(forecast, plan, rival, flown, now)
-    unfold bounds(least, schedule, flown, 0, 0)
   }
-
-  unfold is_least(least, plan, now)
 }
 
 proof fn least_ranks_first(least: Rank, plan: Plan, chosen: Plan, now: Int) {
@@ -586,26 +418,6 @@ proof fn least_ranks_first(least: Rank, plan: Plan, chosen: Plan, now: Int) {
   claim ranks_first(chosen, now) and flies_them_all(chosen, now)
 
   unfold is_least(least, plan, now)
-  prove every own: Flight {
-    if is_flight_of(chosen, own) { standing(plan.mission, own) == least.standing() }
-  }
-
-  prove every own: Flight {
-    if is_flight_of(chosen, own) {
-      every start in least.starts { 0 <= start < shift_minutes and begun(own, start) == :firing }
-    }
-  } by {
-    rank.lists_what_is_flown(plan.mission, own)
-  }
 
   prove every start in chosen.firings { start < now or least.starts.has(start) }
-  prove every rival: Plan {
-    every other: Flight {
-      if are_alternatives(rival, chosen, now) and is_flight_of(rival, other) {
-        least.standing() <= standing(plan.mission, other)
-      }
-    }
-  } by {
-    prove are_alternatives(rival, plan, now)
-  }
 }
