@@ -24,6 +24,7 @@ It's written in Stet, whose pages are experimental. It has only been tried in Ch
   many there are, no tag hides another.
 - Click an observation to protect or unprotect it. When there's no gap, that's how to make one.
 - **Fail it**, under a wheel, lets that wheel run down and leaves the work to the other three.
+- **Plan the rest** shows the best plan for what's left of the shift, which you can adopt.
 - Below the timeline are your pictures, and your fuel against always accepting, never firing and
   your earlier tries. The console is cautious, and each mission has a plan that beats it.
 
@@ -165,15 +166,32 @@ an observation or failing a wheel. What you've skipped, and where you've moved t
 forgotten just when such a change moves the coming limit. It's proved just when each is refused,
 that a refusal changes nothing, and that no change rewrites a minute that has been flown.
 
+**No choice of firings ranks above the planner's.** It's proved that no plan with the same past,
+protections and failed wheel does better by the six rules, as read off the flight that it would
+really make, and that every firing that the planner chooses is flown. Protected lost, Lost and fuel
+are proved to be the figures that you're shown. That the search always ends with a plan is only
+tested. So are the offers, and how the Planner row is set up before and after a failure. The plan is
+also tested against flying every possible plan, on schedules with few gaps.
+
+**The planner spares what's protected, and what has been flown.** It's proved that its plan differs
+from yours only in firings that could still be canceled, that none of them overlaps an observation
+that's protected, and that adopting it rewrites no minute that has been flown.
+
+**An adopted plan that's left alone comes to the figures that were shown.** It's proved that
+adopting makes that plan's flight the shift's, and that running the clock or skipping a proposal
+doesn't change the plan. That the dialog's figures are that flight's score is only tested.
+
 **No tag hides another.** It's proved that two tags in the same line are for firings at least 70
 minutes apart. That a tag is no wider than that, and stays clear of the Fire button, is only tested.
 
-**The three names on the plot never overlap.** It's proved that the room set aside for each is clear
-of the other two, and of all three dots. That the words fit in that room is only tested.
+**The names on the plot never overlap.** There are three, and four at 12:00. It's proved that the
+room set aside for each is clear of the others, and of all their dots. That the words fit in that
+room is only tested.
 
 Also only tested: the wheels' speeds against a plain floating-point model, with four wheels and with
-three, the comparison with other plans, the logbook, keeping a shift while another mission is open,
-and asking before one is left.
+three, the comparison with other plans, the logbook, the mark of help, keeping a shift while another
+mission is open, and asking before one is left. The planner's speed was measured by hand: it opens
+in 0.2 to 0.7 seconds, and its row takes up to half a second at 12:00.
 
 ## What was decided where the brief is silent
 
@@ -192,6 +210,11 @@ and asking before one is left.
 - The last five different results for each mission are kept in the browser. Results that differ only
   in Protected lost are different. A try that was stored without that figure shows "–", and no new
   result counts as a repeat of it.
+- An offer's figures are for the whole shift, and so is its number of safe modes, which includes any
+  that has already begun. Closing the planner doesn't protect a chosen observation again.
+- The planner may let a wheel touch 6,000 rpm during a firing, or at 12:00, since that isn't a safe
+  mode. The console then says so, as it does of any plan.
+- Only having opened the planner isn't work to lose, so starting over or reloading doesn't ask first.
 - A shift in progress isn't saved. It survives a change of mission, and the browser asks before a
   reload throws it away.
 
@@ -199,6 +222,8 @@ and asking before one is left.
 
 site/src/rules has the simulation and its claims, with no vars or views. Start at craft.stet, and
 go on to plan, flight, advice and shift. The longer lemmas are in site/src/rules/proofs.
+forecast.stet works out what would follow each unloading that a shift could have, rank.stet says how
+plans are ranked, and planner.stet works back from 12:00 to find the first.
 tags.stet and names.stet, also in rules, lay out the firings' tags and the plot's names.
 session.stet and results.stet hold the page's state, and site/src/views draws it.
 
