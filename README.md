@@ -27,6 +27,8 @@ It's written in Stet, whose pages are experimental. It has only been tried in Ch
 - **Plan the rest** shows the best plan for what's left of the shift, which you can adopt.
 - Below the timeline are your pictures, and your fuel against always accepting, never firing and
   your earlier tries. The console is cautious, and each mission has a plan that beats it.
+- At 12:00, **Fly it again** starts over with an empty plan, and **Keep my firings** with the
+  firings that you've just flown.
 
 ## How a shift is judged
 
@@ -45,6 +47,18 @@ The verdict weighs fuel, pictures kept and protected lost against accepting ever
 
 It gives each side's protected losses, if it has any. If you lost more of them than the console, and
 had no safe mode, its hint names all of yours.
+
+## Keeping your firings
+
+**Keep my firings** is in the debrief if any firing was flown. It starts the mission over at 00:00,
+paused, with four working wheels and the schedule as it was handed over. The firings that were flown
+are already planned at the same minutes, as if you'd added them, and a notice says how many. A safe
+mode isn't carried over, and nor is a firing that one called off.
+
+No firing may overlap a protected observation, and those that you unprotected are protected again.
+So a firing that was flown over one of them is left out, and a second notice gives its time. To have
+it back, unprotect the observation and add it. If that's so of every firing, the button is still
+there, and says "0 firings carried over".
 
 ## The planner
 
@@ -69,9 +83,10 @@ If a safe mode is still to begin, the planner offers each observation that, unpr
 a plan with fewer safe modes, in rank order. Choosing one unprotects it, and shows the new plan
 without adopting it.
 
-Opening the planner marks the shift as helped, until you start over. The verdict is the same, but
-the debrief says so, and the try is named "with help". A helped result is never a repeat of an
-unhelped one, and tries that were stored before there was a planner are unhelped.
+Opening the planner marks the shift as helped. **Keep my firings** passes that mark on to the new
+shift, and **Fly it again** and **Start over** clear it. The verdict is the same, but the debrief
+says so, and the try is named "with help". A helped result is never a repeat of an unhelped one, and
+tries that were stored before there was a planner are unhelped.
 
 At 12:00 the comparison gains a **Planner** row and dot, and the debrief gives its result and its
 firing times. It unprotects every observation at 00:00, and flies the first-ranked plan. If you
