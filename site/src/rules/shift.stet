@@ -31,6 +31,38 @@ pub fn Shift.new(mission: Mission) -> Shift {
   Shift { plan, flight: fly(plan) }
 }
 
+// Starts `mission` afresh, with the firings that `finished` flew already planned.
+pub fn Shift.carried_over(finished: Shift, mission: Mission) -> Shift {
+  claim result.plan.mission == mission and result.plan.failure is none
+  claim result.now == 0 and not result.has_answers()
+
+  // Each firing that was flown is carried over, unless a protected observation is in its way.
+  claim every start: Int {
+    result.plan.firings.has(start)
+      == (finished.flown_firings().has(start) and Plan(mission).has_room(start))
+  }
+
+  // Nobody is handed a firing that they didn't plan and fly in full, at that very minute.
+  claim every start in result.plan.firings {
+    finished.plan.firings.has(start)
+      and start < finished.now
+      and lasts(finished.flight.samples, :firing(start), start, firing_minutes)
+  }
+
+  var plan = Plan(mission)
+  for start in finished.flown_firings() { _ = plan.add(start, 0) }
+  Shift { plan, flight: fly(plan) }
+}
+
+// When each firing so far began, earliest first. One that safe mode called off never did.
+pub fn Shift.flown_firings(self) -> List<Int> {
+  claim every start: Int {
+    result.has(start) == (0 <= start < @now and @flight.samples[start].mode == :firing(start))
+  }
+
+  @plan.firings.filter(start => start < @now and @flight.at(start).mode == :firing(start)).sorted()
+}
+
 pub fn Shift.is_over(self) -> Bool { @now == shift_minutes }
 
 pub fn Shift.advice(self) -> Advice {

@@ -104,6 +104,42 @@ test "a plan isn't adopted if it has another past, other protections or another 
   expect shift == before
 }
 
+fn skip_to_the_end(edit shift: Shift) {
+  while not shift.is_over() {
+    if shift.is_holding() { shift.skip() } else { shift.run(shift_minutes) }
+  }
+}
+
+// Safe mode is from 60 to 105.
+test "the firings that were flown are carried over in order, from the first minute to the last" {
+  mission = steady_climb([])
+  var shift = Shift(mission)
+  for start in [710, 105, 70] { expect shift.add_firing(start) }
+  expect shift.flown_firings().is_empty()
+  skip_to_the_end(edit shift)
+  expect shift.flight.at(70).mode == :safe(60) and shift.flight.at(710).mode == :firing(710)
+  expect Shift.carried_over(shift, mission).plan.firings == [105, 710]
+
+  shift = Shift(mission)
+  expect shift.add_firing(0)
+  skip_to_the_end(edit shift)
+  expect Shift.carried_over(shift, mission).plan.firings == [0]
+}
+
+test "a firing isn't carried onto even a minute of an observation that's protected again" {
+  mission = steady_climb([look(20, 40, is_protected: true)])
+  (firings, carried): (List<Int>, List<Int>) =
+    each(([10, 25, 40], [10, 40]), ([11, 39, 49], [49]), ([25], []))
+
+  var shift = Shift(mission)
+  expect shift.set_protected(0, false)
+  for start in firings { expect shift.add_firing(start) }
+  skip_to_the_end(edit shift)
+  expect shift.flown_firings() == firings
+  next = Shift.carried_over(shift, mission)
+  expect next.plan.firings == carried and next.plan.mission == mission
+}
+
 type Minute = Int where 0 <= it <= 720
 type Index = Int where 0 <= it <= 15
 type MissionIndex = Int where 0 <= it <= 2
@@ -146,6 +182,24 @@ test "nothing that the trainee does rewrites the past" (index: MissionIndex, ste
     expect shift.flight.at(now).craft == before.flight.at(now).craft
     expect science.tally(shift.plan.mission.observations, shift.flight, now) == before.tally()
   }
+}
+
+test "carrying firings over is the same as adding the flown ones to a new shift by hand" (
+  index: MissionIndex,
+  steps: [Step; 6],
+) {
+  set_time_limit(120s)
+  mission = missions.all[index]
+  var shift = Shift(mission)
+  for step in steps { take_step(edit shift, step) }
+  skip_to_the_end(edit shift)
+
+  var by_hand = Shift(mission)
+  for unloading in shift.flight.unloadings() {
+    if not unloading.is_safe_mode { _ = by_hand.add_firing(unloading.span.start) }
+  }
+
+  expect Shift.carried_over(shift, mission) == by_hand
 }
 
 // Accepts the proposal, and returns what the console had said of it.
