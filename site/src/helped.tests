@@ -1,16 +1,10 @@
 // What becomes of a shift in which the planner was opened.
-import test_tabs { BrowserTab, css }
-import ./steps { accept_to_the_end, open_console, text_of }
+import test_tabs
+import ./steps { accept_to_the_end, open_console, text_of, tries }
 
 with test_tabs
 
 const help = "You had the planner's help."
-
-// Each earlier try's name and fuel.
-fn tries(tab: BrowserTab) -> List<Text> {
-  rows = tab.texts(css(".comparison td")).chunks(6).map(cells => "{cells[0]} | {cells[1]}")
-  rows.filter(row => row.starts_with("Try"))
-}
 
 test "an adopted plan can beat the console, but the debrief and the logbook say that it was helped" {
   tab = open_console()

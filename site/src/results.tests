@@ -1,13 +1,9 @@
 import test_tabs { BrowserTab, css, role, wait }
-import ./steps { accept_to_the_end, is_within, open_console, run_until, skip_to_the_end, text_of }
+import ./steps {
+  accept_to_the_end, is_within, open_console, row, run_until, skip_to_the_end, text_of,
+}
 
 with test_tabs
-
-// A row of the comparison: the plan's name, its fuel, and its pictures kept, lost and protected
-// lost.
-fn row(tab: BrowserTab, index: Int) -> Text {
-  tab.texts(css(".comparison td"))[index * 6..index * 6 + 5].join(" | ")
-}
 
 test "the comparison follows the plan as it's made" {
   tab = open_console()

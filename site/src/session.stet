@@ -19,7 +19,7 @@ pub var shift = Shift(missions.all[0])
 // The other missions' shifts wait here, so that switching between them loses nothing.
 var parked = Map<Int, Shift>()
 
-// The missions in whose present shift the planner has been opened.
+// The missions whose present shift has had the planner's help, or began from one that had.
 var helped = Set<Int>()
 pub live is_helped = @helped.has(@mission_index)
 
@@ -158,6 +158,13 @@ task ask_before_leaving {
 pub fn start_over() {
   _ = @helped.swap_remove(@mission_index)
   take_over(Shift(missions.all[@mission_index]))
+}
+
+// The firings may be the planner's, so any mark of help stays.
+pub fn keep_firings() {
+  claim @helped == old @helped and @mission_index == old @mission_index
+
+  take_over(Shift.carried_over(@shift, missions.all[@mission_index]))
 }
 
 fn take_over(take next: Shift) {

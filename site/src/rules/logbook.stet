@@ -24,7 +24,7 @@ pub fn Figures.of(score: Score) -> Figures {
   Figures { fuel, kept, lost, protected_lost, safe_modes, nudge }
 }
 
-// `mission` is the mission's title, and `is_helped` says that the planner was opened.
+// `mission` is the mission's title, and `is_helped` says that the shift had the planner's help.
 pub data Attempt { mission: Text, failure: Failure?, score: Figures, is_helped: Bool = false }
 pub data Entry { number: Int, attempt: Attempt }
 

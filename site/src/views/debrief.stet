@@ -1,5 +1,6 @@
 // What the console says once the shift is over.
 import icons { Icon }
+import widgets/toasts
 import ../results
 import ../rules/science { is_protected_loss }
 import ../rules/score { Score, Verdict }
@@ -35,7 +36,15 @@ pub view Debrief() {
     <Answer class="primary" on.answer={session.start_over()}>
       <Icon name={icons.rotate_ccw}/>"Fly it again"
     </Answer>
+    if not session.shift.flown_firings().is_empty() {
+      <Answer on.answer={keep_firings()}><Icon name={icons.flame}/>"Keep my firings"</Answer>
+    }
   </div>
+}
+
+fn keep_firings() {
+  session.keep_firings()
+  toasts.show("{session.plan.firings.size.with_noun("firing", "firings")} carried over")
 }
 
 fn summary(score: Score, verb: Str) -> Text {

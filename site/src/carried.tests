@@ -1,0 +1,188 @@
+// Flying a mission again from the firings that were just flown.
+import test_tabs { BrowserTab, css, wait }
+import ./steps {
+  accept_to_the_end, are_apart, is_within, open_console, row, skip_to_the_end, text_of, tries,
+}
+
+with test_tabs
+
+const keep = "Keep my firings"
+const help = "You had the planner's help."
+
+// Presses these, accepts every proposal to 12:00, and keeps the firings.
+fn kept_after(labels: List<Text>) -> BrowserTab {
+  tab = open_console()
+  for label in labels { tab.click(label) }
+  accept_to_the_end(tab)
+  tab.click(keep)
+  tab
+}
+
+// Moves a firing to this minute of the shift, with the arrow keys.
+fn move_firing(tab: BrowserTab, number: Int, minute: Int) {
+  handle = "Time of firing {number}"
+  for _ in 0..100 {
+    start = tab.attribute(handle, "aria-valuenow")?.to_int() else panic("it has no time")
+    if start == minute { return }
+    way = if minute < start { "left" } else { "right" }
+    tab.press_in(handle, if (minute - start).abs() >= 30 { "shift+{way}" } else { way })
+  }
+}
+
+test "the firings that were flown are planned again, with the clock paused at 00:00" {
+  tab = kept_after([])
+  wait(1s)
+  expect text_of(tab, ".time") == "00:00" and tab.is_visible("Run")
+  expect text_of(tab, ".accepted") == "01:42 | 04:58 | 08:43"
+  expect tab.is_visible("3 firings carried over") and text_of(tab, ".headline") == "No limit ahead"
+  expect row(tab, 0) == "Your plan | 161.2 | 18 | 0 | 0"
+  expect row(tab, 3) == "Try 1 | 161.2 | 18 | 0 | 0"
+}
+
+test "a carried firing can be moved to beat the console, and both tries are in the logbook" {
+  tab = kept_after([])
+  move_firing(tab, 3, 7 * 60 + 46)
+  expect text_of(tab, ".accepted") == "01:42 | 04:58 | 07:46"
+  tab.click("Next decision")
+  expect text_of(tab, ".headline") == "You beat the console" and not tab.is_visible(help)
+  expect row(tab, 0) == "You | 146.2 | 18 | 0 | 0"
+  tab.reload()
+  expect tries(tab) == ["Try 1 | 161.2", "Try 2 | 146.2"]
+}
+
+test "a carried firing can be canceled, and starting over asks before it throws the rest away" {
+  tab = kept_after([])
+  tab.click("Cancel the firing at 04:58")
+  expect text_of(tab, ".headline") == "04:58–05:08"
+  expect text_of(tab, ".reason").contains("reaches its limit at 06:01.")
+  tab.click("Start over")
+  expect tab.is_visible("Start this shift over?")
+  tab.click("Throw them away")
+  expect tab.count(css(".accepted")) == 0
+}
+
+test "carried firings are work to lose, even if they haven't been touched" {
+  tab = kept_after([])
+  tab.click("Start over")
+  expect tab.is_visible("Start this shift over?")
+  tab.press("escape")
+  tab.reload()
+  expect tab.browser_messages() == ["Leave site?"]
+}
+
+test "a failed wheel works again, and the firings that it needed are kept" {
+  tab = open_console()
+  tab.click("Fail wheel D")
+  accept_to_the_end(tab)
+  expect tab.is_visible("Failed")
+  tab.click(keep)
+  expect not tab.is_visible("Failed") and not tab.is_disabled("Fail wheel D")
+  expect text_of(tab, ".accepted") == "00:38 | 02:32 | 04:58 | 07:14 | 09:16"
+  expect row(tab, 0) == "Your plan | 196.8 | 18 | 0 | 0"
+  expect row(tab, 1) == "Always accept | 161.2 | 18 | 0 | 0"
+  tab.click("Next decision")
+  expect text_of(tab, ".time") == "12:00" and text_of(tab, ".headline") == "The console did better"
+}
+
+test "an observation that the trainee protected is routine again" {
+  tab = kept_after(["Landing sites", "Protect Tycho"])
+  expect tab.attribute("Protect Tycho", "aria-pressed") == "false"
+  expect text_of(tab, ".accepted") == "00:52 | 03:24 | 05:52 | 08:34 | 11:08"
+  expect row(tab, 0) == "Your plan | 246.0 | 21 | 3 | 0"
+}
+
+test "the planner's help goes with its firings, until they're thrown away" {
+  set_time_limit(120s)
+  tab = kept_after(["Landing sites", "Plan the rest", "Adopt"])
+  expect text_of(tab, ".accepted") == "00:51 | 03:22 | 06:39 | 09:18"
+  tab.click("Next decision")
+  expect text_of(tab, ".reason").contains(" on 198.3 g. ") and tab.is_visible(help)
+  tab.click("Fly it again")
+  expect tab.count(css(".accepted")) == 0
+  accept_to_the_end(tab)
+  expect not tab.is_visible(help)
+  tab.click("Fly it again")
+  expect tries(tab) == ["Try 1, with help | 198.3", "Try 2 | 246.0"]
+}
+
+test "the mark of help lasts through a second carrying and a change of mission, until Start over" {
+  set_time_limit(120s)
+  tab = kept_after(["Plan the rest", "Close"])
+  for label in ["Next decision", keep, "Landing sites", "First watch", "Next decision"] {
+    tab.click(label)
+  }
+
+  expect tab.is_visible(help)
+  tab.click(keep)
+  expect tries(tab) == ["Try 1, with help | 161.2"]
+  for label in ["Start over", "Throw them away"] { tab.click(label) }
+  accept_to_the_end(tab)
+  expect not tab.is_visible(help)
+}
+
+test "neither a safe mode nor a firing that it called off is carried over" {
+  set_time_limit(120s)
+  tab = open_console()
+  for index, minute in [2 * 60 + 40, 5 * 60 + 40] {
+    tab.click("Add a firing")
+    move_firing(tab, index + 1, minute)
+  }
+
+  skip_to_the_end(tab)
+  expect text_of(tab, ".accepted") == "02:40 | 05:40" and text_of(tab, ".called-off") == "02:40"
+  unloadings = text_of(tab, ".unloadings td")
+  expect unloadings.contains("02:35") and unloadings.contains("09:22")
+  tab.click(keep)
+  expect tab.is_visible("1 firing carried over") and text_of(tab, ".accepted") == "05:40"
+  expect row(tab, 0) == "Your plan | 275.2 | 14 | 4 | 1"
+  expect text_of(tab, ".headline") == "01:42–01:52"
+}
+
+test "there's nothing to keep if no firing was flown" {
+  tab = open_console()
+  skip_to_the_end(tab)
+  expect tab.is_visible("Fly it again") and not tab.is_visible(keep)
+}
+
+test "another mission's shift is left alone" {
+  tab = kept_after(["Landing sites", "Next decision", "Accept", "Fail wheel A", "First watch"])
+  tab.click("Landing sites")
+  expect text_of(tab, ".time") == "00:52" and text_of(tab, ".accepted") == "00:52"
+  expect tab.is_visible("Failed")
+}
+
+test "a firing that was only called off is nothing to keep" {
+  tab = open_console()
+  tab.click("Add a firing")
+  move_firing(tab, 1, 2 * 60 + 40)
+  skip_to_the_end(tab)
+  expect text_of(tab, ".called-off") == "02:40"
+  expect tab.is_visible("Fly it again") and not tab.is_visible(keep)
+}
+
+test "the button follows Fly it again for a keyboard, and leaves the focus in the console" {
+  tab = open_console()
+  accept_to_the_end(tab)
+  tab.focus("Fly it again")
+  tab.press("tab")
+  expect tab.is_focused(keep)
+  tab.press(each("enter", "space"))
+  expect tab.is_visible("3 firings carried over") and tab.is_focused(css(".advice"))
+}
+
+test "a double click on the button doesn't go on to move the proposal that takes its place" {
+  tab = open_console()
+  for label in ["Skip", "Skip", "Next decision", "Next decision"] { tab.click(label) }
+  accept_to_the_end(tab)
+  tab.double_click(keep)
+  expect text_of(tab, ".headline") == "01:42–01:52"
+}
+
+test "the two buttons are side by side on a phone" {
+  tab = open_console()
+  tab.resize(360, 740)
+  accept_to_the_end(tab)
+  (again, kept) = (tab.bounding_box("Fly it again"), tab.bounding_box(keep))
+  expect is_within(kept, tab.bounding_box(css(".advice"))) and are_apart([again, kept])
+  expect again.y == kept.y and not tab.overflows_horizontally(css("html"))
+}
