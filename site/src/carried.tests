@@ -35,6 +35,7 @@ test "the firings that were flown are planned again, with the clock paused at 00
   expect text_of(tab, ".time") == "00:00" and tab.is_visible("Run")
   expect text_of(tab, ".accepted") == "01:42 | 04:58 | 08:43"
   expect tab.is_visible("3 firings carried over") and text_of(tab, ".headline") == "No limit ahead"
+  expect not tab.screen().contains("left out")
   expect row(tab, 0) == "Your plan | 161.2 | 18 | 0 | 0"
   expect row(tab, 3) == "Try 1 | 161.2 | 18 | 0 | 0"
 }
@@ -89,6 +90,48 @@ test "an observation that the trainee protected is routine again" {
   expect tab.attribute("Protect Tycho", "aria-pressed") == "false"
   expect text_of(tab, ".accepted") == "00:52 | 03:24 | 05:52 | 08:34 | 11:08"
   expect row(tab, 0) == "Your plan | 246.0 | 21 | 3 | 0"
+}
+
+test "a firing over an observation that's protected again is left out, and a notice says so" {
+  tab = open_console()
+  for label in ["The long stare", "Protect Rising plume"] { tab.click(label) }
+  accept_to_the_end(tab)
+  expect text_of(tab, ".accepted") == "01:12 | 04:20 | 07:24 | 10:06"
+  tab.click(keep)
+  expect tab.attribute("Protect Rising plume", "aria-pressed") == "true"
+  expect text_of(tab, ".accepted") == "01:12 | 07:24 | 10:06"
+    and tab.is_visible("3 firings carried over")
+  expect tab.is_visible(
+    "The firing at 04:20 was left out, since it overlaps an observation that's protected again."
+  )
+
+  // The console falls back on the last gap before the stare, until room is made again.
+  expect text_of(tab, ".headline") == "02:40–02:50"
+  tab.click("Protect Rising plume")
+  expect text_of(tab, ".headline") == "04:20–04:30"
+}
+
+// Shackleton is from 00:52 to 01:12, and Plato from 02:02 to 02:28.
+test "if every firing is left out, the new shift is empty, and is still marked as helped" {
+  set_time_limit(120s)
+  tab = open_console()
+  for label in ["Plan the rest", "Close", "Protect Shackleton", "Protect Plato"] {
+    tab.click(label)
+  }
+
+  for index, minute in [130, 60] {
+    tab.click("Add a firing")
+    move_firing(tab, index + 1, minute)
+  }
+
+  skip_to_the_end(tab)
+  tab.click(keep)
+  expect tab.is_visible("0 firings carried over") and tab.count(css(".accepted")) == 0
+  expect tab.is_visible(
+    "The firings at 01:00 and 02:10 were left out, since each overlaps an observation that's protected again."
+  )
+  accept_to_the_end(tab)
+  expect tab.is_visible(help)
 }
 
 test "the planner's help goes with its firings, until they're thrown away" {

@@ -43,8 +43,22 @@ pub view Debrief() {
 }
 
 fn keep_firings() {
+  flown = session.shift.flown_firings()
   session.keep_firings()
-  toasts.show("{session.plan.firings.size.with_noun("firing", "firings")} carried over")
+  carried = session.plan.firings
+  toasts.show("{carried.size.with_noun("firing", "firings")} carried over")
+
+  left_out = flown.filter(start => not carried.has(start))
+  if not left_out.is_empty() { toasts.show(why_left_out(left_out), kind: :warning, duration: 15s) }
+}
+
+fn why_left_out(starts: [Int]) -> Text {
+  times = listed(starts.map(start => clock_text(start)))
+  if starts.size == 1 {
+    "The firing at {times} was left out, since it overlaps an observation that's protected again."
+  } else {
+    "The firings at {times} were left out, since each overlaps an observation that's protected again."
+  }
 }
 
 fn summary(score: Score, verb: Str) -> Text {
