@@ -49,8 +49,24 @@ pub fn Shift.carried_over(finished: Shift, mission: Mission) -> Shift {
       and lasts(finished.flight.samples, :firing(start), start, firing_minutes)
   }
 
+  flown = finished.flown_firings()
+  prove every start in flown { finished.plan.firings.has(start) }
+  prove every a in flown {
+    every b in flown { a == b or a + firing_minutes <= b or b + firing_minutes <= a }
+  }
+
   var plan = Plan(mission)
-  for start in finished.flown_firings() { _ = plan.add(start, 0) }
+  for done, start in flown {
+    invariant plan.mission == mission and plan.failure is none
+    invariant every minute: Int {
+      plan.firings.has(minute) == (flown[..done].has(minute) and Plan(mission).has_room(minute))
+    }
+
+    prove every other in plan.firings { flown.has(other) }
+    prove plan.firings.has(start) or plan.has_room(start) == Plan(mission).has_room(start)
+    _ = plan.add(start, 0)
+  }
+
   Shift { plan, flight: fly(plan) }
 }
 
@@ -60,7 +76,12 @@ pub fn Shift.flown_firings(self) -> List<Int> {
     result.has(start) == (0 <= start < @now and @flight.samples[start].mode == :firing(start))
   }
 
-  @plan.firings.filter(start => start < @now and @flight.at(start).mode == :firing(start)).sorted()
+  var starts = List<Int>()
+  for start in 0..@now {
+    if @flight.at(start).mode == :firing(start) { starts.push(start) }
+  }
+
+  starts
 }
 
 pub fn Shift.is_over(self) -> Bool { @now == shift_minutes }
