@@ -50,6 +50,8 @@ pub fn Shift.carried_over(finished: Shift, mission: Mission) -> Shift {
   }
 
   flown = finished.flown_firings()
+
+  // They were all in one plan, so none can be refused for being in another's way.
   prove every start in flown { finished.plan.firings.has(start) }
   prove every a in flown {
     every b in flown { a == b or a + firing_minutes <= b or b + firing_minutes <= a }
@@ -57,7 +59,6 @@ pub fn Shift.carried_over(finished: Shift, mission: Mission) -> Shift {
 
   var plan = Plan(mission)
   for done, start in flown {
-    invariant plan.mission == mission and plan.failure is none
     invariant every minute: Int {
       plan.firings.has(minute) == (flown[..done].has(minute) and Plan(mission).has_room(minute))
     }

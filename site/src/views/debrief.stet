@@ -49,7 +49,9 @@ fn keep_firings() {
   toasts.show("{carried.size.with_noun("firing", "firings")} carried over")
 
   left_out = flown.filter(start => not carried.has(start))
-  if not left_out.is_empty() { toasts.show(why_left_out(left_out), kind: :warning, duration: 15s) }
+  if not left_out.is_empty() {
+    toasts.show(why_left_out(left_out), kind: :warning, duration: 15s)
+  }
 }
 
 fn why_left_out(starts: [Int]) -> Text {
