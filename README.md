@@ -117,9 +117,9 @@ mission with each wheel failing at several times.
 
 ## The rules, and how each is checked
 
-The proofs are about site/src/rules, and hold for any mission and plan. They cover calls that
-return: overflow, indexes and a few preconditions are checked as the page runs. Which rule each
-control calls, and what the page draws from the answer, are only tested.
+The proofs are about site/src/rules, but for one on the mark of help, and hold for any mission and
+plan. They cover calls that return: overflow, indexes and a few preconditions are checked as the
+page runs. Which rule each control calls, and what the page draws from the answer, are only tested.
 
 **Turning only redistributes momentum among the wheels and the body.** It's proved that a turn
 leaves the total unchanged, that the wheels and the body always add up to it exactly, and that only
@@ -196,6 +196,16 @@ that's protected, and that adopting it rewrites no minute that has been flown.
 adopting makes that plan's flight the shift's, and that running the clock or skipping a proposal
 doesn't change the plan. That the dialog's figures are that flight's score is only tested.
 
+**A carried firing is one that was flown, at the minute at which it was flown.** It's proved that
+each was planned and flown in full at that minute, and that every flown firing is carried unless it
+overlaps a protected observation. It's also proved that the new shift is at 00:00, with no failed
+wheel, and nothing skipped or moved. That it's given the schedule as it was handed over, when the
+button shows, and what the notices say, are only tested.
+
+**A shift that begins from a helped one's firings is never recorded as unhelped.** It's proved that
+keeping your firings changes no mission's mark of help. That the mark then lasts until 12:00, and
+reaches the debrief and the logbook, is only tested.
+
 **No tag hides another.** It's proved that two tags in the same line are for firings at least 70
 minutes apart. That a tag is no wider than that, and stays clear of the Fire button, is only tested.
 
@@ -204,9 +214,10 @@ room set aside for each is clear of the others, and of all their dots. That the 
 room is only tested.
 
 Also only tested: the wheels' speeds against a plain floating-point model, with four wheels and with
-three, the comparison with other plans, the logbook, the mark of help, keeping a shift while another
-mission is open, and asking before one is left. The planner's speed was measured by hand: it opens
-in 0.2 to 0.7 seconds, and its row takes up to half a second at 12:00.
+three, the comparison with other plans, the logbook, setting and clearing the mark of help, keeping
+a shift while another mission is open, and asking before one is left. The planner's speed was
+measured by hand: it opens in 0.2 to 0.7 seconds, and its row takes up to half a second at
+12:00.
 
 ## What was decided where the brief is silent
 
