@@ -1,0 +1,53 @@
+# Reviews
+
+## 2027-01-09, at d12d60c
+
+Two small bugs. The rules in SPEC.md held in everything that was tried.
+
+### What was tried
+
+- The built page in Chromium, with real mouse, key and touch events. About 10,000 random steps at
+  five widths from 360 to 1280 pixels, checking after each that the totals, the sheet and the tables
+  agree, that no firing is over a protected observation, and that no tags or plot names overlap.
+- By script: double clicks where one button replaces another, a held Enter, keys behind dialogs, 72
+  firings, a full storage, two browser tabs, and the mark of help across missions and carryings. With
+  everything protected and a wheel failed, the planner opened in a quarter of a second.
+- The rules alone: each wheel failing at every minute of each mission, where no proposal of the
+  console's own was too early, and at every third minute for the Planner row. Also 10,000 random
+  shifts, where each of the planner's offers gave its figures, and no offer to unprotect opened only
+  gaps that were too early.
+
+### Bugs, worst first
+
+**1. Looking at a finished shift again can erase a newer try from the logbook.**
+
+- Input: with an empty logbook, accept every proposal in First watch to 12:00, and leave that browser
+  tab at the debrief. In a second tab, fly First watch five more times: accept every proposal with A,
+  B, C and then D failed at 00:00, and then skip every proposal. The logbook has Try 2 to Try 6. Back
+  in the first tab, click Landing sites, and then First watch.
+- Right answer: still Try 2 to Try 6. Nothing was flown, and README.md says that the last five
+  different results are kept.
+- What it did: "Try 2, no A from 00:00" (190.9 g) is gone, also after a reload. The oldest shift
+  (161.2 g) is back, as a Try 7 that nobody flew.
+
+**2. The no-gap warning says to move or cancel a firing when neither can help.**
+
+- Input: in Landing sites, press Accept, run to 00:29, and fail wheel D. The limit is at 00:50, and
+  Tranquility is protected from 00:30 to 00:50.
+- Right answer: only the offer to unprotect Tranquility. The firing at 00:52 isn't what blocks the
+  gap, and there's no start before the limit to move it to.
+- What it did: it also says "Your firing at 00:52 comes too late. Move it earlier, or cancel it."
+  The earliest that it moves to is 00:50, where the console says the same of 00:50. Canceling it
+  leaves "No gap before the limit", with the same limit.
+
+### For the owner to decide
+
+- **Keep my firings drops the firing that won The long stare.** Unprotect Rising plume and accept
+  every proposal, which beats the console on 222.7 g. Keep my firings leaves out 04:20, since Rising
+  plume is protected again, and a limit is back at 04:40. README.md and a notice say so, but the
+  trainee has to unprotect it and put the firing back on each try. Should the unprotection be carried
+  too?
+- **A trainee who accepts every proposal can lose to "Accepting every proposal".** In First watch,
+  press Accept three times at 00:00, fail wheel C, and accept the rest. It's "The console did better",
+  248.4 g against 195.9 g. The console's side accepts a proposal only when it's due, so it never has
+  the three firings that were planned for four wheels. The debrief doesn't say so. Should it?
