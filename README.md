@@ -96,8 +96,8 @@ failed a wheel, it loses that wheel at that minute, and plans again.
 
 Until you change the plan again, it's proved that:
 
-- The firing is flown at the time shown, for all of its ten minutes, and its burn empties the wheels
-  of all but the last minute's sunlight.
+- The firing is flown at the time shown, for all of its ten minutes, and its burn rids the craft of
+  all its momentum but the last minute's sunlight. A turn can still keep the wheels spinning.
 - Nothing before it changes, and no safe mode begins from now through its last minute.
 - What's flown is exactly the preview, from which the fuel, the nudge and the next limit were read.
 
@@ -111,34 +111,34 @@ says which of these it is, and it's proved that what it says is true of the prev
 | This is too early to head it off | Safe mode still begins by the limit's minute. A proposal that's moved onto nearly empty wheels can do this. A firing in some other gap would put the limit off. |
 | No gap is late enough to head it off | That's so of this gap, and of every other that's left. |
 
-Choosing the words and the wheel's name is only tested. So is that the console's own proposals,
-accepted in turn with nothing moved or unprotected, are never too early, which is tried in each
-mission with each wheel failing at several times.
+Choosing the words and the wheel's name is only tested. It's also only tested that the console's own
+proposals are never too early, if you accept them in turn and move or unprotect nothing.
 
 ## The rules, and how each is checked
 
-The proofs are about site/src/rules, but for one on the mark of help, and hold for any mission and
-plan. They cover calls that return: overflow, indexes and a few preconditions are checked as the
-page runs. Which rule each control calls, and what the page draws from the answer, are only tested.
+The proofs hold for any mission and plan. All but one are about the simulation, in site/src/rules.
+It's only tested that each control calls the right rule, and that the page shows the right answer.
+It isn't proved that a step never ends in an error: overflow, indexes and a few preconditions are
+checked as the page runs.
 
 **Turning only redistributes momentum among the wheels and the body.** It's proved that a turn
 leaves the total unchanged, that the wheels and the body always add up to it exactly, and that only
-sunlight changes it outside a five-minute burn. The body holds whatever the wheels don't, so it's
-also proved that in every minute of a flight it holds just what its turn needs, along all three
-axes, unless a wheel is at its limit. Rounding can leave it 3 units more or less along each axis of
-the orbit's plane and 5 along the third, where a wheel holds one unit for each rpm. The wheels'
-geometry, that each sine and cosine is for the right angle, the shape of a turn, when the Sun
-shines, and that a wheel goes to its limit only when it has to, are only tested.
+sunlight changes it outside a five-minute burn. It's also proved that, unless a wheel is at its
+limit, the body holds just what its turn needs, to within 5 rpm's worth along each axis. The wheels'
+geometry, the sines and cosines, the shape of a turn and when the Sun shines are only tested. So is
+that a wheel goes to its limit only when it has to.
 
 **A proposed firing never overlaps a protected observation.** That's proved wherever the proposal is
-moved, and for accepted firings and your own as well. It's also proved that no protected picture is
-ever lost to a firing. Safe mode can still lose one.
+moved, and for accepted firings and your own as well. It's also proved that a picture is never lost
+to a firing while it stays protected. You can still lose one by unprotecting it, or to safe mode.
 
-**When no gap comes before a wheel's limit, the console says so.** It's proved that a wheel at its
-limit brings on safe mode unless the craft is already unloading, that the advice is about the first
-such limit before 12:00, and that it's "no gap", and the alarm is on, exactly when there's none. A
-gap is a start, from now until the minute before the limit and after any earlier unloading, at which
-a whole firing fits in the shift clear of protected observations and other firings. With no such
+**When no gap comes before a wheel's limit, the console says so.** A gap is a minute at which a
+firing could start: from now on, before the limit, and after any earlier unloading. The whole firing
+has to fit in the shift, clear of protected observations and other firings.
+
+It's proved that a wheel at its limit brings on safe mode, unless the craft is already unloading.
+It's proved that the console warns of the next such limit before 12:00, and says "No gap" exactly
+when no gap comes before it. Its advice to move or cancel a late firing isn't proved. With no such
 limit ahead, the console still names a wheel that will touch 6,000 rpm during an unloading or at
 12:00, and finding that minute is proved.
 
@@ -171,9 +171,9 @@ down. The exact fuel and the nudges are only tested.
 
 **The clock waits for you.** It's proved that the clock never passes a proposal that's due, and that
 a proposal stays put as the clock runs toward it. A skip passes over just the gaps that there are
-before the next protected observation, so one that opens later is still proposed. The clock also
-stops in the minute that an alarm comes on, and it stops early for nothing else but the end of the
-shift. That **Run** then stays paused is only tested.
+before the next protected observation, so one that opens later is still proposed. It's also proved
+that the clock stops when a new "No gap" warning comes up, and that nothing but that or a proposal
+stops it before 12:00. That **Run** stays paused after the warning is only tested.
 
 **A change does what was asked, and no more.** It's proved that adding, moving or canceling a firing
 leaves the other firings, every protection and the failed wheel alone, and likewise for protecting
@@ -183,14 +183,15 @@ that a refusal changes nothing, and that no change rewrites a minute that has be
 
 **No choice of firings ranks above the planner's.** It's proved that no plan with the same past,
 protections and failed wheel does better by the six rules, as read off the flight that it would
-really make, and that every firing that the planner chooses is flown. Protected lost, Lost and fuel
-are proved to be the figures that you're shown. That the search always ends with a plan is only
-tested. So are the offers, and how the Planner row is set up before and after a failure. The plan is
-also tested against flying every possible plan, on schedules with few gaps.
+really make, and that every firing that the planner chooses is flown. It's proved to rank by the
+same Protected lost, Lost and fuel as a shift is scored by. That the search always ends with a plan
+is only tested. So are the offers, and how the Planner row is set up before and after a failure. The
+plan is also tested against flying every possible plan, on schedules with few gaps.
 
 **The planner spares what's protected, and what has been flown.** It's proved that its plan differs
 from yours only in firings that could still be canceled, that none of them overlaps an observation
-that's protected, and that adopting it rewrites no minute that has been flown.
+that's protected, and that adopting it rewrites no minute that has been flown. The Planner row at
+12:00 unprotects everything first, so it may fire over a picture that you kept protected.
 
 **An adopted plan that's left alone comes to the figures that were shown.** It's proved that
 adopting makes that plan's flight the shift's, and that running the clock or skipping a proposal
@@ -198,9 +199,9 @@ doesn't change the plan. That the dialog's figures are that flight's score is on
 
 **A carried firing is one that was flown, at the minute at which it was flown.** It's proved that
 each was planned and flown in full at that minute, and that every flown firing is carried unless it
-overlaps a protected observation. It's also proved that the new shift is at 00:00, with no failed
-wheel, and nothing skipped or moved. That it's given the schedule as it was handed over, when the
-button shows, and what the notices say, are only tested.
+overlaps an observation that's protected in the new shift. It's also proved that the new shift is at
+00:00, with no failed wheel, and nothing skipped or moved. It's only tested that its schedule is the
+one that was handed over. So are when the button shows, and what the notices say.
 
 **A shift that begins from a helped one's firings is never recorded as unhelped.** It's proved that
 keeping your firings changes no mission's mark of help. That the mark then lasts until 12:00, and
@@ -211,7 +212,7 @@ minutes apart. That a tag is no wider than that, and stays clear of the Fire but
 
 **The names on the plot never overlap.** There are three, and four at 12:00. It's proved that the
 room set aside for each is clear of the others, and of all their dots. That the words fit in that
-room is only tested.
+room is only tested. The numbered dots of earlier tries aren't kept clear.
 
 Also only tested: the wheels' speeds against a plain floating-point model, with four wheels and with
 three, the comparison with other plans, the logbook, setting and clearing the mark of help, keeping
