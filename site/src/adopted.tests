@@ -1,0 +1,64 @@
+// What the console's proposals say once a plan has been adopted.
+import test_tabs { BrowserTab }
+import ./steps { open_console, row, skip_to_the_end, text_of }
+
+with test_tabs
+
+fn adopted_after(labels: [Text]) -> BrowserTab {
+  tab = open_console()
+  for label in labels + ["Plan the rest", "Adopt"] { tab.click(label) }
+  tab
+}
+
+fn highlighted(tab: BrowserTab) -> Text { text_of(tab, ".advice .primary") }
+
+fn says_to_skip(tab: BrowserTab, limit: Str) -> Bool {
+  tab.is_visible("The plan that you adopted skips this, and lets safe mode begin at {limit}.")
+    and highlighted(tab) == "Skip"
+}
+
+fn is_plain_proposal(tab: BrowserTab) -> Bool {
+  not text_of(tab, ".advice").contains("adopted") and highlighted(tab) == "Accept"
+}
+
+test "a proposal says that the adopted plan skips it, but not in another mission or a new shift" {
+  set_time_limit(120s)
+  tab = adopted_after(["The long stare"])
+  expect text_of(tab, ".accepted") == "00:38 | 07:32 | 09:10"
+  expect text_of(tab, ".headline") == "02:40–02:50" and says_to_skip(tab, "04:20")
+  tab.click("First watch")
+  expect is_plain_proposal(tab)
+  tab.click("The long stare")
+  expect says_to_skip(tab, "04:20")
+  tab.click("Next decision")
+  expect text_of(tab, ".time") == "02:40" and tab.is_visible("Holding for your answer")
+  expect says_to_skip(tab, "04:20")
+
+  skip_to_the_end(tab)
+  expect row(tab, 0) == "You | 280.5 | 15 | 1 | 1"
+  tab.click("Keep my firings")
+  expect text_of(tab, ".headline") == "02:40–02:50" and is_plain_proposal(tab)
+}
+
+test "a plan that was adopted on three wheels has its own limit, and skipping gives its figures" {
+  set_time_limit(120s)
+  tab = adopted_after(["The long stare", "Fail wheel C"])
+  expect says_to_skip(tab, "04:36")
+  skip_to_the_end(tab)
+  expect row(tab, 0) == "You | 340.2 | 13 | 3 | 3"
+}
+
+test "the sentence goes with a change to the plan and returns when it's undone, and Accept works" {
+  set_time_limit(120s)
+  tab = adopted_after(["The long stare"])
+  tab.press_in("Time of firing 3", "right")
+  expect text_of(tab, ".accepted") == "00:38 | 07:32 | 09:11" and is_plain_proposal(tab)
+  tab.press_in("Time of firing 3", "left")
+  expect says_to_skip(tab, "04:20")
+  tab.click("Protect Earthrise")
+  expect is_plain_proposal(tab)
+  tab.click("Protect Earthrise")
+  expect says_to_skip(tab, "04:20")
+  tab.click("Accept")
+  expect row(tab, 0) == "Your plan | 276.2 | 14 | 2 | 2"
+}
