@@ -1,6 +1,6 @@
 // What the console's proposals say once a plan has been adopted.
 import test_tabs { BrowserTab }
-import ./steps { open_console, row, skip_to_the_end, text_of }
+import ./steps { open_console, row, rows_of, skip_to_the_end, text_of }
 
 with test_tabs
 
@@ -61,4 +61,27 @@ test "the sentence goes with a change to the plan and returns when it's undone, 
   expect says_to_skip(tab, "04:20")
   tab.click("Accept")
   expect row(tab, 0) == "Your plan | 276.2 | 14 | 2 | 2"
+}
+
+test "whoever adopts a plan, and then presses what's highlighted, ends on the figures that it gave" {
+  set_time_limit(120s)
+  tab = open_console()
+  labels: List<Text> = each(
+    ["Skip", "Next decision"],
+    ["Landing sites", "Protect Von Kármán", "Protect Marius Hills", "Protect Haworth"],
+    ["The long stare", "Accept", "Next decision"],
+  )
+
+  for label in labels { tab.click(label) }
+  if each(false, true) { tab.click("Fail wheel B") }
+  tab.click("Plan the rest")
+  promised = rows_of(tab, ".figures td", 5)[0]
+  tab.click("Adopt")
+  while text_of(tab, ".time") != "12:00" {
+    tab.click(
+      if tab.is_visible("Holding for your answer") { highlighted(tab) } else { "Next decision" }
+    )
+  }
+
+  expect row(tab, 0) == promised.replace("This plan", "You")
 }
