@@ -79,6 +79,12 @@ safe mode that's still to begin, and the whole shift's figures beside those of y
 **Adopt** puts those firings in place of all that could still be canceled, as one change, and
 **Close** leaves them alone. While the plan is shown, no key runs the clock or answers a proposal.
 
+An adopted plan may let a safe mode begin on purpose, and the console still proposes a firing before
+it. While the firings, protections and failed wheel are as **Adopt** last left them, each proposal
+adds "The plan that you adopted skips this, and lets safe mode begin at 04:20.", and **Skip** is the
+highlighted button. The clock still holds, and **Accept** still works. Undoing a change brings the
+sentence back. A new shift has no adopted plan, even after **Keep my firings**.
+
 If a safe mode is still to begin, the planner offers each observation that, unprotected alone, gives
 a plan with fewer safe modes, in rank order. Choosing one unprotects it, and shows the new plan
 without adopting it.
@@ -196,6 +202,12 @@ that's protected, and that adopting it rewrites no minute that has been flown. T
 **An adopted plan that's left alone comes to the figures that were shown.** It's proved that
 adopting makes that plan's flight the shift's, and that running the clock or skipping a proposal
 doesn't change the plan. That the dialog's figures are that flight's score is only tested.
+
+**A proposal says that the adopted plan skips it exactly while the shift's plan is the adopted
+one.** It's proved that adopting a plan remembers it, that no other change to a shift alters what's
+remembered, and that a new shift remembers none. It's proved that a shift counts as adopted exactly
+when it has that plan's firings, in any order, its protections and its failure, and that the coming
+limit is then that plan's next safe mode. The sentence and the highlight are only tested.
 
 **A carried firing is one that was flown, at the minute at which it was flown.** It's proved that
 each was planned and flown in full at that minute, and that every flown firing is carried unless it

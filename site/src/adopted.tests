@@ -1,6 +1,6 @@
 // What the console's proposals say once a plan has been adopted.
-import test_tabs { BrowserTab }
-import ./steps { open_console, row, rows_of, skip_to_the_end, text_of }
+import test_tabs { BrowserTab, css }
+import ./steps { is_within, open_console, row, rows_of, skip_to_the_end, text_of }
 
 with test_tabs
 
@@ -61,6 +61,15 @@ test "the sentence goes with a change to the plan and returns when it's undone, 
   expect says_to_skip(tab, "04:20")
   tab.click("Accept")
   expect row(tab, 0) == "Your plan | 276.2 | 14 | 2 | 2"
+}
+
+test "the sentence and the answers fit a phone" {
+  set_time_limit(120s)
+  tab = adopted_after(["The long stare"])
+  tab.resize(360, 740)
+  expect says_to_skip(tab, "04:20") and not tab.overflows_horizontally(css("html, .advice"))
+  panel = tab.bounding_box(css(".console"))
+  expect tab.bounding_boxes(css(".adopted, .advice button")).all(box => is_within(box, panel))
 }
 
 test "whoever adopts a plan, and then presses what's highlighted, ends on the figures that it gave" {

@@ -143,7 +143,7 @@ pub fn open_mission(index: Int) {
 
 // A shift that's over is in the logbook.
 fn has_work_to_lose(flown: Shift, index: Int) -> Bool {
-  not flown.is_over() and (flown.now > 0 or flown != Shift(missions.all[index]))
+  not flown.is_over() and not flown.is_untouched(missions.all[index])
 }
 
 pub live has_work = has_work_to_lose(@shift, @mission_index)

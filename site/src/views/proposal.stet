@@ -11,6 +11,8 @@ import ./answer { Answer }
 const step_minutes = 5
 
 pub view Proposal() {
+  live is_as_adopted = session.shift.is_as_adopted()
+
   start = session.proposal else return
   preview = session.preview else return
   limit = session.limit else return
@@ -20,13 +22,18 @@ pub view Proposal() {
   </h2>
   <p class="headline figure">{firing_span(start).text()}</p>
   <p class="reason">{reason(preview, start, limit)}</p>
+  if @is_as_adopted {
+    <p class="adopted">
+      "The plan that you adopted skips this, and lets safe mode begin at {clock_text(limit)}."
+    </p>
+  }
   <Costs start={start} preview={preview}/>
 
   <div class="answers">
-    <Answer class="primary" on.answer={session.accept()}>"Accept"</Answer>
+    <Answer class="accept" class.primary={not @is_as_adopted} on.answer={session.accept()}>"Accept"</Answer>
     <Step start={start} distance={-step_minutes}><Icon name={icons.chevron_left}/>"Earlier"</Step>
     <Step start={start} distance={step_minutes}>"Later"<Icon name={icons.chevron_right}/></Step>
-    <Answer class="ghost" on.answer={session.skip()}>"Skip"</Answer>
+    <Answer class={if @is_as_adopted { "primary" } else { "ghost" }} on.answer={session.skip()}>"Skip"</Answer>
   </div>
 }
 
