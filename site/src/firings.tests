@@ -1,19 +1,9 @@
-import test_tabs { BrowserTab, css, wait }
-import ./steps { open_console, run_until, text_of }
+import test_tabs { css, wait }
+import ./steps { grab_at, open_console, point_at_minute, run_until, text_of }
 
 with test_tabs
 
 const proposed = "Proposed firing time"
-
-// Puts the pointer over the row of firings, at a minute of the shift.
-fn point_at_minute(tab: BrowserTab, minute: F64) {
-  tab.point_at(css("#firings"), tab.bounding_box(css("#firings")).width * minute / 720.0, 14.0)
-}
-
-fn grab_at(tab: BrowserTab, minute: F64) {
-  point_at_minute(tab, minute)
-  tab.pointer_down()
-}
 
 test "a dragged proposal follows the pointer, and stops short of a protected observation" {
   tab = open_console()

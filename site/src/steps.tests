@@ -50,6 +50,16 @@ pub fn skip_to_the_end(tab: BrowserTab) {
   }
 }
 
+// Puts the pointer over the row of firings, at a minute of the shift.
+pub fn point_at_minute(tab: BrowserTab, minute: F64) {
+  tab.point_at(css("#firings"), tab.bounding_box(css("#firings")).width * minute / 720.0, 14.0)
+}
+
+pub fn grab_at(tab: BrowserTab, minute: F64) {
+  point_at_minute(tab, minute)
+  tab.pointer_down()
+}
+
 // Whether all of `inner` is within `outer`, but for rounding.
 pub fn is_within(inner: BoundingBox, outer: BoundingBox) -> Bool {
   outer.x - 0.1 <= inner.x
