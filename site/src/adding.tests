@@ -1,6 +1,6 @@
 // Adding a firing of one's own, by a click in the row or by the Fire button.
 import test_tabs { BrowserTab, css, wait }
-import ./steps { grab_at, open_console, row, text_of }
+import ./steps { grab_at, open_console, point_at_minute, row, text_of }
 
 with test_tabs
 
@@ -40,4 +40,35 @@ test "sliding off a cancel button or onto one changes nothing, and a plain click
   click_at(tab, 205.0)
   expect text_of(tab, ".accepted") == "01:42 | 04:58 | 08:43 | 03:20" and notices(tab).is_empty()
   expect row(tab, 0) == "Your plan | 175.9 | 17 | 1 | 0"
+}
+
+// The bare row is last, since a firing that's added there covers that spot.
+type Spot = cancel_button | handle | flown_tag | chart | bare_row
+
+fn point_at_spot(tab: BrowserTab, spot: Spot) {
+  match spot {
+    :cancel_button => tab.point_at(css(".accepted button"), 11.0, 12.0)
+    :handle => tab.point_at("Proposed firing time", 11.0, 12.0)
+    :flown_tag => tab.point_at(css(".tag.done"), 11.0, 12.0)
+    :chart => tab.point_at(css(".rows"), 900.0, 150.0)
+    :bare_row => point_at_minute(tab, 660.0)
+  }
+}
+
+test "a firing is added just when the pointer is both pressed and let go on the bare row" {
+  set_time_limit(120s)
+  tab = console_after(["Accept", "Next decision", "Accept"])
+  pressed = each(Spot.all)
+  for released in Spot.all {
+    // That's a plain click, which cancels the firing.
+    if (pressed, released) == (:cancel_button, :cancel_button) { continue }
+    before = tab.count(css(".accepted"))
+    wait(1s)
+    point_at_spot(tab, pressed)
+    tab.pointer_down()
+    point_at_spot(tab, released)
+    tab.pointer_up()
+    added = if (pressed, released) == (:bare_row, :bare_row) { 1 } else { 0 }
+    expect (released, tab.count(css(".accepted")) - before) == (released, added)
+  }
 }
