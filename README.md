@@ -17,8 +17,8 @@ It's written in Stet, whose pages are experimental. It has only been tried in Ch
 - The timeline projects each wheel's speed, and the console proposes a firing before the next
   limit. **Accept** it, **Skip** its gap, or move it by dragging, the arrow keys, or **Earlier** and
   **Later**. The clock holds at a proposal until you answer.
-- Click in the timeline's bottom row to add a firing of your own. Any firing can be moved or
-  canceled until it begins.
+- Click in the timeline's bottom row to add a firing of your own. It has to be both pressed and let
+  go on the bare row. Any firing can be moved or canceled until it begins.
 - A firing's tag hangs from the foot of its band. One that starts less than 70 minutes before the
   next hangs a line lower than that one's. After seven lines they begin again at the top, so however
   many there are, no tag hides another.

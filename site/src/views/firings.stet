@@ -14,6 +14,10 @@ import ./handle { Handle }
 fn depth(line: Int) -> Int { 28 + 31 * line }
 
 pub view Firings() {
+  // A press that slides onto a tag or off one is sent to the row as a click, so the click alone
+  // doesn't show that it was pressed and let go on the bare row.
+  var is_on_bare_row = false
+
   live starts = session.plan.firings + if session.proposal is some(start) { [start] } else { [] }
   live lines = tag_lines(@starts)
 
@@ -22,7 +26,9 @@ pub view Firings() {
     id="firings"
     role="presentation"
     style.height="{depth(@lines.values().max() else 0)}px"
-    on.click={if event.target_is_self { add_at(event) }}
+    on.pointerdown={@is_on_bare_row = event.target_is_self}
+    on.pointerup={@is_on_bare_row = @is_on_bare_row and event.target_is_self}
+    on.click={if @is_on_bare_row and event.target_is_self { add_at(event) }}
   >
     for index, start in session.plan.firings key index {
       <Accepted index={index} start={start} line={@lines[start]}/>
