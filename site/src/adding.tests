@@ -1,6 +1,6 @@
 // Adding a firing of one's own, by a click in the row or by the Fire button.
 import test_tabs { BrowserTab, css, wait }
-import ./steps { grab_at, open_console, point_at_minute, row, text_of }
+import ./steps { grab_at, open_console, point_at_minute, row, run_until, text_of }
 
 with test_tabs
 
@@ -71,4 +71,51 @@ test "a firing is added just when the pointer is both pressed and let go on the 
     added = if (pressed, released) == (:bare_row, :bare_row) { 1 } else { 0 }
     expect (released, tab.count(css(".accepted")) - before) == (released, added)
   }
+}
+
+// The long stare is protected from 02:50 to 07:24, with no ten minutes clear.
+const long_stare: List<Text> = ["The long stare", "Accept", "Accept"]
+
+test "a click adds the nearest firing only if its middle is within 20 minutes" {
+  set_time_limit(120s)
+  tab = console_after(long_stare)
+  click_at(tab, 330.0)
+  expect notices(tab) == ["No room for a firing near 05:30. The nearest is at 07:24."]
+  click_at(tab, 428.0)
+  expect tab.is_visible("No room for a firing near 07:08. The nearest is at 07:24.")
+  expect text_of(tab, ".accepted") == "01:12 | 02:40"
+  expect row(tab, 0) == "Your plan | 320.8 | 12 | 4 | 2"
+
+  click_at(tab, 429.0)
+  expect text_of(tab, ".accepted") == "01:12 | 02:40 | 07:24"
+  expect row(tab, 0) == "Your plan | 372.5 | 13 | 3 | 2"
+}
+
+fn tap_at(tab: BrowserTab, minute: F64) {
+  wait(1s)
+  lane = css("#firings")
+  tab.finger_down(lane, tab.bounding_box(lane).width * minute / 720.0, 14.0)
+  tab.finger_up()
+}
+
+test "a tap is refused where a click is, and adds a firing where there's room" {
+  set_time_limit(120s)
+  tab = console_after(long_stare)
+  tap_at(tab, 330.0)
+  expect notices(tab) == ["No room for a firing near 05:30. The nearest is at 07:24."]
+  expect text_of(tab, ".accepted") == "01:12 | 02:40"
+  tap_at(tab, 435.0)
+  expect text_of(tab, ".accepted") == "01:12 | 02:40 | 07:24"
+}
+
+test "Fire takes the first room however far off, and says so unless that's now" {
+  set_time_limit(120s)
+  tab = open_console()
+  tab.click("Add a firing")
+  expect text_of(tab, ".accepted") == "00:00" and notices(tab).is_empty()
+  for label in ["The long stare", "Accept", "Next decision", "Accept"] { tab.click(label) }
+  run_until(tab, "03:00")
+  tab.click("Add a firing")
+  expect text_of(tab, ".accepted") == "01:12 | 02:40 | 07:24"
+  expect notices(tab) == ["No room now, so the firing is at 07:24."]
 }
