@@ -30,10 +30,14 @@ pub view Proposal() {
   <Costs start={start} preview={preview}/>
 
   <div class="answers">
-    <Answer class="accept" class.primary={not @is_as_adopted} on.answer={session.accept()}>"Accept"</Answer>
+    <Answer class="accept" class.primary={not @is_as_adopted} on.answer={session.accept()}>
+      "Accept"
+    </Answer>
     <Step start={start} distance={-step_minutes}><Icon name={icons.chevron_left}/>"Earlier"</Step>
     <Step start={start} distance={step_minutes}>"Later"<Icon name={icons.chevron_right}/></Step>
-    <Answer class={if @is_as_adopted { "primary" } else { "ghost" }} on.answer={session.skip()}>"Skip"</Answer>
+    <Answer class={if @is_as_adopted { "primary" } else { "ghost" }} on.answer={session.skip()}>
+      "Skip"
+    </Answer>
   </div>
 }
 
