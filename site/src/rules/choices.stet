@@ -1,10 +1,35 @@
 // Picks from the minutes that a firing is allowed to start at, so that a move jumps over the rest.
+import ./plan { firing_minutes }
+
+// How far the middle of a firing may be from the minute that was clicked for it.
+const reach_minutes = 20
 
 pub fn nearest(choices: [Int], minute: Int) -> Int? {
   claim if result is some(chosen) { choices.has(chosen) } else { choices.is_empty() }
 
   choices.min_by(choice => (choice - minute).abs())
 }
+
+// What comes of a click in the row of firings. `start` is the nearest that has room.
+pub type Placing = at(start: Int) | too_far(start: Int) | no_room
+
+pub fn placed(choices: [Int], clicked: Int) -> Placing {
+  claim (result == :no_room) == choices.is_empty()
+  claim if result is :at(start) | :too_far(start) {
+    choices.has(start) and every other in choices { miss(start, clicked) <= miss(other, clicked) }
+  }
+
+  // No click adds a firing out of reach, and none is refused while there's room within reach.
+  claim if result is :at(start) { miss(start, clicked) <= reach_minutes }
+  claim if result is :too_far(_) {
+    every start in choices { miss(start, clicked) > reach_minutes }
+  }
+
+  start = nearest(choices, clicked - firing_minutes / 2) else return :no_room
+  :at(start)
+}
+
+spec fn miss(start: Int, clicked: Int) -> Int { (start + firing_minutes / 2 - clicked).abs() }
 
 // Moves about `distance` minutes, and is none if there's nowhere to go in that direction.
 pub fn stepped(choices: [Int], from: Int, distance: Int) -> Int? {

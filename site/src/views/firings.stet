@@ -1,8 +1,8 @@
 // The timeline's row of firings: those that were accepted, and the one that's proposed.
 import icons { Icon }
 import widgets/toasts
-import ../rules/choices { nearest }
-import ../rules/plan { firing_minutes, firing_span }
+import ../rules/choices { nearest, placed }
+import ../rules/plan { firing_span }
 import ../rules/tags { tag_lines }
 import ../rules/timing { clock_text, shift_minutes }
 import ../session
@@ -37,20 +37,26 @@ pub view Firings() {
   </div>
 }
 
+const no_room_left = "There's no room left for another firing."
+
 fn add_at(event: PointerEvent) {
   if event.click_count > 1 { return }
   minute = (event.x / event.width * F64(shift_minutes)).round().to_int_clamped()
   if minute < session.now {
     toasts.show("That time has passed. Choose one to the right of the white line.", kind: :warning)
-  } else {
-    add_near(minute - firing_minutes / 2)
+    return
+  }
+
+  match placed(session.shift.firing_choices(), minute) {
+    :at(start) | :too_far(start) => _ = session.add_firing(start)
+    :no_room => toasts.show(no_room_left, kind: :warning)
   }
 }
 
 pub fn add_near(minute: Int) {
   start = nearest(session.shift.firing_choices(), minute)
   if start is not some(chosen) or not session.add_firing(chosen) {
-    toasts.show("There's no room left for another firing.", kind: :warning)
+    toasts.show(no_room_left, kind: :warning)
   }
 }
 
