@@ -18,7 +18,10 @@ It's written in Stet, whose pages are experimental. It has only been tried in Ch
   limit. **Accept** it, **Skip** its gap, or move it by dragging, the arrow keys, or **Earlier** and
   **Later**. The clock holds at a proposal until you answer.
 - Click in the timeline's bottom row to add a firing of your own. It has to be both pressed and let
-  go on the bare row. Any firing can be moved or canceled until it begins.
+  go on the bare row. The firing goes to the nearest room. If its middle would then be more than 20
+  minutes from the minute clicked, nothing is added, and a notice says where the nearest room is.
+- **Fire** adds a firing at the first room, however far off, with a notice if that isn't now. Any
+  firing can be moved or canceled until it begins.
 - A firing's tag hangs from the foot of its band. One that starts less than 70 minutes before the
   next hangs a line lower than that one's. After seven lines they begin again at the top, so however
   many there are, no tag hides another.
@@ -186,6 +189,11 @@ leaves the other firings, every protection and the failed wheel alone, and likew
 an observation or failing a wheel. What you've skipped, and where you've moved the proposal, are
 forgotten just when such a change moves the coming limit. It's proved just when each is refused,
 that a refusal changes nothing, and that no change rewrites a minute that has been flown.
+
+**A click adds a firing near it, or none.** It's proved that the start chosen for a click is the
+nearest that has room, and that it's refused exactly when that firing's middle is more than 20
+minutes away. Reading the minute from the pointer, ignoring a press that slides on or off a tag, the
+**Fire** button and the notices are only tested.
 
 **No choice of firings ranks above the planner's.** It's proved that no plan with the same past,
 protections and failed wheel does better by the six rules, as read off the flight that it would

@@ -18,7 +18,10 @@ fn click_at(tab: BrowserTab, minute: F64) {
   tab.pointer_up()
 }
 
-fn notices(tab: BrowserTab) -> List<Text> { tab.texts(css("[data-kind]")) }
+// Each ends with the button that dismisses it.
+fn notices(tab: BrowserTab) -> List<Text> {
+  tab.texts(css(".toast")).map(it => it.replace(" ×", ""))
+}
 
 test "sliding off a cancel button or onto one changes nothing, and a plain click still adds" {
   set_time_limit(120s)

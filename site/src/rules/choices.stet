@@ -25,8 +25,9 @@ pub fn placed(choices: [Int], clicked: Int) -> Placing {
     every start in choices { miss(start, clicked) > reach_minutes }
   }
 
-  start = nearest(choices, clicked - firing_minutes / 2) else return :no_room
-  :at(start)
+  aim = clicked - firing_minutes / 2
+  start = nearest(choices, aim) else return :no_room
+  if (start - aim).abs() <= reach_minutes { :at(start) } else { :too_far(start) }
 }
 
 spec fn miss(start: Int, clicked: Int) -> Int { (start + firing_minutes / 2 - clicked).abs() }
@@ -37,6 +38,8 @@ pub fn stepped(choices: [Int], from: Int, distance: Int) -> Int? {
 }
 
 expect nearest([10, 11, 40], 25) == 11 and nearest([10, 11, 40], 26) == 40
+expect placed([100], 84) == :too_far(100) and placed([100], 85) == :at(100)
+expect placed([100], 125) == :at(100) and placed([100], 126) == :too_far(100)
 expect stepped([8, 9, 10, 11, 40], 9, 5) == 11
 expect stepped([8, 9, 10, 11, 40], 11, 5) == 40
 expect stepped([8, 9, 10, 11, 40], 8, -5) is none

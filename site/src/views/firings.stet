@@ -1,7 +1,7 @@
 // The timeline's row of firings: those that were accepted, and the one that's proposed.
 import icons { Icon }
 import widgets/toasts
-import ../rules/choices { nearest, placed }
+import ../rules/choices { placed }
 import ../rules/plan { firing_span }
 import ../rules/tags { tag_lines }
 import ../rules/timing { clock_text, shift_minutes }
@@ -14,21 +14,32 @@ import ./handle { Handle }
 fn depth(line: Int) -> Int { 28 + 31 * line }
 
 pub view Firings() {
-  // A press that slides onto a tag or off one is sent to the row as a click, so the click alone
-  // doesn't show that it was pressed and let go on the bare row.
-  var is_on_bare_row = false
+  // A click alone won't do. One is sent to the row even for a press that slides onto a tag or off
+  // one, and its position is cut to a whole pixel, which can be a minute early.
+  var was_pressed_on_bare_row = false
+  var let_go_at: Int? = none
 
   live starts = session.plan.firings + if session.proposal is some(start) { [start] } else { [] }
   live lines = tag_lines(@starts)
+
+  fn let_go(event: PointerEvent) {
+    minute = (event.x / event.width * F64(shift_minutes)).round().to_int_clamped()
+    @let_go_at = if @was_pressed_on_bare_row and event.target_is_self { minute } else { none }
+  }
+
+  fn click(event: PointerEvent) {
+    minute = @let_go_at.take() else return
+    if event.target_is_self and event.click_count <= 1 { add_at(minute) }
+  }
 
   // Clicking in the row is for a pointer. With a keyboard, the button beside it adds a firing.
   <div
     id="firings"
     role="presentation"
     style.height="{depth(@lines.values().max() else 0)}px"
-    on.pointerdown={@is_on_bare_row = event.target_is_self}
-    on.pointerup={@is_on_bare_row = @is_on_bare_row and event.target_is_self}
-    on.click={if @is_on_bare_row and event.target_is_self { add_at(event) }}
+    on.pointerdown={@was_pressed_on_bare_row = event.target_is_self}
+    on.pointerup={let_go(event)}
+    on.click={click(event)}
   >
     for index, start in session.plan.firings key index {
       <Accepted index={index} start={start} line={@lines[start]}/>
@@ -39,23 +50,28 @@ pub view Firings() {
 
 const no_room_left = "There's no room left for another firing."
 
-fn add_at(event: PointerEvent) {
-  if event.click_count > 1 { return }
-  minute = (event.x / event.width * F64(shift_minutes)).round().to_int_clamped()
+fn add_at(minute: Int) {
   if minute < session.now {
     toasts.show("That time has passed. Choose one to the right of the white line.", kind: :warning)
     return
   }
 
   match placed(session.shift.firing_choices(), minute) {
-    :at(start) | :too_far(start) => _ = session.add_firing(start)
+    :at(start) => _ = session.add_firing(start)
+    :too_far(start) => toasts.show(
+      "No room for a firing near {clock_text(minute)}. The nearest is at {clock_text(start)}.",
+      kind: :warning,
+    )
     :no_room => toasts.show(no_room_left, kind: :warning)
   }
 }
 
-pub fn add_near(minute: Int) {
-  start = nearest(session.shift.firing_choices(), minute)
-  if start is not some(chosen) or not session.add_firing(chosen) {
+pub fn add_soonest() {
+  if session.shift.firing_choices().min() is some(start) and session.add_firing(start) {
+    if start != session.now {
+      toasts.show("No room now, so the firing is at {clock_text(start)}.")
+    }
+  } else {
     toasts.show(no_room_left, kind: :warning)
   }
 }

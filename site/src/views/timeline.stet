@@ -6,7 +6,7 @@ import ./answer { Answer }
 import ./axis { percent }
 import ./chart { Chart }
 import ./clock { Clock }
-import ./firings { Firings, add_near }
+import ./firings { Firings, add_soonest }
 import ./schedule { Schedule }
 
 // In pixels. On a narrower screen the timeline scrolls sideways. `tags.tag_minutes` depends on it.
@@ -48,7 +48,7 @@ view AddButton() {
     aria-label="Add a firing"
     data-tip={if session.is_over { none } else { add_tip }}
     disabled={session.is_over}
-    on.answer={add_near(session.now)}
+    on.answer={add_soonest()}
   >
     <Icon name={icons.plus}/>"Fire"
   </Answer>
