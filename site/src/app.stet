@@ -17,6 +17,9 @@ import ./views/planner { Planner }
 import ./views/timeline { Timeline }
 import ./views/unloadings { Unloadings }
 
+// Only running the clock can write to the logbook, so looking at a shift never does.
+claim never uses Storage.set except [session.run_for]
+
 type Shortcut = run | next | accept | skip | help
 
 const commands: List<Command<Shortcut>> = [
