@@ -227,6 +227,11 @@ one that was handed over. So are when the button shows, and what the notices say
 keeping your firings changes no mission's mark of help. That the mark then lasts until 12:00, and
 reaches the debrief and the logbook, is only tested.
 
+**Each finished shift is recorded once, and nothing else changes the logbook.** It's proved that
+the page stores nothing except in the step that runs the clock, so opening a mission, starting over
+and the like never change a try. That this step records a shift just as it reaches 12:00, and never
+again, is only tested.
+
 **No tag hides another.** It's proved that two tags in the same line are for firings at least 70
 minutes apart. That a tag is no wider than that, and stays clear of the Fire button, is only tested.
 
@@ -254,9 +259,10 @@ measured by hand: it opens in 0.2 to 0.7 seconds, and its row takes up to half a
 - **Skip** also passes over earlier gaps. You can still move the next proposal into one, or choose
   **Propose it again**.
 - Only one wheel can fail, since two can't point the craft.
-- The last five different results for each mission are kept in the browser. Results that differ only
-  in Protected lost are different. A try that was stored without that figure shows "–", and no new
-  result counts as a repeat of it.
+- The last five different results for each mission are kept in the browser. A shift is recorded as
+  it reaches 12:00, and looking at it again changes no try, nor which one makes way next. Results
+  that differ only in Protected lost are different. A try that was stored without that figure shows
+  "–", and no new result counts as a repeat of it.
 - An offer's figures are for the whole shift, and so is its number of safe modes, which includes any
   that has already begun. Closing the planner doesn't protect a chosen observation again.
 - The planner may let a wheel touch 6,000 rpm during a firing, or at 12:00, since that isn't a safe

@@ -18,7 +18,8 @@ import ./views/timeline { Timeline }
 import ./views/unloadings { Unloadings }
 
 // Only running the clock can write to the logbook, so looking at a shift never does.
-claim never uses Storage.set except [session.run_for]
+claim never uses Storage.set except [session.record_attempt]
+claim never uses session.record_attempt except [session.run_for]
 
 type Shortcut = run | next | accept | skip | help
 

@@ -1,6 +1,6 @@
 // When a shift is written to the logbook, which all of a browser's tabs share.
-import test_tabs
-import ./steps { accept_to_the_end, open_console, skip_to_the_end, tries }
+import test_tabs { wait }
+import ./steps { accept_to_the_end, open_console, skip_to_the_end, text_of, tries }
 
 with test_tabs
 
@@ -26,4 +26,31 @@ test "looking at a finished shift again erases no newer try from another tab" {
     "Try 5, no D from 00:00 | 196.8",
     "Try 6 | 353.4",
   ]
+}
+
+// The logbook is emptied from outside, so that even a repeat of the newest try would show.
+test "a shift is recorded as it reaches 12:00, and nothing that's done afterwards records it" {
+  set_time_limit(120s)
+  tab = open_console()
+  for label in ["Accept", "Accept", "Accept"] { tab.click(label) }
+  expect tab.stored(:local, "logbook") is none
+  if each(false, true) {
+    tab.click("Next decision")
+  } else {
+    tab.set_frame_rate(4)
+    for label in ["Fast", "Run"] { tab.click(label) }
+    wait(17s)
+    expect text_of(tab, ".time") != "12:00" and tab.stored(:local, "logbook") is none
+    wait(2s)
+  }
+
+  expect text_of(tab, ".time") == "12:00" and tries(open_console()) == ["Try 1 | 161.2"]
+  tab.store(:local, "logbook", none)
+  for key in ["n", "r", "a", "s", "?", "escape"] { tab.press(key) }
+  for label in ["Landing sites", "Next decision", "First watch", "First watch", "Keep my firings"] {
+    tab.click(label)
+  }
+
+  wait(1s)
+  expect tab.stored(:local, "logbook") is none
 }

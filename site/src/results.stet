@@ -1,7 +1,6 @@
 // How the trainee's plan comes out, beside the other ways of flying the same shift.
-import storage
 import ./rules/flight { fly }
-import ./rules/logbook { Attempt, Entry, Figures, Logbook }
+import ./rules/logbook { Entry, Figures }
 import ./rules/missions
 import ./rules/planner { flown_alone }
 import ./rules/score { Score, always_accepting, never_firing, score }
@@ -25,18 +24,9 @@ live nobody = never_firing(@original, @failure)
 pub live planners_plan = if session.is_over { flown_alone(@original, @failure) } else { none }
 pub live planner = @planners_plan.map(plan => score(plan.mission, fly(plan)))
 
-live logbook = storage.slot("logbook", Logbook {})
-
-live attempt = Attempt {
-  mission: @original.title,
-  failure: @failure,
-  score: Figures.of(@trainee),
-  is_helped: session.is_helped,
-}
-
 // A shift that has just ended is in the logbook too, and is only shown once.
-live earlier = @logbook.value.entries_for(@original.title)
-  .filter(entry => not session.is_over or entry.attempt != @attempt)
+live earlier =
+  session.tries.filter(entry => not session.is_over or entry.attempt != session.attempt)
 
 pub live contenders: List<Contender> = [
   named(if session.is_over { "You" } else { "Your plan" }, :trainee, @trainee),
@@ -45,14 +35,6 @@ pub live contenders: List<Contender> = [
 ]
   + (if @planner is some(result) { [named("Planner", :planner, result)] } else { [] })
   + @earlier.map(entry => from_logbook(entry))
-
-task record_attempt {
-  restart on session.is_over, session.mission_index
-
-  if not session.is_over { return }
-  finished = @attempt
-  @logbook.change(it => it.record(finished))
-}
 
 fn named(name: Str, pilot: Pilot, result: Score) -> Contender {
   Contender { name, label: name, pilot, score: Figures.of(result) }

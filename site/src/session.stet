@@ -1,8 +1,11 @@
-// The page's state: the shift that's being flown, and its clock.
+// The page's state: the shift that's being flown, its clock, and the logbook.
 import router
+import storage
 import ./rules/flight { fly_with_firing }
+import ./rules/logbook { Attempt, Figures, Logbook }
 import ./rules/missions
 import ./rules/plan { Plan }
+import ./rules/score { score }
 import ./rules/shift { Shift }
 import ./rules/timing { shift_minutes }
 import ./rules/wheels { Wheel }
@@ -52,6 +55,17 @@ live next_heading = @flight.at(min(@now + 1, shift_minutes)).craft.heading
 pub live heading =
   F64(@sample.craft.heading) + F64(@next_heading - @sample.craft.heading) * @fraction
 
+live logbook = storage.slot("logbook", Logbook {})
+pub live tries = @logbook.value.entries_for(@mission.title)
+
+// This shift, as the logbook would have it.
+pub live attempt = Attempt {
+  mission: @mission.title,
+  failure: @plan.failure,
+  score: Figures.of(score(@mission, @flight)),
+  is_helped: @is_helped,
+}
+
 task keep_time {
   run while @is_running and not @is_holding
 
@@ -77,9 +91,16 @@ task stop_for_alarm {
 }
 
 fn run_for(minutes: Int) {
+  was_over = @is_over
   @shift.run(minutes)
   if @is_holding or @is_over { @fraction = 0.0 }
   if @is_over { @is_running = false }
+  if @is_over and not was_over { record_attempt() }
+}
+
+fn record_attempt() {
+  finished = @attempt
+  @logbook.change(it => it.record(finished))
 }
 
 pub fn toggle_clock() { @is_running = not @is_running and not @is_over }
