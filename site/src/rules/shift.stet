@@ -4,7 +4,7 @@ import ./flight { Flight, decide_alike, fly, fly_with_firing, have_same_past, la
 import ./mission { Mission }
 import ./plan {
   Failure, Plan, are_alternatives, differs_only_in_firings, differs_only_in_protection,
-  firing_minutes,
+  firing_minutes, firing_span,
 }
 import ./science { Tally, is_protected_loss, outcome }
 import ./timing { shift_minutes }
@@ -183,6 +183,32 @@ pub fn Shift.alarm(self) -> Int? {
   }
 
   if @advice() is :no_gap(limit) { limit } else { none }
+}
+
+// A firing that's due in the ten minutes from a limit, and so takes up room before it.
+pub type Obstacle = too_late(start: Int)
+
+// What the no-gap warning says of a firing, if anything.
+pub fn Shift.obstacle(self) -> Obstacle? {
+  // Whoever is told to cancel a firing, and does, has a gap before that same limit.
+  claim every index, start in @plan.firings {
+    if result == :too_late(start) {
+      after = @canceling(index)
+      @alarm() is some(limit)
+        and after.flight.next_limit(@now) == limit
+        and not has_no_gap(after.plan, after.flight, @now, limit)
+    }
+  }
+
+  limit = try @alarm()
+  start = try @plan.firings.first_where(start => firing_span(limit).has(start))
+  if @now < limit { :too_late(start) } else { none }
+}
+
+fn Shift.canceling(self, index: Int) -> Shift {
+  var after = copy self
+  after.cancel_firing(index)
+  after
 }
 
 // The shift as it would be at another minute, with nothing answered in between.

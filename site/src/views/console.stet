@@ -2,7 +2,6 @@
 import icons { Icon }
 import ../rules/advice { ways_to_make_room }
 import ../rules/flight { safe_fuel_factor, safe_minutes }
-import ../rules/plan { firing_span }
 import ../rules/timing { clock_text, shift_minutes }
 import ../session
 import ./answer { Answer }
@@ -70,12 +69,12 @@ view AllSkipped(limit: Int) {
 
 view NoGap(limit: Int) {
   live ways = ways_to_make_room(session.plan, session.flight, session.now, limit)
-  live too_late = session.plan.firings.first_where(start => firing_span(limit).has(start))
+  live obstacle = session.shift.obstacle()
 
   <h2 class="eyebrow">"Warning"</h2>
   <p class="headline">"No gap before the limit"</p>
   <p class="reason">"{warning(limit)} {safe_mode_cost}"</p>
-  if @too_late is some(start) and session.now < limit {
+  if @obstacle is some(:too_late(start)) {
     <p>"Your firing at {clock_text(start)} comes too late. Move it earlier, or cancel it."</p>
   }
   if @ways.is_empty() {
