@@ -147,14 +147,20 @@ has to fit in the shift, clear of protected observations and other firings.
 
 It's proved that a wheel at its limit brings on safe mode, unless the craft is already unloading.
 It's proved that the console warns of the next such limit before 12:00, and says "No gap" exactly
-when no gap comes before it. Its advice to move or cancel a late firing isn't proved. With no such
-limit ahead, the console still names a wheel that will touch 6,000 rpm during an unloading or at
-12:00, and finding that minute is proved.
+when no gap comes before it. With no such limit ahead, the console still names a wheel that will
+touch 6,000 rpm during an unloading or at 12:00, and finding that minute is proved.
 
 It's also proved that each offer to unprotect opens a gap, that every observation that would open
 one alone is offered, and that several are offered together only when none would. The gap that's
 opened may be too early to help. The console is proved to pick the gap that it reckons cheapest, and
 how it reckons that is only tested.
+
+**The console tells you to move or cancel a firing only when that helps to make a gap.** The no-gap
+warning can only name a firing that's due in the ten minutes from its limit. It says that the firing
+"comes too late" if canceling it would open a gap. Otherwise it says that it's "in the way" if
+there's no offer to unprotect, and canceling it would bring one up. It's proved that each is chosen
+exactly then, and that canceling that firing leaves the limit where it is. The words are only
+tested.
 
 **Each observation is counted once, as kept or lost.** It's proved that the kept, the lost and those
 to come add up to the whole schedule, that none is still to come at the end, and that a picture is

@@ -140,6 +140,9 @@ pub proof fn keeps_the_past(a: Plan, b: Plan, now: Int) {
   require every minute in 0..now { decide_alike(a, b, minute) }
   claim have_same_past(fly(a), fly(b), now)
 
+  // Nor does it stop a safe mode that's due now.
+  claim if fly(a).samples[now].mode == :safe(now) { fly(b).samples[now].mode == :safe(now) }
+
   fly_alike(a, b, fly(a), fly(b), now)
 }
 

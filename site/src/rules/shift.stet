@@ -185,24 +185,42 @@ pub fn Shift.alarm(self) -> Int? {
   if @advice() is :no_gap(limit) { limit } else { none }
 }
 
-// A firing that's due in the ten minutes from a limit, and so takes up room before it.
-pub type Obstacle = too_late(start: Int)
+// The ways to open a gap by unprotecting, while there's none.
+pub fn Shift.offers(self) -> List<List<Int>> {
+  limit = @alarm() else return []
+  advice.ways_to_make_room(@plan, @flight, @now, limit)
+}
 
-// What the no-gap warning says of a firing, if anything.
+// Canceling a firing that's `too_late` opens a gap. Canceling one that's `in_the_way` doesn't, but
+// brings up an offer to unprotect, where there was none.
+pub type Obstacle = too_late(start: Int) | in_the_way(start: Int)
+
+// What the no-gap warning says of the firing, if any, that's due in the ten minutes from its limit.
 pub fn Shift.obstacle(self) -> Obstacle? {
-  // Whoever is told to cancel a firing, and does, has a gap before that same limit.
+  claim if result is some(:too_late(start) | :in_the_way(start)) {
+    @plan.firings.has(start) and @alarm() is some(limit) and firing_span(limit).has(start)
+  }
+
+  // Whoever is told to cancel a firing, and does, has a gap or an offer before that same limit. And
+  // they're told whenever that's so, unless they have an offer already and would only get others.
   claim every index, start in @plan.firings {
-    if result == :too_late(start) {
+    if @alarm() is some(limit) and firing_span(limit).has(start) {
       after = @canceling(index)
-      @alarm() is some(limit)
-        and after.flight.next_limit(@now) == limit
-        and not has_no_gap(after.plan, after.flight, @now, limit)
+      has_gap = not has_no_gap(after.plan, after.flight, @now, limit)
+      after.flight.next_limit(@now) == limit
+        and (result == :too_late(start)) == has_gap
+        and (result == :in_the_way(start))
+          == (not has_gap and @offers().is_empty() and not after.offers().is_empty())
     }
   }
 
   limit = try @alarm()
-  start = try @plan.firings.first_where(start => firing_span(limit).has(start))
-  if @now < limit { :too_late(start) } else { none }
+  index = try @plan.firings.find_where(start => firing_span(limit).has(start))
+  start = @plan.firings[index]
+  after = @canceling(index)
+  proof flight.keeps_the_past(@plan, after.plan, limit)
+  if after.alarm() is none { return :too_late(start) }
+  if @offers().is_empty() and not after.offers().is_empty() { :in_the_way(start) } else { none }
 }
 
 fn Shift.canceling(self, index: Int) -> Shift {

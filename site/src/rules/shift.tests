@@ -77,6 +77,24 @@ test "giving up an observation's protection opens a gap" {
   expect shift.proposal() == 48
 }
 
+// The limit is at 60, and the last start before it is 59.
+test "a late firing is named just when canceling it opens a gap, or brings up the only offer" {
+  (protected_until, now, firing, said): (Int, Int, Int, Obstacle?) = each(
+    (59, 0, 68, some(Obstacle.too_late(68))),
+    (55, 0, 60, some(Obstacle.too_late(60))),
+    (60, 50, 60, none),
+    (60, 51, 60, some(Obstacle.in_the_way(60))),
+    (60, 59, 68, some(Obstacle.in_the_way(68))),
+    (60, 59, 69, none),
+    (60, 60, 60, none),
+  )
+
+  var shift = Shift(steady_climb([look(0, protected_until, is_protected: true)]))
+  expect shift.add_firing(600) and shift.add_firing(firing)
+  shift.run(now)
+  expect shift.now == now and shift.alarm() == 60 and shift.obstacle() == said
+}
+
 test "adopting a plan is one change, so a skip stands if the limit does" {
   var shift = two_gaps()
   expect shift.add_firing(40) and shift.advice().limit() == 136

@@ -1,6 +1,5 @@
 // What the console has to say, above the running totals.
 import icons { Icon }
-import ../rules/advice { ways_to_make_room }
 import ../rules/flight { safe_fuel_factor, safe_minutes }
 import ../rules/timing { clock_text, shift_minutes }
 import ../session
@@ -68,7 +67,7 @@ view AllSkipped(limit: Int) {
 }
 
 view NoGap(limit: Int) {
-  live ways = ways_to_make_room(session.plan, session.flight, session.now, limit)
+  live ways = session.shift.offers()
   live obstacle = session.shift.obstacle()
 
   <h2 class="eyebrow">"Warning"</h2>
@@ -77,7 +76,12 @@ view NoGap(limit: Int) {
   if @obstacle is some(:too_late(start)) {
     <p>"Your firing at {clock_text(start)} comes too late. Move it earlier, or cancel it."</p>
   }
-  if @ways.is_empty() {
+  if @obstacle is some(:in_the_way(start)) {
+    <p>
+      "Your firing at {clock_text(start)} is in the way. Cancel it, and then unprotect an "
+      "observation."
+    </p>
+  } else if @ways.is_empty() {
     <p class="muted">"There's no time left to fit another firing in."</p>
   } else {
     <p class="muted">"Let it happen, or unprotect one of these to make room."</p>

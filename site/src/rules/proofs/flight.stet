@@ -18,7 +18,8 @@ proof fn tilt_alike(a: Plan, b: Plan, minute: Int) {
 
 spec fn are_alike(a: Plan, b: Plan, one: Sample, other: Sample, minute: Int) -> Bool {
   Sample { ..one, mode: other.mode } == other
-    and (a.firings.has(minute) != b.firings.has(minute) or one.mode == other.mode)
+    and (one.mode == other.mode
+      or (a.firings.has(minute) != b.firings.has(minute) and one.mode is not :safe(_)))
 }
 
 proof fn start_alike(a: Plan, b: Plan) {
