@@ -51,6 +51,10 @@ The verdict weighs fuel, pictures kept and protected lost against accepting ever
 It gives each side's protected losses, if it has any. If you lost more of them than the console, and
 had no safe mode, its hint names all of yours.
 
+The console's side, **Always accept**, takes each proposal only when it's due. So if you accept
+ahead and then fail a wheel, you can lose to it, since it never had the firings that you planned for
+four wheels.
+
 ## Keeping your firings
 
 **Keep my firings** is in the debrief if any firing was flown. It starts the mission over at 00:00,
@@ -58,8 +62,8 @@ paused, with four working wheels and the schedule as it was handed over. The fir
 are already planned at the same minutes, as if you'd added them, and a notice says how many. A safe
 mode isn't carried over, and nor is a firing that one called off.
 
-No firing may overlap a protected observation, and those that you unprotected are protected again.
-So a firing that was flown over one of them is left out, and a second notice gives its time. To have
+No unprotection is carried over, and no firing may overlap a protected observation. So a firing that
+was flown over one that's protected again is left out, and a second notice gives its time. To have
 it back, unprotect the observation and add it. If that's so of every firing, the button is still
 there, and says "0 firings carried over".
 

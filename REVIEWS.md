@@ -95,3 +95,7 @@ rules in SPEC.md held in everything that was tried.
   on purpose. The clock then holds at a proposal for 02:40, with "This heads it off" and "Spoils: No
   pictures". Accepting it only puts safe mode off to 06:10, and ends on 14 kept and 2 protected lost.
   Skipping gives the plan's figures, but nothing says to skip. Should the planner or the console?
+
+## Since those reviews
+
+The three bugs are fixed, and the owner has answered the four questions. README.md has the rules.
