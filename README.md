@@ -129,10 +129,10 @@ proposals are never too early, if you accept them in turn and move or unprotect 
 
 ## The rules, and how each is checked
 
-The proofs hold for any mission and plan. All but one are about the simulation, in site/src/rules.
-It's only tested that each control calls the right rule, and that the page shows the right answer.
-It isn't proved that a step never ends in an error: overflow, indexes and a few preconditions are
-checked as the page runs.
+The proofs hold for any mission and plan. All but those on the mark of help and the logbook are
+about the simulation, in site/src/rules. It's only tested that each control calls the right rule,
+and that the page shows the right answer. It isn't proved that a step never ends in an error:
+overflow, indexes and a few preconditions are checked as the page runs.
 
 **Turning only redistributes momentum among the wheels and the body.** It's proved that a turn
 leaves the total unchanged, that the wheels and the body always add up to it exactly, and that only
@@ -237,10 +237,10 @@ one that was handed over. So are when the button shows, and what the notices say
 keeping your firings changes no mission's mark of help. That the mark then lasts until 12:00, and
 reaches the debrief and the logbook, is only tested.
 
-**Each finished shift is recorded once, and nothing else changes the logbook.** It's proved that
-the page stores nothing except in the step that runs the clock, so opening a mission, starting over
-and the like never change a try. That this step records a shift just as it reaches 12:00, and never
-again, is only tested.
+**Each finished shift is recorded once, and nothing else changes the logbook.** The compiler checks
+that the page stores nothing except in the step that runs the clock. That only **Run** and **Next
+decision** take that step, and that it records a shift just as it reaches 12:00 and never again, is
+only tested.
 
 **No tag hides another.** It's proved that two tags in the same line are for firings at least 70
 minutes apart. That a tag is no wider than that, and stays clear of the Fire button, is only tested.
@@ -250,9 +250,9 @@ room set aside for each is clear of the others, and of all their dots. That the 
 room is only tested. The numbered dots of earlier tries aren't kept clear.
 
 Also only tested: the wheels' speeds against a plain floating-point model, with four wheels and with
-three, the comparison with other plans, the logbook, setting and clearing the mark of help, keeping
-a shift while another mission is open, and asking before one is left. The planner's speed was
-measured by hand: it opens in 0.2 to 0.7 seconds, and its row takes up to half a second at
+three, the comparison with other plans, which tries are kept, setting and clearing the mark of help,
+keeping a shift while another mission is open, and asking before one is left. The planner's speed
+was measured by hand: it opens in 0.2 to 0.7 seconds, and its row takes up to half a second at
 12:00.
 
 ## What was decided where the brief is silent
