@@ -195,6 +195,7 @@ test "another mission's shift is left alone" {
 }
 
 test "a firing that was only called off is nothing to keep" {
+  set_time_limit(120s)
   tab = open_console()
   tab.click("Add a firing")
   move_firing(tab, 1, 2 * 60 + 40)

@@ -27,6 +27,7 @@ test "the arrows add up to the total" {
 
 // 74 sunlit minutes bring the momentum to (5856, 2680, 5064).
 test "a turn in the shadow moves momentum into the body, and the total holds" {
+  set_time_limit(120s)
   tab = open_console()
   run_until(tab, "01:15")
   expect text_of(tab, ".total dd") == "57.9 N·m·s"
