@@ -1,15 +1,8 @@
 // Adding a firing of one's own, by a click in the row or by the Fire button.
 import test_tabs { BrowserTab, css, wait }
-import ./steps { grab_at, open_console, point_at_minute, row, run_until, text_of }
+import ./steps { click_each, console_after, grab_at, point_at_minute, row, run_until, text_of }
 
 with test_tabs
-
-fn console_after(labels: [Text]) -> BrowserTab {
-  tab = open_console()
-  tab.resize(1280, 900)
-  for label in labels { tab.click(label) }
-  tab
-}
 
 // It waits first, so that this isn't the second half of a double click.
 fn click_at(tab: BrowserTab, minute: F64) {
@@ -26,6 +19,7 @@ fn notices(tab: BrowserTab) -> List<Text> {
 test "sliding off a cancel button or onto one changes nothing, and a plain click still adds" {
   set_time_limit(120s)
   tab = console_after(["Accept", "Accept", "Accept"])
+  tab.resize(1280, 900)
   cancel = "Cancel the firing at 01:42"
   tab.point_at(cancel, 11.0, 12.0)
   tab.pointer_down()
@@ -61,6 +55,7 @@ fn point_at_spot(tab: BrowserTab, spot: Spot) {
 test "a firing is added just when the pointer is both pressed and let go on the bare row" {
   set_time_limit(120s)
   tab = console_after(["Accept", "Next decision", "Accept"])
+  tab.resize(1280, 900)
   pressed = each(Spot.all)
   for released in Spot.all {
     // That's a plain click, which cancels the firing.
@@ -82,6 +77,7 @@ const long_stare: List<Text> = ["The long stare", "Accept", "Accept"]
 test "a click adds the nearest firing only if its middle is within 20 minutes" {
   set_time_limit(120s)
   tab = console_after(long_stare)
+  tab.resize(1280, 900)
   click_at(tab, 330.0)
   expect notices(tab) == ["No room for a firing near 05:30. The nearest is at 07:24."]
   click_at(tab, 428.0)
@@ -104,6 +100,7 @@ fn tap_at(tab: BrowserTab, minute: F64) {
 test "a tap is refused where a click is, and adds a firing where there's room" {
   set_time_limit(120s)
   tab = console_after(long_stare)
+  tab.resize(1280, 900)
   tap_at(tab, 330.0)
   expect notices(tab) == ["No room for a firing near 05:30. The nearest is at 07:24."]
   expect text_of(tab, ".accepted") == "01:12 | 02:40"
@@ -113,10 +110,9 @@ test "a tap is refused where a click is, and adds a firing where there's room" {
 
 test "Fire takes the first room however far off, and says so unless that's now" {
   set_time_limit(120s)
-  tab = open_console()
-  tab.click("Add a firing")
+  tab = console_after(["Add a firing"])
   expect text_of(tab, ".accepted") == "00:00" and notices(tab).is_empty()
-  for label in ["The long stare", "Accept", "Next decision", "Accept"] { tab.click(label) }
+  click_each(tab, ["The long stare", "Accept", "Next decision", "Accept"])
   run_until(tab, "03:00")
   tab.click("Add a firing")
   expect text_of(tab, ".accepted") == "01:12 | 02:40 | 07:24"

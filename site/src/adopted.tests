@@ -1,14 +1,10 @@
 // What the console's proposals say once a plan has been adopted.
 import test_tabs { BrowserTab, css }
-import ./steps { is_within, open_console, row, rows_of, skip_to_the_end, text_of }
+import ./steps {
+  answer_to_the_end, click_each, console_after, is_within, open_console, row, rows_of, text_of,
+}
 
 with test_tabs
-
-fn adopted_after(labels: [Text]) -> BrowserTab {
-  tab = open_console()
-  for label in labels + ["Plan the rest", "Adopt"] { tab.click(label) }
-  tab
-}
 
 fn highlighted(tab: BrowserTab) -> Text { text_of(tab, ".advice .primary") }
 
@@ -23,7 +19,7 @@ fn is_plain_proposal(tab: BrowserTab) -> Bool {
 
 test "a proposal says that the adopted plan skips it, but not in another mission or a new shift" {
   set_time_limit(120s)
-  tab = adopted_after(["The long stare"])
+  tab = console_after(["The long stare", "Plan the rest", "Adopt"])
   expect text_of(tab, ".accepted") == "00:38 | 07:32 | 09:10"
   expect text_of(tab, ".headline") == "02:40–02:50" and says_to_skip(tab, "04:20")
   tab.click("First watch")
@@ -34,7 +30,7 @@ test "a proposal says that the adopted plan skips it, but not in another mission
   expect text_of(tab, ".time") == "02:40" and tab.is_visible("Holding for your answer")
   expect says_to_skip(tab, "04:20")
 
-  skip_to_the_end(tab)
+  answer_to_the_end(tab, "Skip")
   expect row(tab, 0) == "You | 280.5 | 15 | 1 | 1"
   tab.click("Keep my firings")
   expect text_of(tab, ".headline") == "02:40–02:50" and is_plain_proposal(tab)
@@ -42,15 +38,15 @@ test "a proposal says that the adopted plan skips it, but not in another mission
 
 test "a plan that was adopted on three wheels has its own limit, and skipping gives its figures" {
   set_time_limit(120s)
-  tab = adopted_after(["The long stare", "Fail wheel C"])
+  tab = console_after(["The long stare", "Fail wheel C", "Plan the rest", "Adopt"])
   expect says_to_skip(tab, "04:36")
-  skip_to_the_end(tab)
+  answer_to_the_end(tab, "Skip")
   expect row(tab, 0) == "You | 340.2 | 13 | 3 | 3"
 }
 
 test "the sentence goes with a change to the plan and returns when it's undone, and Accept works" {
   set_time_limit(120s)
-  tab = adopted_after(["The long stare"])
+  tab = console_after(["The long stare", "Plan the rest", "Adopt"])
   tab.press_in("Time of firing 3", "right")
   expect text_of(tab, ".accepted") == "00:38 | 07:32 | 09:11" and is_plain_proposal(tab)
   tab.press_in("Time of firing 3", "left")
@@ -65,7 +61,7 @@ test "the sentence goes with a change to the plan and returns when it's undone, 
 
 test "the sentence and the answers fit a phone" {
   set_time_limit(120s)
-  tab = adopted_after(["The long stare"])
+  tab = console_after(["The long stare", "Plan the rest", "Adopt"])
   tab.resize(360, 740)
   expect says_to_skip(tab, "04:20") and not tab.overflows_horizontally(css("html, .advice"))
   panel = tab.bounding_box(css(".console"))
@@ -81,7 +77,7 @@ test "whoever adopts a plan, and then presses what's highlighted, ends on the fi
     ["The long stare", "Accept", "Next decision"],
   )
 
-  for label in labels { tab.click(label) }
+  click_each(tab, labels)
   if each(false, true) { tab.click("Fail wheel B") }
   tab.click("Plan the rest")
   promised = rows_of(tab, ".figures td", 5)[0]

@@ -1,7 +1,8 @@
 // Flying a mission again from the firings that were just flown.
 import test_tabs { BrowserTab, css, wait }
 import ./steps {
-  accept_to_the_end, are_apart, is_within, open_console, row, skip_to_the_end, text_of, tries,
+  answer_to_the_end, are_apart, click_each, console_after, is_within, open_console, row, text_of,
+  tries,
 }
 
 with test_tabs
@@ -9,13 +10,9 @@ with test_tabs
 const keep = "Keep my firings"
 const help = "You had the planner's help."
 
-// Presses these, accepts every proposal to 12:00, and keeps the firings.
-fn kept_after(labels: List<Text>) -> BrowserTab {
-  tab = open_console()
-  for label in labels { tab.click(label) }
-  accept_to_the_end(tab)
+fn accept_all_and_keep(tab: BrowserTab) {
+  answer_to_the_end(tab, "Accept")
   tab.click(keep)
-  tab
 }
 
 // Moves a firing to this minute of the shift, with the arrow keys.
@@ -30,7 +27,8 @@ fn move_firing(tab: BrowserTab, number: Int, minute: Int) {
 }
 
 test "the firings that were flown are planned again, with the clock paused at 00:00" {
-  tab = kept_after([])
+  tab = open_console()
+  accept_all_and_keep(tab)
   wait(1s)
   expect text_of(tab, ".time") == "00:00" and tab.is_visible("Run")
   expect text_of(tab, ".accepted") == "01:42 | 04:58 | 08:43"
@@ -41,7 +39,8 @@ test "the firings that were flown are planned again, with the clock paused at 00
 }
 
 test "a carried firing can be moved to beat the console, and both tries are in the logbook" {
-  tab = kept_after([])
+  tab = open_console()
+  accept_all_and_keep(tab)
   move_firing(tab, 3, 7 * 60 + 46)
   expect text_of(tab, ".accepted") == "01:42 | 04:58 | 07:46"
   tab.click("Next decision")
@@ -52,7 +51,8 @@ test "a carried firing can be moved to beat the console, and both tries are in t
 }
 
 test "a carried firing can be canceled, and starting over asks before it throws the rest away" {
-  tab = kept_after([])
+  tab = open_console()
+  accept_all_and_keep(tab)
   tab.click("Cancel the firing at 04:58")
   expect text_of(tab, ".headline") == "04:58–05:08"
   expect text_of(tab, ".reason").contains("reaches its limit at 06:01.")
@@ -63,7 +63,8 @@ test "a carried firing can be canceled, and starting over asks before it throws 
 }
 
 test "carried firings are work to lose, even if they haven't been touched" {
-  tab = kept_after([])
+  tab = open_console()
+  accept_all_and_keep(tab)
   tab.click("Start over")
   expect tab.is_visible("Start this shift over?")
   tab.press("escape")
@@ -72,9 +73,8 @@ test "carried firings are work to lose, even if they haven't been touched" {
 }
 
 test "a failed wheel works again, and the firings that it needed are kept" {
-  tab = open_console()
-  tab.click("Fail wheel D")
-  accept_to_the_end(tab)
+  tab = console_after(["Fail wheel D"])
+  answer_to_the_end(tab, "Accept")
   expect tab.is_visible("Failed")
   tab.click(keep)
   expect not tab.is_visible("Failed") and not tab.is_disabled("Fail wheel D")
@@ -86,16 +86,16 @@ test "a failed wheel works again, and the firings that it needed are kept" {
 }
 
 test "an observation that the trainee protected is routine again" {
-  tab = kept_after(["Landing sites", "Protect Tycho"])
+  tab = console_after(["Landing sites", "Protect Tycho"])
+  accept_all_and_keep(tab)
   expect tab.attribute("Protect Tycho", "aria-pressed") == "false"
   expect text_of(tab, ".accepted") == "00:52 | 03:24 | 05:52 | 08:34 | 11:08"
   expect row(tab, 0) == "Your plan | 246.0 | 21 | 3 | 0"
 }
 
 test "a firing over an observation that's protected again is left out, and a notice says so" {
-  tab = open_console()
-  for label in ["The long stare", "Protect Rising plume"] { tab.click(label) }
-  accept_to_the_end(tab)
+  tab = console_after(["The long stare", "Protect Rising plume"])
+  answer_to_the_end(tab, "Accept")
   expect text_of(tab, ".accepted") == "01:12 | 04:20 | 07:24 | 10:06"
   tab.click(keep)
   expect tab.attribute("Protect Rising plume", "aria-pressed") == "true"
@@ -114,35 +114,32 @@ test "a firing over an observation that's protected again is left out, and a not
 // Shackleton is from 00:52 to 01:12, and Plato from 02:02 to 02:28.
 test "if every firing is left out, the new shift is empty, and is still marked as helped" {
   set_time_limit(120s)
-  tab = open_console()
-  for label in ["Plan the rest", "Close", "Protect Shackleton", "Protect Plato"] {
-    tab.click(label)
-  }
-
+  tab = console_after(["Plan the rest", "Close", "Protect Shackleton", "Protect Plato"])
   for index, minute in [130, 60] {
     tab.click("Add a firing")
     move_firing(tab, index + 1, minute)
   }
 
-  skip_to_the_end(tab)
+  answer_to_the_end(tab, "Skip")
   tab.click(keep)
   expect tab.is_visible("0 firings carried over") and tab.count(css(".accepted")) == 0
   expect tab.is_visible(
     "The firings at 01:00 and 02:10 were left out, since each overlaps an observation that's protected again."
   )
-  accept_to_the_end(tab)
+  answer_to_the_end(tab, "Accept")
   expect tab.is_visible(help)
 }
 
 test "the planner's help goes with its firings, until they're thrown away" {
   set_time_limit(120s)
-  tab = kept_after(["Landing sites", "Plan the rest", "Adopt"])
+  tab = console_after(["Landing sites", "Plan the rest", "Adopt"])
+  accept_all_and_keep(tab)
   expect text_of(tab, ".accepted") == "00:51 | 03:22 | 06:39 | 09:18"
   tab.click("Next decision")
   expect text_of(tab, ".reason").contains(" on 198.3 g. ") and tab.is_visible(help)
   tab.click("Fly it again")
   expect tab.count(css(".accepted")) == 0
-  accept_to_the_end(tab)
+  answer_to_the_end(tab, "Accept")
   expect not tab.is_visible(help)
   tab.click("Fly it again")
   expect tries(tab) == ["Try 1, with help | 198.3", "Try 2 | 246.0"]
@@ -150,16 +147,14 @@ test "the planner's help goes with its firings, until they're thrown away" {
 
 test "the mark of help lasts through a second carrying and a change of mission, until Start over" {
   set_time_limit(120s)
-  tab = kept_after(["Plan the rest", "Close"])
-  for label in ["Next decision", keep, "Landing sites", "First watch", "Next decision"] {
-    tab.click(label)
-  }
-
+  tab = console_after(["Plan the rest", "Close"])
+  accept_all_and_keep(tab)
+  click_each(tab, ["Next decision", keep, "Landing sites", "First watch", "Next decision"])
   expect tab.is_visible(help)
   tab.click(keep)
   expect tries(tab) == ["Try 1, with help | 161.2"]
-  for label in ["Start over", "Throw them away"] { tab.click(label) }
-  accept_to_the_end(tab)
+  click_each(tab, ["Start over", "Throw them away"])
+  answer_to_the_end(tab, "Accept")
   expect not tab.is_visible(help)
 }
 
@@ -171,7 +166,7 @@ test "neither a safe mode nor a firing that it called off is carried over" {
     move_firing(tab, index + 1, minute)
   }
 
-  skip_to_the_end(tab)
+  answer_to_the_end(tab, "Skip")
   expect text_of(tab, ".accepted") == "02:40 | 05:40" and text_of(tab, ".called-off") == "02:40"
   unloadings = text_of(tab, ".unloadings td")
   expect unloadings.contains("02:35") and unloadings.contains("09:22")
@@ -183,12 +178,13 @@ test "neither a safe mode nor a firing that it called off is carried over" {
 
 test "there's nothing to keep if no firing was flown" {
   tab = open_console()
-  skip_to_the_end(tab)
+  answer_to_the_end(tab, "Skip")
   expect tab.is_visible("Fly it again") and not tab.is_visible(keep)
 }
 
 test "another mission's shift is left alone" {
-  tab = kept_after(["Landing sites", "Next decision", "Accept", "Fail wheel A", "First watch"])
+  tab = console_after(["Landing sites", "Next decision", "Accept", "Fail wheel A", "First watch"])
+  accept_all_and_keep(tab)
   tab.click("Landing sites")
   expect text_of(tab, ".time") == "00:52" and text_of(tab, ".accepted") == "00:52"
   expect tab.is_visible("Failed")
@@ -196,17 +192,16 @@ test "another mission's shift is left alone" {
 
 test "a firing that was only called off is nothing to keep" {
   set_time_limit(120s)
-  tab = open_console()
-  tab.click("Add a firing")
+  tab = console_after(["Add a firing"])
   move_firing(tab, 1, 2 * 60 + 40)
-  skip_to_the_end(tab)
+  answer_to_the_end(tab, "Skip")
   expect text_of(tab, ".called-off") == "02:40"
   expect tab.is_visible("Fly it again") and not tab.is_visible(keep)
 }
 
 test "the button follows Fly it again for a keyboard, and leaves the focus in the console" {
   tab = open_console()
-  accept_to_the_end(tab)
+  answer_to_the_end(tab, "Accept")
   tab.focus("Fly it again")
   tab.press("tab")
   expect tab.is_focused(keep)
@@ -215,9 +210,8 @@ test "the button follows Fly it again for a keyboard, and leaves the focus in th
 }
 
 test "a double click on the button doesn't go on to move the proposal that takes its place" {
-  tab = open_console()
-  for label in ["Skip", "Skip", "Next decision", "Next decision"] { tab.click(label) }
-  accept_to_the_end(tab)
+  tab = console_after(["Skip", "Skip", "Next decision", "Next decision"])
+  answer_to_the_end(tab, "Accept")
   tab.double_click(keep)
   expect text_of(tab, ".headline") == "01:42–01:52"
 }
@@ -225,7 +219,7 @@ test "a double click on the button doesn't go on to move the proposal that takes
 test "the two buttons are side by side on a phone" {
   tab = open_console()
   tab.resize(360, 740)
-  accept_to_the_end(tab)
+  answer_to_the_end(tab, "Accept")
   (again, kept) = (tab.bounding_box("Fly it again"), tab.bounding_box(keep))
   expect is_within(kept, tab.bounding_box(css(".advice"))) and are_apart([again, kept])
   expect again.y == kept.y and not tab.overflows_horizontally(css("html"))

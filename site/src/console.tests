@@ -1,5 +1,5 @@
 import test_tabs { css, wait }
-import ./steps { open_console, run_until, text_of }
+import ./steps { click_each, console_after, open_console, press_each_in, run_until, text_of }
 
 with test_tabs
 
@@ -12,7 +12,7 @@ test "the console proposes a firing, and says what it would cost" {
 
 test "a proposal says when a wheel will touch its limit all the same, and no safe mode follows" {
   tab = open_console()
-  for key in ["shift+left", "left", "left"] { tab.press_in("Proposed firing time", key) }
+  press_each_in(tab, "Proposed firing time", ["shift+left", "left", "left"])
   tab.click("Next decision")
   expect text_of(tab, ".time") == "01:30"
   tab.click("Fail wheel C")
@@ -53,9 +53,9 @@ test "a proposal begins with \"Without this firing\" just when it gives a second
 // The shadow begins at 01:14, so the wheels are still empty when that firing ends.
 test "a proposal that's moved onto empty wheels doesn't say that it heads off the limit" {
   tab = open_console()
-  for key in ["shift+left", "shift+left", "shift+left", "right", "right"] {
-    tab.press_in("Proposed firing time", key)
-  }
+  press_each_in(tab, "Proposed firing time", [
+    "shift+left", "shift+left", "shift+left", "right", "right",
+  ])
 
   tab.click("Accept")
   expect text_of(tab, ".accepted") == "01:14"
@@ -68,9 +68,8 @@ test "a proposal that's moved onto empty wheels doesn't say that it heads off th
 
 // The shadow lasts from 03:14 to 03:46, and Impact flash is protected from 03:36.
 test "the console says so when every gap that's left is too early to help" {
-  tab = open_console()
-  for label in ["The long stare", "Protect Impact site", "Accept"] { tab.click(label) }
-  for key in ["end", "shift+left", "left", "left"] { tab.press_in("Proposed firing time", key) }
+  tab = console_after(["The long stare", "Protect Impact site", "Accept"])
+  press_each_in(tab, "Proposed firing time", ["end", "shift+left", "left", "left"])
   tab.click("Accept")
   expect text_of(tab, ".accepted") == "01:12 | 03:14" and text_of(tab, ".headline") == "03:26–03:36"
   expect text_of(tab, ".reason")
@@ -80,8 +79,7 @@ test "the console says so when every gap that's left is too early to help" {
 // A later firing leaves less in the wheels, so the last gap shows whether any of them helps.
 test "the console says that no gap is late enough just when the last one leaves the limit alone" {
   set_time_limit(120s)
-  tab = open_console()
-  for label in ["The long stare", "Protect Impact site"] { tab.click(label) }
+  tab = console_after(["The long stare", "Protect Impact site"])
   if each(none, some("B"), some("C")) is some(wheel) { tab.click("Fail wheel {wheel}") }
   while text_of(tab, ".costs dd").contains("No pictures") { tab.click("Accept") }
   tab.press_in("Proposed firing time", "end")
@@ -96,9 +94,7 @@ test "the console says that no gap is late enough just when the last one leaves 
 }
 
 test "the clock holds at a proposal, and runs on when it's accepted" {
-  tab = open_console()
-  tab.click("Fast")
-  tab.click("Run")
+  tab = console_after(["Fast", "Run"])
   wait(5s)
   expect text_of(tab, ".time") == "01:42"
   expect tab.is_visible("The clock is holding for your answer")
@@ -118,8 +114,7 @@ test "a double click answers only one proposal" {
 }
 
 test "a double click on Next decision stops at the warning" {
-  tab = open_console()
-  for _ in 0..2 { tab.click("Skip") }
+  tab = console_after(["Skip", "Skip"])
   tab.double_click("Next decision")
   expect text_of(tab, ".time") == "02:35"
 }
@@ -139,7 +134,7 @@ test "a double click does what one click does, on each button that answers or ca
   )
 
   (once, twice) = (open_console(), open_console())
-  for label in labels { once.click(label) }
+  click_each(once, labels)
   for index, label in labels {
     if index < labels.size - 1 { twice.click(label) } else { twice.double_click(label) }
   }
@@ -148,8 +143,7 @@ test "a double click does what one click does, on each button that answers or ca
 }
 
 test "a proposal that's moved later jumps over a protected observation, and stops at the limit" {
-  tab = open_console()
-  tab.click("Later")
+  tab = console_after(["Later"])
   expect text_of(tab, ".headline") == "01:47–01:57"
   expect text_of(tab, ".costs dd").starts_with("51.3 g")
 
@@ -165,8 +159,7 @@ test "a proposal that's moved later jumps over a protected observation, and stop
 }
 
 test "skipping every gap brings a warning, which can be taken back" {
-  tab = open_console()
-  tab.click("Skip")
+  tab = console_after(["Skip"])
   expect text_of(tab, ".headline") == "02:28–02:38"
   tab.click("Skip")
   expect text_of(tab, ".headline") == "You skipped the last gap"
@@ -176,10 +169,7 @@ test "skipping every gap brings a warning, which can be taken back" {
 
 test "a limit that's let through ends in safe mode, which loses pictures" {
   set_time_limit(120s)
-  tab = open_console()
-  tab.click("Skip")
-  tab.click("Skip")
-  tab.click("Next decision")
+  tab = console_after(["Skip", "Skip", "Next decision"])
   expect text_of(tab, ".time") == "02:35" and text_of(tab, ".doing") == "Safe mode"
   expect tab.is_visible("There's no time left to fit another firing in.")
   run_until(tab, "02:40")
@@ -192,8 +182,7 @@ test "a limit that's let through ends in safe mode, which loses pictures" {
 }
 
 test "accepting every proposal keeps every picture" {
-  tab = open_console()
-  for _ in 0..3 { tab.click("Accept") }
+  tab = console_after(["Accept", "Accept", "Accept"])
   expect text_of(tab, ".headline") == "No limit ahead"
   tab.click("Next decision")
   expect text_of(tab, ".totals dd") == "161.2 g | 18 | 0 | 0"
@@ -201,9 +190,7 @@ test "accepting every proposal keeps every picture" {
 }
 
 test "the all clear doesn't say that the wheels stay within a limit that one will touch" {
-  tab = open_console()
-  tab.click("Fail wheel A")
-  for _ in 0..4 { tab.click("Accept") }
+  tab = console_after(["Fail wheel A", "Accept", "Accept", "Accept", "Accept"])
   tab.press_in("Proposed firing time", "end")
   tab.click("Accept")
   expect text_of(tab, ".headline") == "No safe mode ahead"

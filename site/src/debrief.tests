@@ -1,5 +1,5 @@
 import test_tabs { BrowserTab, css }
-import ./steps { accept_to_the_end, open_console, skip_to_the_end, text_of }
+import ./steps { answer_to_the_end, console_after, open_console, text_of }
 
 with test_tabs
 
@@ -10,9 +10,8 @@ fn frame(tab: BrowserTab, name: Str) -> List<Text> {
 fn hint(tab: BrowserTab) -> Text { text_of(tab, ".advice .muted") }
 
 test "throwing away a protected picture doesn't beat the console" {
-  tab = open_console()
-  for label in ["Landing sites", "Protect Taurus-Littrow"] { tab.click(label) }
-  accept_to_the_end(tab)
+  tab = console_after(["Landing sites", "Protect Taurus-Littrow"])
+  answer_to_the_end(tab, "Accept")
   expect tab.count(css(".accepted")) == 4 and text_of(tab, ".headline") == "A different trade"
   expect text_of(tab, ".reason")
     == "You kept 23 pictures on 202.8 g, and lost 1 protected picture. "
@@ -28,9 +27,8 @@ test "throwing away a protected picture doesn't beat the console" {
 }
 
 test "losing only a routine picture can still beat the console" {
-  tab = open_console()
-  for label in ["Landing sites", "Protect Moscoviense"] { tab.click(label) }
-  accept_to_the_end(tab)
+  tab = console_after(["Landing sites", "Protect Moscoviense"])
+  answer_to_the_end(tab, "Accept")
   expect tab.count(css(".accepted")) == 4 and text_of(tab, ".headline") == "You beat the console"
   expect text_of(tab, ".reason")
     == "You kept 23 pictures on 204.3 g. Accepting every proposal keeps 21 pictures on 246.0 g."
@@ -38,8 +36,7 @@ test "losing only a routine picture can still beat the console" {
 }
 
 test "losing fewer protected pictures on more fuel is a trade" {
-  tab = open_console()
-  for label in [
+  tab = console_after([
     "The long stare",
     "Protect Rising plume",
     "Accept",
@@ -47,11 +44,9 @@ test "losing fewer protected pictures on more fuel is a trade" {
     "Accept",
     "Skip",
     "Skip",
-  ] {
-    tab.click(label)
-  }
+  ])
 
-  skip_to_the_end(tab)
+  answer_to_the_end(tab, "Skip")
   expect text_of(tab, ".accepted") == "01:12 | 04:20 | 07:24"
   expect text_of(tab, ".headline") == "A different trade"
   expect text_of(tab, ".reason")
@@ -63,30 +58,28 @@ test "losing fewer protected pictures on more fuel is a trade" {
 // Shackleton is from 00:52 to 01:12, Plato from 02:02 to 02:28, and Earthrise from 03:56 to 04:18.
 test "the hint names every protected picture that was given up" {
   set_time_limit(120s)
-  tab = open_console()
-  for label in ["Protect Shackleton", "Protect Plato", "Protect Earthrise"] { tab.click(label) }
+  tab = console_after(["Protect Shackleton", "Protect Plato", "Protect Earthrise"])
   for number, tens in [6, 12, 22] {
     tab.press_in("Add a firing", "enter")
     for _ in 0..tens { tab.press_in("Time of firing {number + 1}", "shift+right") }
   }
 
   expect text_of(tab, ".accepted") == "01:00 | 02:10 | 04:00"
-  accept_to_the_end(tab)
+  answer_to_the_end(tab, "Accept")
   expect text_of(tab, ".reason").contains(", and lost 3 protected pictures. ")
   expect hint(tab).starts_with("You gave up Shackleton, Plato and Earthrise, which were protected")
 }
 
 test "after a safe mode the hint is about that, whatever was lost" {
   tab = open_console()
-  skip_to_the_end(tab)
+  answer_to_the_end(tab, "Skip")
   expect text_of(tab, ".reason").contains(", and lost 2 protected pictures. ")
   expect hint(tab).starts_with("Safe mode is the costly way to unload.")
 }
 
 test "the hint doesn't name protected losses that are no more than the console's" {
-  tab = open_console()
-  for label in ["The long stare", "Protect Rising plume"] { tab.click(label) }
-  accept_to_the_end(tab)
+  tab = console_after(["The long stare", "Protect Rising plume"])
+  answer_to_the_end(tab, "Accept")
   expect text_of(tab, ".reason").contains(", and lost 1 protected picture. ")
   expect hint(tab).starts_with("Now fail a wheel")
 }

@@ -1,6 +1,6 @@
 // Reads back where things are drawn. The timeline's 720 minutes are 100% of its width.
 import test_tabs { BrowserTab, css }
-import ./steps { open_console, text_of }
+import ./steps { console_after, open_console, text_of }
 
 with test_tabs
 
@@ -41,9 +41,7 @@ test "the coming lap is marked along the orbit" {
 }
 
 test "a firing shifts the drawn orbit the way that it was nudged" {
-  tab = open_console()
-  tab.click("Accept")
-  tab.click("Next decision")
+  tab = console_after(["Accept", "Next decision"])
 
   // That's 141 m to the left and 30 m up.
   expect tab.attribute(css(".nudged"), "transform") == "translate(-2.82 -0.6)"

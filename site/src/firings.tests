@@ -1,5 +1,5 @@
 import test_tabs { css, wait }
-import ./steps { grab_at, open_console, point_at_minute, run_until, text_of }
+import ./steps { console_after, grab_at, open_console, point_at_minute, run_until, text_of }
 
 with test_tabs
 
@@ -21,8 +21,7 @@ test "a dragged proposal follows the pointer, and stops short of a protected obs
 }
 
 test "a drag goes on as its tag changes lines to pass another" {
-  tab = open_console()
-  tab.click("Accept")
+  tab = console_after(["Accept"])
   grab_at(tab, 205.2)
   tab.pointer_up()
   wait(1s)
@@ -35,8 +34,7 @@ test "a drag goes on as its tag changes lines to pass another" {
 }
 
 test "Escape puts a dragged firing back" {
-  tab = open_console()
-  tab.click("Accept")
+  tab = console_after(["Accept"])
   grab_at(tab, 104.0)
   point_at_minute(tab, 44.0)
   expect text_of(tab, ".accepted") == "00:42"
@@ -67,8 +65,7 @@ test "what a shortcut does in the middle of a drag isn't changed by the rest of 
 }
 
 test "a click in the row adds a firing, but not in the past" {
-  tab = open_console()
-  tab.click("Next decision")
+  tab = console_after(["Next decision"])
   grab_at(tab, 10.0)
   tab.pointer_up()
   expect tab.count(css(".accepted")) == 0 and tab.has_text(css("body"), "That time has passed")
@@ -78,8 +75,7 @@ test "a click in the row adds a firing, but not in the past" {
 }
 
 test "the keys move a firing, and pause the clock" {
-  tab = open_console()
-  tab.click("Run")
+  tab = console_after(["Run"])
   tab.press_in(proposed, "left")
   tab.press_in(proposed, "shift+left")
   expect text_of(tab, ".headline") == "01:31–01:41" and tab.is_visible("Run")
@@ -88,10 +84,7 @@ test "the keys move a firing, and pause the clock" {
 }
 
 test "canceling a firing brings its proposal back, and leaves the later one" {
-  tab = open_console()
-  tab.click("Accept")
-  tab.click("Accept")
-  tab.click("Cancel the firing at 01:42")
+  tab = console_after(["Accept", "Accept", "Cancel the firing at 01:42"])
   expect text_of(tab, ".accepted") == "04:58" and text_of(tab, ".headline") == "01:42–01:52"
   tab.press_in("Time of firing 1", "delete")
   expect tab.count(css(".accepted")) == 0
@@ -99,17 +92,13 @@ test "canceling a firing brings its proposal back, and leaves the later one" {
 
 // The button passes to the next firing, and stays under the pointer if the two are side by side.
 test "a double click cancels only one firing" {
-  tab = open_console()
-  for _ in 0..2 { tab.click("Accept") }
+  tab = console_after(["Accept", "Accept"])
   tab.double_click("Cancel the firing at 01:42")
   expect text_of(tab, ".accepted") == "04:58"
 }
 
 test "moving or canceling a later firing leaves the earlier one, the protection and the failed wheel" {
-  tab = open_console()
-  tab.click("Fail wheel A")
-  tab.click("Protect Copernicus")
-  tab.click("Add a firing")
+  tab = console_after(["Fail wheel A", "Protect Copernicus", "Add a firing"])
   tab.press_in(proposed, "home")
   tab.click("Accept")
   expect text_of(tab, ".accepted") == "00:00 | 00:38"
@@ -121,11 +110,7 @@ test "moving or canceling a later firing leaves the earlier one, the protection 
 }
 
 test "adding, moving or canceling a later firing leaves the answer to this proposal alone" {
-  tab = open_console()
-  tab.click("Accept")
-  tab.click("Accept")
-  tab.click("Cancel the firing at 01:42")
-  tab.click("Earlier")
+  tab = console_after(["Accept", "Accept", "Cancel the firing at 01:42", "Earlier"])
   tab.press_in("Time of firing 1", "right")
   expect text_of(tab, ".accepted") == "04:59" and text_of(tab, ".headline") == "01:37–01:47"
   tab.click("Skip")
@@ -137,16 +122,14 @@ test "adding, moving or canceling a later firing leaves the answer to this propo
 }
 
 test "a firing that has begun can't be moved or canceled" {
-  tab = open_console()
-  tab.click("Add a firing")
+  tab = console_after(["Add a firing"])
   expect tab.is_visible("Cancel the firing at 00:00") and tab.is_visible("Time of firing 1")
   run_until(tab, "00:01")
   expect not tab.is_visible("Cancel the firing at 00:00") and not tab.is_visible("Time of firing 1")
 }
 
 test "an observation can't be protected over an accepted firing, and a proposal gets out of its way" {
-  tab = open_console()
-  tab.click("Earlier")
+  tab = console_after(["Earlier"])
   expect text_of(tab, ".spoils") == "Pleiades"
   tab.click("Protect Pleiades")
   expect text_of(tab, ".headline") == "01:42–01:52"
@@ -159,18 +142,14 @@ test "an observation can't be protected over an accepted firing, and a proposal 
 }
 
 test "a firing that's moved past the limit is shown as called off" {
-  tab = open_console()
-  tab.click("Accept")
+  tab = console_after(["Accept"])
   for _ in 0..3 { tab.press_in("Time of firing 1", "shift+right") }
   expect text_of(tab, ".called-off") == "02:38"
   expect text_of(tab, ".limit-flag") == "A at limit 02:35"
 }
 
 test "the console points out a firing that's too late, when it's all that blocks the gap" {
-  tab = open_console()
-  tab.click("Skip")
-  tab.click("Next decision")
-  tab.click("Accept")
+  tab = console_after(["Skip", "Next decision", "Accept"])
   for _ in 0..7 { tab.press_in("Time of firing 1", "right") }
   expect text_of(tab, ".headline") == "No gap before the limit"
   expect tab.is_visible("Your firing at 02:35 comes too late. Move it earlier, or cancel it.")

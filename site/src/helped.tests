@@ -1,17 +1,13 @@
 // What becomes of a shift in which the planner was opened.
 import test_tabs
-import ./steps { accept_to_the_end, open_console, text_of, tries }
+import ./steps { answer_to_the_end, click_each, console_after, open_console, text_of, tries }
 
 with test_tabs
 
 const help = "You had the planner's help."
 
 test "an adopted plan can beat the console, but the debrief and the logbook say that it was helped" {
-  tab = open_console()
-  for label in ["Plan the rest", "Close", "Plan the rest", "Adopt", "Next decision"] {
-    tab.click(label)
-  }
-
+  tab = console_after(["Plan the rest", "Close", "Plan the rest", "Adopt", "Next decision"])
   expect text_of(tab, ".headline") == "You beat the console" and tab.is_visible(help)
   expect tries(tab).is_empty()
   tab.reload()
@@ -20,16 +16,15 @@ test "an adopted plan can beat the console, but the debrief and the logbook say 
 
 test "only looking is help too, which a change of mission keeps and starting over clears" {
   set_time_limit(120s)
-  tab = open_console()
-  for label in ["Plan the rest", "Close", "Landing sites"] { tab.click(label) }
-  accept_to_the_end(tab)
+  tab = console_after(["Plan the rest", "Close", "Landing sites"])
+  answer_to_the_end(tab, "Accept")
   expect not tab.is_visible(help)
-  for label in ["Fly it again", "First watch"] { tab.click(label) }
-  accept_to_the_end(tab)
+  click_each(tab, ["Fly it again", "First watch"])
+  answer_to_the_end(tab, "Accept")
   expect text_of(tab, ".headline") == "Level with the console" and tab.is_visible(help)
 
   tab.click(each("Fly it again", "Start over"))
-  accept_to_the_end(tab)
+  answer_to_the_end(tab, "Accept")
   expect not tab.is_visible(help)
   tab.reload()
   expect tries(tab) == ["Try 1, with help | 161.2", "Try 2 | 161.2"]
@@ -44,8 +39,8 @@ test "a try that was stored before is unhelped, and a helped one names its failu
   tab = open_console()
   tab.store(:local, "logbook", older_logbook)
   tab.reload()
-  for label in ["Fail wheel D", "Plan the rest", "Close"] { tab.click(label) }
-  accept_to_the_end(tab)
+  click_each(tab, ["Fail wheel D", "Plan the rest", "Close"])
+  answer_to_the_end(tab, "Accept")
   tab.reload()
   expect tries(tab)
     == ["Try 1, no D from 00:00 | 196.8", "Try 2, no D from 00:00, with help | 196.8"]

@@ -1,6 +1,6 @@
 // What the no-gap warning says of a firing that's due just after the limit.
 import test_tabs { BrowserTab }
-import ./steps { open_console, run_until, text_of }
+import ./steps { console_after, run_until, text_of }
 
 with test_tabs
 
@@ -8,8 +8,7 @@ const no_time = "There's no time left to fit another firing in."
 
 // The limit is then at 00:50, where Tranquility's protection ends, and the firing at 00:52.
 fn after_the_failure() -> BrowserTab {
-  tab = open_console()
-  for label in ["Landing sites", "Accept"] { tab.click(label) }
+  tab = console_after(["Landing sites", "Accept"])
   run_until(tab, "00:29")
   tab.click("Fail wheel D")
   expect text_of(tab, ".accepted") == "00:52" and text_of(tab, ".reason").contains("at 00:50.")

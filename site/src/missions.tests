@@ -1,14 +1,10 @@
 import test_tabs { css, wait }
-import ./steps { accept_to_the_end, open_console, run_until, text_of }
+import ./steps { answer_to_the_end, console_after, open_console, run_until, text_of }
 
 with test_tabs
 
 test "the console says when there's no gap, and stops the clock for it" {
-  tab = open_console()
-  tab.click("The long stare")
-  tab.click("Accept")
-  tab.click("Run")
-  tab.click("Accept")
+  tab = console_after(["The long stare", "Accept", "Run", "Accept"])
   expect text_of(tab, ".headline") == "No gap before the limit"
   expect text_of(tab, ".reason").contains("reaches its limit at 06:10.")
   expect tab.is_visible("Run") and not tab.is_visible("Accept")
@@ -22,9 +18,7 @@ test "the console says when there's no gap, and stops the clock for it" {
 // The second alarm comes before its limit because Nobile is protected from 05:04, and the last
 // because a firing has to end by 12:00.
 test "a running clock stops as the last gap before each limit goes by, right to the end" {
-  tab = open_console()
-  tab.click("Landing sites")
-  tab.click("Fast")
+  tab = console_after(["Landing sites", "Fast"])
   for (stop, limit) in [
     ("02:00", "02:00"), ("04:55", "05:01"), ("08:38", "08:38"), ("11:51", "11:55"),
   ] {
@@ -41,10 +35,7 @@ test "a running clock stops as the last gap before each limit goes by, right to 
 }
 
 test "unprotecting one of the observations in the way brings a proposal over it" {
-  tab = open_console()
-  tab.click("The long stare")
-  tab.click("Accept")
-  tab.click("Accept")
+  tab = console_after(["The long stare", "Accept", "Accept"])
   expect text_of(tab, ".answers button")
     == "Impact site | Impact flash | Rising plume | Dust at dawn | Fresh crater"
   tab.click("Unprotect Rising plume")
@@ -53,17 +44,14 @@ test "unprotecting one of the observations in the way brings a proposal over it"
 
 // Impact site ends at 03:30, but a firing from 03:27 on would run into Impact flash at 03:36.
 test "an observation isn't offered once unprotecting it would make no room" {
-  tab = open_console()
-  for label in [
+  tab = console_after([
     "The long stare",
     "Accept",
     "Accept",
     "Unprotect Impact site",
     "Next decision",
     "Protect Impact site",
-  ] {
-    tab.click(label)
-  }
+  ])
 
   expect text_of(tab, ".time") == "03:26" and tab.is_visible("Unprotect Impact site")
   run_until(tab, "03:27")
@@ -72,10 +60,13 @@ test "an observation isn't offered once unprotecting it would make no room" {
 }
 
 test "two observations are unprotected together when it takes both to make room" {
-  tab = open_console()
-  for label in ["The long stare", "Fail wheel A", "Accept", "Accept", "Unprotect Rising plume"] {
-    tab.click(label)
-  }
+  tab = console_after([
+    "The long stare",
+    "Fail wheel A",
+    "Accept",
+    "Accept",
+    "Unprotect Rising plume",
+  ])
 
   tab.press_in("Proposed firing time", "end")
   tab.click("Next decision")
@@ -87,8 +78,7 @@ test "two observations are unprotected together when it takes both to make room"
 }
 
 test "a gap that's opened after a skip is proposed, and isn't said to have been skipped" {
-  tab = open_console()
-  tab.click("Landing sites")
+  tab = console_after(["Landing sites"])
   for _ in 0..3 {
     while tab.is_visible("Skip") { tab.click("Skip") }
     tab.click("Next decision")
@@ -104,11 +94,7 @@ test "a gap that's opened after a skip is proposed, and isn't said to have been 
 }
 
 test "each mission keeps its shift while another is open" {
-  tab = open_console()
-  tab.click("Next decision")
-  tab.click("Accept")
-  tab.click("Run")
-  tab.click("Landing sites")
+  tab = console_after(["Next decision", "Accept", "Run", "Landing sites"])
   wait(1s)
   expect text_of(tab, ".time") == "00:00" and tab.count(css(".accepted")) == 0
   tab.click("Add a firing")
@@ -119,8 +105,7 @@ test "each mission keeps its shift while another is open" {
 }
 
 test "starting over asks first, if there's anything to lose" {
-  tab = open_console()
-  tab.click("Start over")
+  tab = console_after(["Start over"])
   expect not tab.is_visible("Start this shift over?")
   tab.click("Fail wheel A")
   tab.click("Start over")
@@ -133,8 +118,7 @@ test "starting over asks first, if there's anything to lose" {
 }
 
 test "the browser asks before a reload throws away a shift, even one in another mission" {
-  tab = open_console()
-  tab.click("Landing sites")
+  tab = console_after(["Landing sites"])
   tab.reload()
   expect tab.browser_messages().is_empty()
   tab.click(each("Accept", "Earlier", "Skip", "Next decision", "Fail wheel A", "Protect Plato"))
@@ -144,20 +128,15 @@ test "the browser asks before a reload throws away a shift, even one in another 
 }
 
 test "the browser doesn't ask about a shift that's in the logbook, or has been thrown away" {
-  tab = open_console()
-  for label in ["Accept", "Landing sites", "First watch", "Start over", "Throw them away"] {
-    tab.click(label)
-  }
-
+  tab = console_after(["Accept", "Landing sites", "First watch", "Start over", "Throw them away"])
   tab.reload()
-  accept_to_the_end(tab)
+  answer_to_the_end(tab, "Accept")
   tab.reload()
   expect tab.browser_messages().is_empty()
 }
 
 test "the help explains the planner, and Protected lost" {
-  tab = open_console()
-  tab.click("How it works")
+  tab = console_after(["How it works"])
   expect tab.is_visible("What the planner does") and tab.is_visible("What Protected lost counts")
 }
 

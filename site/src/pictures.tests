@@ -1,5 +1,5 @@
 import test_tabs { css }
-import ./steps { accept_to_the_end, open_console, skip_to_the_end, text_of }
+import ./steps { answer_to_the_end, console_after, open_console, text_of }
 
 with test_tabs
 
@@ -12,12 +12,10 @@ test "a frame is blank until its observation ends" {
 }
 
 test "each picture says how it was lost, and the totals agree with the sheet" {
-  tab = open_console()
-  tab.click("Earlier")
-  tab.click("Accept")
+  tab = console_after(["Earlier", "Accept"])
   while tab.is_visible("Skip") { tab.click("Skip") }
   while text_of(tab, ".doing") != "Safe mode" { tab.click("Next decision") }
-  accept_to_the_end(tab)
+  answer_to_the_end(tab, "Accept")
 
   expect text_of(tab, "li .lost b") == "Pleiades | Hadley Rille"
   expect text_of(tab, "li .lost .fate") == "Lost to a firing | Lost to safe mode"
@@ -26,9 +24,8 @@ test "each picture says how it was lost, and the totals agree with the sheet" {
 }
 
 test "a loss is marked as protected by how the picture was handed over, and not by how it was left" {
-  tab = open_console()
-  for label in ["Protect Clavius", "Protect Cabeus"] { tab.click(label) }
-  skip_to_the_end(tab)
+  tab = console_after(["Protect Clavius", "Protect Cabeus"])
+  answer_to_the_end(tab, "Skip")
   expect tab.texts(css("li .lost figcaption")) == [
     "Clavius Lost to safe mode",
     "Daedalus Lost to safe mode",
@@ -41,7 +38,7 @@ test "a protected picture's fate fits its frame, on a phone too" {
   set_time_limit(120s)
   tab = open_console()
   tab.resize(each(1280, 360), 800)
-  skip_to_the_end(tab)
+  answer_to_the_end(tab, "Skip")
   expect text_of(tab, ".latest .fate") == "Protected, lost to safe mode"
   expect not tab.overflows_horizontally(css("figure"))
 }

@@ -1,15 +1,11 @@
 // Opens the planner during a shift. Figures are fuel, Kept, Lost and Protected lost.
 import test_tabs { BrowserTab, css, wait }
-import ./steps { is_within, open_console, rows_of, run_until, skip_to_the_end, text_of }
+import ./steps {
+  answer_to_the_end, click_each, console_after, is_within, open_console, press_each, rows_of,
+  run_until, text_of,
+}
 
 with test_tabs
-
-fn planner_after(labels: [Text]) -> BrowserTab {
-  tab = open_console()
-  for label in labels { tab.click(label) }
-  tab.click("Plan the rest")
-  tab
-}
 
 fn firings(tab: BrowserTab) -> List<Text> { rows_of(tab, ".chosen td", 3) }
 fn times(tab: BrowserTab) -> Text { firings(tab).map(row => row.first_bytes(5)).join(" ") }
@@ -21,7 +17,7 @@ fn offers(tab: BrowserTab) -> List<Text> { rows_of(tab, ".offers td", 6) }
 fn choose(tab: BrowserTab, name: Str) { tab.click(css(".offers button", text: name)) }
 
 test "the plan is shown beside the present one, and is only flown if it's adopted" {
-  tab = planner_after([])
+  tab = console_after(["Plan the rest"])
   expect times(tab) == "00:06 04:18 07:46" and safe_modes(tab).is_empty()
   expect text_of(tab, ".figures th") == "Plan | Fuel, g | Kept | Lost | Protected lost"
   expect figures(tab)
@@ -29,7 +25,7 @@ test "the plan is shown beside the present one, and is only flown if it's adopte
   tab.click("Close")
   expect tab.count(css(".accepted")) == 0 and not tab.is_visible("Adopt")
 
-  for label in ["Plan the rest", "Adopt"] { tab.click(label) }
+  click_each(tab, ["Plan the rest", "Adopt"])
   expect text_of(tab, ".accepted") == "00:06 | 04:18 | 07:46" and not tab.is_visible("Adopt")
   expect text_of(tab, ".headline") == "No limit ahead"
   tab.click("Next decision")
@@ -37,7 +33,7 @@ test "the plan is shown beside the present one, and is only flown if it's adopte
 }
 
 test "a firing that's due in this very minute is chosen afresh" {
-  tab = planner_after(["Landing sites", "Accept", "Next decision", "Accept"])
+  tab = console_after(["Landing sites", "Accept", "Next decision", "Accept", "Plan the rest"])
   expect text_of(tab, ".time") == "03:24" and text_of(tab, ".accepted") == "00:52 | 03:24"
   expect times(tab) == "03:56 06:39 09:18" and firings(tab)[1].ends_with("| Tycho")
   expect figures(tab)[0] == "This plan | 200.1 | 23 | 1 | 0"
@@ -47,41 +43,38 @@ test "a firing that's due in this very minute is chosen afresh" {
   flown = tab.texts(css(".unloadings td")).chunks(6).map(it => "{it[0]} | {it[3]} | {it[5]}")
   expect flown[1..] == shown
 
-  for label in ["Start over", "Throw them away", "Protect Tycho", "Plan the rest"] {
-    tab.click(label)
-  }
-
+  click_each(tab, ["Start over", "Throw them away", "Protect Tycho", "Plan the rest"])
   expect times(tab) == "00:51 03:22 07:00 09:18" and firings(tab)[2].ends_with("| Faustini")
   expect figures(tab)[0] == "This plan | 204.4 | 23 | 1 | 0"
 }
 
 test "a safe mode that can't be avoided is listed, and the console still proposes after it's adopted" {
-  tab = planner_after(["The long stare"])
+  tab = console_after(["The long stare", "Plan the rest"])
   expect times(tab) == "00:38 07:32 09:10"
   [safe_mode] = safe_modes(tab) else panic("not one safe mode")
   expect safe_mode.starts_with("04:20–05:05 |") and safe_mode.ends_with("| Rising plume")
   expect figures(tab)[0] == "This plan | 280.5 | 15 | 1 | 1"
   tab.click("Adopt")
   expect text_of(tab, ".headline") == "02:40–02:50"
-  skip_to_the_end(tab)
+  answer_to_the_end(tab, "Skip")
   expect text_of(tab, ".totals dd") == "280.5 g | 15 | 1 | 0"
 }
 
 test "the plan allows for a failed wheel, and can fire at once" {
-  tab = planner_after(["Next decision", "Fail wheel C"])
+  tab = console_after(["Next decision", "Fail wheel C", "Plan the rest"])
   expect times(tab) == "01:42 04:18 07:12 09:14"
   expect figures(tab)[0] == "This plan | 177.2 | 18 | 0 | 0"
 }
 
 test "a safe mode that has just begun counts in the figures, but isn't listed" {
-  tab = planner_after(["Skip", "Skip", "Next decision"])
+  tab = console_after(["Skip", "Skip", "Next decision", "Plan the rest"])
   expect text_of(tab, ".time") == "02:35" and times(tab) == "05:40 07:46"
   expect figures(tab)[0] == "This plan | 195.1 | 16 | 2 | 0"
   expect tab.count(css(".unavoidable, .offers")) == 0
 }
 
 test "each observation that would save a safe mode is offered, in rank order" {
-  tab = planner_after(["The long stare"])
+  tab = console_after(["The long stare", "Plan the rest"])
   expect text_of(tab, ".offers th")
     == "Unprotect | Fuel, g | Kept | Lost | Protected lost | Safe modes"
   expect offers(tab) == [
@@ -92,7 +85,7 @@ test "each observation that would save a safe mode is offered, in rank order" {
 }
 
 test "choosing an offer unprotects it, and shows the new plan without adopting it" {
-  tab = planner_after(["The long stare", "Fail wheel C"])
+  tab = console_after(["The long stare", "Fail wheel C", "Plan the rest"])
   expect safe_modes(tab).map(row => row.first_bytes(5)) == ["04:36", "06:44"]
   expect figures(tab)[0] == "This plan | 340.2 | 13 | 3 | 3"
   expect tab.texts(css(".offers td")).chunks(6).map(it => "{it[0]} {it[1]} {it[5]}") == [
@@ -123,13 +116,16 @@ test "choosing an offer unprotects it, and shows the new plan without adopting i
 // It would take both Rising plume and Dust at dawn to make room by now.
 test "the planner says so when no one observation would save a safe mode" {
   set_time_limit(120s)
-  tab = open_console()
-  for label in ["The long stare", "Fail wheel A", "Accept", "Accept", "Unprotect Rising plume"] {
-    tab.click(label)
-  }
+  tab = console_after([
+    "The long stare",
+    "Fail wheel A",
+    "Accept",
+    "Accept",
+    "Unprotect Rising plume",
+  ])
 
   tab.press_in("Proposed firing time", "end")
-  for label in ["Next decision", "Protect Rising plume"] { tab.click(label) }
+  click_each(tab, ["Next decision", "Protect Rising plume"])
   run_until(tab, "05:01")
   tab.click("Plan the rest")
   expect not safe_modes(tab).is_empty() and offers(tab).is_empty()
@@ -147,13 +143,12 @@ fn press_by_keyboard(tab: BrowserTab, name: Str) {
 }
 
 test "the planner can be opened, an offer chosen and the plan adopted, all by keyboard" {
-  tab = open_console()
-  tab.click("The long stare")
+  tab = console_after(["The long stare"])
   tab.focus("Next decision")
-  for key in ["tab", "enter"] { tab.press(key) }
+  press_each(tab, ["tab", "enter"])
   press_by_keyboard(tab, "Rising plume")
   expect tab.is_focused(css("#planner-title")) and times(tab) == "01:14 04:38 07:32 09:10"
-  for key in ["r", "n", "a"] { tab.press(key) }
+  press_each(tab, ["r", "n", "a"])
   press_by_keyboard(tab, "Adopt")
   expect text_of(tab, ".accepted") == "01:14 | 04:38 | 07:32 | 09:10"
   expect text_of(tab, ".time") == "00:00" and tab.is_visible("Run")
@@ -161,14 +156,14 @@ test "the planner can be opened, an offer chosen and the plan adopted, all by ke
 
 test "a double click chooses only one offer" {
   set_time_limit(120s)
-  tab = planner_after(["The long stare", "Fail wheel C"])
+  tab = console_after(["The long stare", "Fail wheel C", "Plan the rest"])
   tab.double_click(css(".offers button", text: "Rising plume"))
   expect offers(tab).size == 3 and tab.count(css(".accepted")) == 0
 }
 
 test "the planner fits a phone, with all its tables" {
   set_time_limit(120s)
-  tab = planner_after(["The long stare", "Fail wheel C"])
+  tab = console_after(["The long stare", "Fail wheel C", "Plan the rest"])
   tab.resize(360, 740)
   box = tab.bounding_box(css(".planner"))
   expect box.x >= 0.0
@@ -186,18 +181,17 @@ test "the planner fits a phone, with all its tables" {
 
 test "adopting takes out a firing that isn't needed, and leaves those that were flown" {
   set_time_limit(120s)
-  tab = open_console()
-  for _ in 0..3 { tab.click("Accept") }
+  tab = console_after(["Accept", "Accept", "Accept"])
   flown = text_of(tab, ".accepted")
 
   // Most of the way is ten minutes to a frame, which is quicker to test.
   tab.set_frame_rate(4)
-  for label in ["Fast", "Run"] { tab.click(label) }
+  click_each(tab, ["Fast", "Run"])
   wait(16s)
-  for label in ["Pause", "Normal"] { tab.click(label) }
+  click_each(tab, ["Pause", "Normal"])
   tab.set_frame_rate(10)
   run_until(tab, "11:00")
-  for label in ["Add a firing", "Plan the rest"] { tab.click(label) }
+  click_each(tab, ["Add a firing", "Plan the rest"])
   expect tab.is_visible("No more firings are needed") and firings(tab).is_empty()
   expect figures(tab)[0] == "This plan | 161.2 | 18 | 0 | 0"
   expect figures(tab)[1].starts_with("Your present plan | 201.9 |")
@@ -207,13 +201,14 @@ test "adopting takes out a firing that isn't needed, and leaves those that were 
 }
 
 test "skips don't bind the planner" {
-  expect times(planner_after(["Skip", "Skip"])) == "00:06 04:18 07:46"
+  tab = console_after(["Skip", "Skip", "Plan the rest"])
+  expect times(tab) == "00:06 04:18 07:46"
 }
 
 test "the planner pauses the clock, and no key runs it or answers a proposal until it's closed" {
-  tab = planner_after(["Run"])
+  tab = console_after(["Run", "Plan the rest"])
   before = text_of(tab, ".time, .advice")
-  for key in ["r", "n", "a", "s"] { tab.press(key) }
+  press_each(tab, ["r", "n", "a", "s"])
   wait(1s)
   tab.press("escape")
   expect text_of(tab, ".time, .advice") == before and tab.is_visible("Run")

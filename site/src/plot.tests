@@ -1,15 +1,16 @@
 // Reads back where the names on the plot are drawn.
 import random
 import test_tabs { css }
-import ./steps { are_apart, is_within, open_console, skip_to_the_end, text_of }
+import ./steps {
+  answer_to_the_end, are_apart, click_each, console_after, is_within, open_console, text_of,
+}
 
 with test_tabs
 
 const names = ".dot:not(.by-earlier) text"
 
 test "the trainee's name isn't printed over the console's when their dots are close" {
-  tab = open_console()
-  for label in ["The long stare", "Accept", "Accept"] { tab.click(label) }
+  tab = console_after(["The long stare", "Accept", "Accept"])
   expect text_of(tab, names) == "Never fire | Always accept | Your plan"
   expect are_apart(tab.bounding_boxes(css(names)))
 }
@@ -24,8 +25,8 @@ test "the four names are apart and on the plot at 12:00, even when dots coincide
     (360, ["Landing sites", "Fail wheel D", "Plan the rest", "Adopt"]),
   )
 
-  for label in labels { tab.click(label) }
-  skip_to_the_end(tab)
+  click_each(tab, labels)
+  answer_to_the_end(tab, "Skip")
   tab.resize(width, 800)
   boxes = tab.bounding_boxes(css(names))
   plot = tab.bounding_box(css(".comparison svg[role=img]"))

@@ -1,6 +1,7 @@
-import test_tabs { BrowserTab, css, role, wait }
+import test_tabs { css, role, wait }
 import ./steps {
-  accept_to_the_end, is_within, open_console, row, run_until, skip_to_the_end, text_of,
+  answer_or_go_on, answer_to_the_end, console_after, is_within, open_console, row, run_until,
+  text_of,
 }
 
 with test_tabs
@@ -25,36 +26,31 @@ test "the dots are where the table's figures put them" {
 }
 
 test "the other plans don't get the benefit of what the trainee unprotects" {
-  tab = open_console()
-  tab.click("The long stare")
-  tab.click("Protect Rising plume")
+  tab = console_after(["The long stare", "Protect Rising plume"])
   expect row(tab, 1) == "Always accept | 303.3 | 14 | 2 | 2"
-  accept_to_the_end(tab)
+  answer_to_the_end(tab, "Accept")
   expect text_of(tab, ".headline") == "You beat the console"
 }
 
 test "the other plans suffer the same failure" {
-  tab = open_console()
-  tab.click("Next decision")
-  tab.click("Fail wheel C")
+  tab = console_after(["Next decision", "Fail wheel C"])
   expect tab.is_visible("Always accept and Never fire also lose wheel C at 01:42.")
   expect row(tab, 1) != "Always accept | 161.2 | 18 | 0 | 0"
 
   // The trainee hasn't accepted anything yet, so those two plans are the same.
   expect row(tab, 2) == row(tab, 0).replace("Your plan", "Never fire")
-  accept_to_the_end(tab)
+  answer_to_the_end(tab, "Accept")
   expect text_of(tab, ".headline") == "Level with the console"
 }
 
 const planner_note = "The planner unprotects every observation at 00:00, and flies its best plan."
 
 test "the planner's row, dot and words come at 12:00, and not before" {
-  tab = open_console()
-  tab.click("Landing sites")
+  tab = console_after(["Landing sites"])
   while text_of(tab, ".time") != "12:00" {
     expect tab.count(css(".comparison tbody tr")) == 3
     expect tab.count(css(".by-planner, .planner-note, .planners-result")) == 0
-    tab.click(if tab.is_visible("Accept") { "Accept" } else { "Next decision" })
+    answer_or_go_on(tab, "Accept")
   }
 
   expect text_of(tab, ".headline") == "Level with the console"
@@ -68,9 +64,8 @@ test "the planner's row, dot and words come at 12:00, and not before" {
 }
 
 test "the planner's row may fire over what the trainee kept protected" {
-  tab = open_console()
-  for label in ["The long stare", "Plan the rest", "Adopt"] { tab.click(label) }
-  skip_to_the_end(tab)
+  tab = console_after(["The long stare", "Plan the rest", "Adopt"])
+  answer_to_the_end(tab, "Skip")
   expect row(tab, 0) == "You | 280.5 | 15 | 1 | 1" and row(tab, 3) == "Planner | 208.0 | 15 | 1 | 1"
   expect text_of(tab, ".planners-result")
     == "The planner keeps 15 pictures on 208.0 g, and loses 1 protected picture. "
@@ -78,11 +73,7 @@ test "the planner's row may fire over what the trainee kept protected" {
 }
 
 test "a failure surprises the planner's row, which can then do worse than the trainee" {
-  tab = open_console()
-  for label in ["Next decision", "Fail wheel C", "Plan the rest", "Adopt", "Next decision"] {
-    tab.click(label)
-  }
-
+  tab = console_after(["Next decision", "Fail wheel C", "Plan the rest", "Adopt", "Next decision"])
   expect row(tab, 0) == "You | 177.2 | 18 | 0 | 0" and row(tab, 3) == "Planner | 187.5 | 18 | 0 | 0"
   expect text_of(tab, ".planners-result").ends_with("at 00:06, 03:06, 04:18, 07:12 and 09:14.")
   expect text_of(tab, ".planner-note")
@@ -90,9 +81,8 @@ test "a failure surprises the planner's row, which can then do worse than the tr
 }
 
 test "the debrief says when the console did better" {
-  tab = open_console()
-  tab.click("Earlier")
-  accept_to_the_end(tab)
+  tab = console_after(["Earlier"])
+  answer_to_the_end(tab, "Accept")
   expect text_of(tab, ".headline") == "The console did better"
   expect text_of(tab, ".reason")
     == "You kept 17 pictures on 162.6 g. Accepting every proposal keeps 18 pictures on 161.2 g."
@@ -101,9 +91,8 @@ test "the debrief says when the console did better" {
 }
 
 test "a finished shift is kept for comparison, once, even after a reload" {
-  tab = open_console()
-  tab.click("Earlier")
-  accept_to_the_end(tab)
+  tab = console_after(["Earlier"])
+  answer_to_the_end(tab, "Accept")
   expect tab.count(css(".dot")) == 4 and tab.count(css(".by-earlier")) == 0
   tab.click("Landing sites")
   expect tab.count(css(".dot")) == 3
@@ -113,8 +102,7 @@ test "a finished shift is kept for comparison, once, even after a reload" {
 }
 
 test "each plan has its own count of protected losses" {
-  tab = open_console()
-  for label in ["The long stare", "Accept", "Accept"] { tab.click(label) }
+  tab = console_after(["The long stare", "Accept", "Accept"])
   expect text_of(tab, ".comparison th")
     == "Plan | Fuel, g | Kept | Lost | Protected lost | Nudge, m"
   expect row(tab, 0) == "Your plan | 320.8 | 12 | 4 | 2"
@@ -142,7 +130,7 @@ test "a try from before protected losses were counted still shows, and isn't rep
   tab.store(:local, "logbook", older_logbook)
   tab.reload()
   tab.click("Earlier")
-  accept_to_the_end(tab)
+  answer_to_the_end(tab, "Accept")
   expect row(tab, 0) == "You | 162.6 | 17 | 1 | 0" and row(tab, 4) == "Try 1 | 162.6 | 17 | 1 | –"
   tab.reload()
   expect row(tab, 3) == "Try 1 | 162.6 | 17 | 1 | –"
@@ -174,9 +162,7 @@ test "a logbook that can't be read is ignored" {
 }
 
 test "the list of unloadings has what was flown, and what the plan leads to" {
-  tab = open_console()
-  tab.click("Accept")
-  tab.click("Next decision")
+  tab = console_after(["Accept", "Next decision"])
   cells = tab.texts(css(".unloadings td"))
   expect cells[..6] == ["01:42–01:52", "Firing", "5,362", "48.6", "144", "No pictures"]
   expect cells[6..9] == ["06:01–06:46", "Safe mode, unless you act", "6,000"]
@@ -184,18 +170,14 @@ test "the list of unloadings has what was flown, and what the plan leads to" {
 }
 
 test "a safe mode that has just begun isn't listed as one to act on" {
-  tab = open_console()
-  for label in ["Skip", "Skip", "Next decision"] { tab.click(label) }
+  tab = console_after(["Skip", "Skip", "Next decision"])
   expect text_of(tab, ".time") == "02:35" and text_of(tab, ".doing") == "Safe mode"
   expect tab.texts(css(".unloadings td"))[..2] == ["02:35–03:20", "Safe mode"]
 }
 
 test "a safe mode isn't said to last beyond the shift" {
-  tab = open_console()
-  tab.click("Landing sites")
-  while text_of(tab, ".time") != "11:51" {
-    tab.click(if tab.is_visible("Skip") { "Skip" } else { "Next decision" })
-  }
+  tab = console_after(["Landing sites"])
+  while text_of(tab, ".time") != "11:51" { answer_or_go_on(tab, "Skip") }
 
   run_until(tab, "11:56")
   expect text_of(tab, ".in-safe-mode") == "In safe mode, with no science until 12:00"
@@ -209,7 +191,7 @@ test "the orbit, the console and the list agree on when each safe mode begins an
     (start, some(end)) = cells[0].cut_text("–") else panic("not a span")
     while not text_of(tab, ".reason").contains("at {start}.")
         or text_of(tab, ".headline") != "No gap before the limit" {
-      tab.click(if tab.is_visible("Skip") { "Skip" } else { "Next decision" })
+      answer_or_go_on(tab, "Skip")
     }
 
     if text_of(tab, ".time") != start { run_until(tab, start) }

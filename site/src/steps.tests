@@ -8,6 +8,24 @@ pub fn open_console() -> BrowserTab {
   tab
 }
 
+pub fn console_after(labels: [Text]) -> BrowserTab {
+  tab = open_console()
+  click_each(tab, labels)
+  tab
+}
+
+pub fn click_each(tab: BrowserTab, labels: [Text]) {
+  for label in labels { tab.click(label) }
+}
+
+pub fn press_each(tab: BrowserTab, keys: [Text]) {
+  for key in keys { tab.press(key) }
+}
+
+pub fn press_each_in(tab: BrowserTab, target: Str, keys: [Text]) {
+  for key in keys { tab.press_in(target, key) }
+}
+
 pub fn text_of(tab: BrowserTab, selector: Literal) -> Text { tab.texts(css(selector)).join(" | ") }
 
 // The table's rows, each of which has so many cells.
@@ -38,16 +56,13 @@ pub fn run_until(tab: BrowserTab, time: Str) {
   expect text_of(tab, ".time") == time
 }
 
-pub fn accept_to_the_end(tab: BrowserTab) {
-  while text_of(tab, ".time") != "12:00" {
-    tab.click(if tab.is_visible("Accept") { "Accept" } else { "Next decision" })
-  }
+// `answer` is Accept or Skip, which is pressed if there's a proposal.
+pub fn answer_or_go_on(tab: BrowserTab, answer: Str) {
+  tab.click(if tab.is_visible(answer) { answer } else { "Next decision" })
 }
 
-pub fn skip_to_the_end(tab: BrowserTab) {
-  while text_of(tab, ".time") != "12:00" {
-    tab.click(if tab.is_visible("Skip") { "Skip" } else { "Next decision" })
-  }
+pub fn answer_to_the_end(tab: BrowserTab, answer: Str) {
+  while text_of(tab, ".time") != "12:00" { answer_or_go_on(tab, answer) }
 }
 
 // Puts the pointer over the row of firings, at a minute of the shift.

@@ -1,7 +1,7 @@
 // Reads back where the firings' tags are drawn.
 import random
 import test_tabs { BrowserTab, css, wait }
-import ./steps { are_apart, is_within, open_console, text_of }
+import ./steps { are_apart, click_each, is_within, open_console, text_of }
 
 with test_tabs
 
@@ -9,7 +9,7 @@ test "the first of two firings that are back to back can be read, and canceled w
   set_time_limit(120s)
   tab = open_console()
   tab.resize(each(1280, 360), 800)
-  for label in ["The long stare", "Fail wheel D", "Accept", "Accept", "Accept"] { tab.click(label) }
+  click_each(tab, ["The long stare", "Fail wheel D", "Accept", "Accept", "Accept"])
   expect text_of(tab, ".tag") == "00:34 | 02:30 | 02:40"
   expect are_apart(tab.bounding_boxes(css(".tag")))
   tab.click("Cancel the firing at 02:30")
@@ -98,7 +98,7 @@ test "a crowd of firings leaves each tag in plain view" {
   set_time_limit(120s)
   tab = open_console()
   tab.resize(360, 800)
-  for label in ["Protect Shackleton", "Protect Plato"] { tab.click(label) }
+  click_each(tab, ["Protect Shackleton", "Protect Plato"])
   for _ in 0..16 { tab.press_in("Add a firing", "enter") }
   expect tab.texts(css(".accepted")).last() == "02:30"
   expect_plain_view(tab)

@@ -1,5 +1,5 @@
 import test_tabs { BrowserTab, css, role, wait }
-import ./steps { open_console, run_until, text_of }
+import ./steps { answer_or_go_on, console_after, open_console, press_each, run_until, text_of }
 
 with test_tabs
 
@@ -66,8 +66,7 @@ test "an observation can be protected and given up, until it ends" {
 }
 
 test "the keyboard can bring up the times of an observation that has ended" {
-  tab = open_console()
-  tab.click("Next decision")
+  tab = console_after(["Next decision"])
   tab.focus("Protect Plato")
   tab.press("shift+tab")
   wait(1s)
@@ -78,22 +77,20 @@ test "the keyboard can bring up the times of an observation that has ended" {
 }
 
 test "the keyboard can bring up why a firing is struck out" {
-  tab = open_console()
-  tab.click("Accept")
+  tab = console_after(["Accept"])
   for _ in 0..3 { tab.press_in("Time of firing 1", "shift+right") }
-  for key in ["tab", "shift+tab"] { tab.press(key) }
+  press_each(tab, ["tab", "shift+tab"])
   wait(1s)
   expect tab.texts(role(:tooltip)) == ["Safe mode calls this firing off."]
 }
 
 test "whatever has a tooltip can take the focus, all through a shift" {
-  tab = open_console()
-  tab.click("Accept")
+  tab = console_after(["Accept"])
   for _ in 0..3 { tab.press_in("Time of firing 1", "shift+right") }
   loop {
     expect tab.count(css(".called-off [data-tip]")) == 1
     expect tab.count(css("[data-tip]")) == tab.count(css("[data-tip]:is(:enabled, [tabindex='0'])"))
     if text_of(tab, ".time") == "12:00" { break }
-    tab.click(if tab.is_visible("Skip") { "Skip" } else { "Next decision" })
+    answer_or_go_on(tab, "Skip")
   }
 }

@@ -1,5 +1,5 @@
 import test_tabs { css }
-import ./steps { open_console, run_until, text_of }
+import ./steps { console_after, open_console, run_until, text_of }
 
 with test_tabs
 
@@ -41,8 +41,7 @@ test "a turn in the shadow moves momentum into the body, and the total holds" {
 }
 
 test "a failed wheel runs down, and no second one can be failed" {
-  tab = open_console()
-  tab.click("Fail wheel B")
+  tab = console_after(["Fail wheel B"])
   expect text_of(tab, ".dead") == "Failed" and tab.is_disabled("Fail wheel A")
   expect text_of(tab, ".failure") == "B failed"
   run_until(tab, "00:01")
