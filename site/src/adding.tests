@@ -1,6 +1,7 @@
 // Adding a firing of one's own, by a click in the row or by the Fire button.
 import test_tabs { BrowserTab, css, wait }
-import ./steps { click_each, console_after, grab_at, point_at_minute, row, run_until, text_of }
+import ./steps { click_each, console_after, grab_at, point_at_minute, run_until, text_of }
+import ./tables { plans }
 
 with test_tabs
 
@@ -32,11 +33,11 @@ test "sliding off a cancel button or onto one changes nothing, and a plain click
   tab.point_at(cancel, 11.0, 12.0)
   tab.pointer_up()
   expect text_of(tab, ".accepted") == "01:42 | 04:58 | 08:43"
-  expect row(tab, 0) == "Your plan | 161.2 | 18 | 0 | 0"
+  expect plans(tab)[0] == "Your plan | 161.2 | 18 | 0 | 0"
 
   click_at(tab, 205.0)
   expect text_of(tab, ".accepted") == "01:42 | 04:58 | 08:43 | 03:20" and notices(tab).is_empty()
-  expect row(tab, 0) == "Your plan | 175.9 | 17 | 1 | 0"
+  expect plans(tab)[0] == "Your plan | 175.9 | 17 | 1 | 0"
 }
 
 // The bare row is last, since a firing that's added there covers that spot.
@@ -83,11 +84,11 @@ test "a click adds the nearest firing only if its middle is within 20 minutes" {
   click_at(tab, 428.0)
   expect tab.is_visible("No room for a firing near 07:08. The nearest is at 07:24.")
   expect text_of(tab, ".accepted") == "01:12 | 02:40"
-  expect row(tab, 0) == "Your plan | 320.8 | 12 | 4 | 2"
+  expect plans(tab)[0] == "Your plan | 320.8 | 12 | 4 | 2"
 
   click_at(tab, 429.0)
   expect text_of(tab, ".accepted") == "01:12 | 02:40 | 07:24"
-  expect row(tab, 0) == "Your plan | 372.5 | 13 | 3 | 2"
+  expect plans(tab)[0] == "Your plan | 372.5 | 13 | 3 | 2"
 }
 
 fn tap_at(tab: BrowserTab, minute: F64) {

@@ -1,8 +1,7 @@
 // What the console's proposals say once a plan has been adopted.
 import test_tabs { BrowserTab, css }
-import ./steps {
-  answer_to_the_end, click_each, console_after, is_within, open_console, row, rows_of, text_of,
-}
+import ./steps { answer_to_the_end, click_each, console_after, is_within, open_console, text_of }
+import ./tables { plans, rows }
 
 with test_tabs
 
@@ -31,7 +30,7 @@ test "a proposal says that the adopted plan skips it, but not in another mission
   expect says_to_skip(tab, "04:20")
 
   answer_to_the_end(tab, "Skip")
-  expect row(tab, 0) == "You | 280.5 | 15 | 1 | 1"
+  expect plans(tab)[0] == "You | 280.5 | 15 | 1 | 1"
   tab.click("Keep my firings")
   expect text_of(tab, ".headline") == "02:40–02:50" and is_plain_proposal(tab)
 }
@@ -41,7 +40,7 @@ test "a plan that was adopted on three wheels has its own limit, and skipping gi
   tab = console_after(["The long stare", "Fail wheel C", "Plan the rest", "Adopt"])
   expect says_to_skip(tab, "04:36")
   answer_to_the_end(tab, "Skip")
-  expect row(tab, 0) == "You | 340.2 | 13 | 3 | 3"
+  expect plans(tab)[0] == "You | 340.2 | 13 | 3 | 3"
 }
 
 test "the sentence goes with a change to the plan and returns when it's undone, and Accept works" {
@@ -56,7 +55,7 @@ test "the sentence goes with a change to the plan and returns when it's undone, 
   tab.click("Protect Earthrise")
   expect says_to_skip(tab, "04:20")
   tab.click("Accept")
-  expect row(tab, 0) == "Your plan | 276.2 | 14 | 2 | 2"
+  expect plans(tab)[0] == "Your plan | 276.2 | 14 | 2 | 2"
 }
 
 test "the sentence and the answers fit a phone" {
@@ -80,7 +79,7 @@ test "whoever adopts a plan, and then presses what's highlighted, ends on the fi
   click_each(tab, labels)
   if each(false, true) { tab.click("Fail wheel B") }
   tab.click("Plan the rest")
-  promised = rows_of(tab, ".figures td", 5)[0]
+  promised = rows(tab, ".figures")[0]
   tab.click("Adopt")
   while text_of(tab, ".time") != "12:00" {
     tab.click(
@@ -88,5 +87,5 @@ test "whoever adopts a plan, and then presses what's highlighted, ends on the fi
     )
   }
 
-  expect row(tab, 0) == promised.replace("This plan", "You")
+  expect plans(tab)[0] == promised.replace("This plan", "You")
 }

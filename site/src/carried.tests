@@ -1,9 +1,9 @@
 // Flying a mission again from the firings that were just flown.
 import test_tabs { BrowserTab, css, wait }
 import ./steps {
-  answer_to_the_end, are_apart, click_each, console_after, is_within, open_console, row, text_of,
-  tries,
+  answer_to_the_end, are_apart, click_each, console_after, is_within, open_console, text_of,
 }
+import ./tables { plans, rows, tries }
 
 with test_tabs
 
@@ -34,8 +34,8 @@ test "the firings that were flown are planned again, with the clock paused at 00
   expect text_of(tab, ".accepted") == "01:42 | 04:58 | 08:43"
   expect tab.is_visible("3 firings carried over") and text_of(tab, ".headline") == "No limit ahead"
   expect not tab.screen().contains("left out")
-  expect row(tab, 0) == "Your plan | 161.2 | 18 | 0 | 0"
-  expect row(tab, 3) == "Try 1 | 161.2 | 18 | 0 | 0"
+  expect plans(tab)[0] == "Your plan | 161.2 | 18 | 0 | 0"
+  expect plans(tab)[3] == "Try 1 | 161.2 | 18 | 0 | 0"
 }
 
 test "a carried firing can be moved to beat the console, and both tries are in the logbook" {
@@ -45,7 +45,7 @@ test "a carried firing can be moved to beat the console, and both tries are in t
   expect text_of(tab, ".accepted") == "01:42 | 04:58 | 07:46"
   tab.click("Next decision")
   expect text_of(tab, ".headline") == "You beat the console" and not tab.is_visible(help)
-  expect row(tab, 0) == "You | 146.2 | 18 | 0 | 0"
+  expect plans(tab)[0] == "You | 146.2 | 18 | 0 | 0"
   tab.reload()
   expect tries(tab) == ["Try 1 | 161.2", "Try 2 | 146.2"]
 }
@@ -79,8 +79,8 @@ test "a failed wheel works again, and the firings that it needed are kept" {
   tab.click(keep)
   expect not tab.is_visible("Failed") and not tab.is_disabled("Fail wheel D")
   expect text_of(tab, ".accepted") == "00:38 | 02:32 | 04:58 | 07:14 | 09:16"
-  expect row(tab, 0) == "Your plan | 196.8 | 18 | 0 | 0"
-  expect row(tab, 1) == "Always accept | 161.2 | 18 | 0 | 0"
+  expect plans(tab)[0] == "Your plan | 196.8 | 18 | 0 | 0"
+  expect plans(tab)[1] == "Always accept | 161.2 | 18 | 0 | 0"
   tab.click("Next decision")
   expect text_of(tab, ".time") == "12:00" and text_of(tab, ".headline") == "The console did better"
 }
@@ -90,7 +90,7 @@ test "an observation that the trainee protected is routine again" {
   accept_all_and_keep(tab)
   expect tab.attribute("Protect Tycho", "aria-pressed") == "false"
   expect text_of(tab, ".accepted") == "00:52 | 03:24 | 05:52 | 08:34 | 11:08"
-  expect row(tab, 0) == "Your plan | 246.0 | 21 | 3 | 0"
+  expect plans(tab)[0] == "Your plan | 246.0 | 21 | 3 | 0"
 }
 
 test "a firing over an observation that's protected again is left out, and a notice says so" {
@@ -168,11 +168,11 @@ test "neither a safe mode nor a firing that it called off is carried over" {
 
   answer_to_the_end(tab, "Skip")
   expect text_of(tab, ".accepted") == "02:40 | 05:40" and text_of(tab, ".called-off") == "02:40"
-  unloadings = text_of(tab, ".unloadings td")
+  unloadings = rows(tab, ".unloadings", only: ["Time"]).join(" ")
   expect unloadings.contains("02:35") and unloadings.contains("09:22")
   tab.click(keep)
   expect tab.is_visible("1 firing carried over") and text_of(tab, ".accepted") == "05:40"
-  expect row(tab, 0) == "Your plan | 275.2 | 14 | 4 | 1"
+  expect plans(tab)[0] == "Your plan | 275.2 | 14 | 4 | 1"
   expect text_of(tab, ".headline") == "01:42–01:52"
 }
 

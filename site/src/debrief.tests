@@ -1,5 +1,6 @@
 import test_tabs { BrowserTab, css }
 import ./steps { answer_to_the_end, console_after, open_console, text_of }
+import ./tables { plans }
 
 with test_tabs
 
@@ -23,7 +24,7 @@ test "throwing away a protected picture doesn't beat the console" {
 
   tab.reload()
   tab.click("Landing sites")
-  expect tab.texts(css(".comparison td"))[18..23] == ["Try 1", "202.8", "23", "1", "1"]
+  expect plans(tab)[3] == "Try 1 | 202.8 | 23 | 1 | 1"
 }
 
 test "losing only a routine picture can still beat the console" {

@@ -1,6 +1,7 @@
 // What becomes of a shift in which the planner was opened.
 import test_tabs
-import ./steps { answer_to_the_end, click_each, console_after, open_console, text_of, tries }
+import ./steps { answer_to_the_end, click_each, console_after, open_console, text_of }
+import ./tables { tries }
 
 with test_tabs
 

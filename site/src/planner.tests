@@ -1,17 +1,18 @@
 // Opens the planner during a shift. Figures are fuel, Kept, Lost and Protected lost.
 import test_tabs { BrowserTab, css, wait }
 import ./steps {
-  answer_to_the_end, click_each, console_after, is_within, open_console, press_each, rows_of,
-  run_until, text_of,
+  answer_to_the_end, click_each, console_after, is_within, open_console, press_each, run_until,
+  text_of,
 }
+import ./tables { rows }
 
 with test_tabs
 
-fn firings(tab: BrowserTab) -> List<Text> { rows_of(tab, ".chosen td", 3) }
+fn firings(tab: BrowserTab) -> List<Text> { rows(tab, ".chosen") }
 fn times(tab: BrowserTab) -> Text { firings(tab).map(row => row.first_bytes(5)).join(" ") }
-fn safe_modes(tab: BrowserTab) -> List<Text> { rows_of(tab, ".unavoidable td", 3) }
-fn figures(tab: BrowserTab) -> List<Text> { rows_of(tab, ".figures td", 5) }
-fn offers(tab: BrowserTab) -> List<Text> { rows_of(tab, ".offers td", 6) }
+fn safe_modes(tab: BrowserTab) -> List<Text> { rows(tab, ".unavoidable") }
+fn figures(tab: BrowserTab) -> List<Text> { rows(tab, ".figures") }
+fn offers(tab: BrowserTab) -> List<Text> { rows(tab, ".offers") }
 
 // The console, behind the planner, can have a button of the same name.
 fn choose(tab: BrowserTab, name: Str) { tab.click(css(".offers button", text: name)) }
@@ -40,7 +41,7 @@ test "a firing that's due in this very minute is chosen afresh" {
   shown = firings(tab)
   tab.click("Adopt")
   expect text_of(tab, ".accepted") == "00:52 | 03:56 | 06:39 | 09:18"
-  flown = tab.texts(css(".unloadings td")).chunks(6).map(it => "{it[0]} | {it[3]} | {it[5]}")
+  flown = rows(tab, ".unloadings", only: ["Time", "Fuel, g", "Spoils"])
   expect flown[1..] == shown
 
   click_each(tab, ["Start over", "Throw them away", "Protect Tycho", "Plan the rest"])
@@ -88,12 +89,12 @@ test "choosing an offer unprotects it, and shows the new plan without adopting i
   tab = console_after(["The long stare", "Fail wheel C", "Plan the rest"])
   expect safe_modes(tab).map(row => row.first_bytes(5)) == ["04:36", "06:44"]
   expect figures(tab)[0] == "This plan | 340.2 | 13 | 3 | 3"
-  expect tab.texts(css(".offers td")).chunks(6).map(it => "{it[0]} {it[1]} {it[5]}") == [
-    "Rising plume 281.7 1",
-    "Dust at dawn 285.2 1",
-    "Impact flash 286.9 1",
-    "Exposed ice 266.9 1",
-    "Fresh crater 282.3 1",
+  expect rows(tab, ".offers", only: ["Unprotect", "Fuel, g", "Safe modes"]) == [
+    "Rising plume | 281.7 | 1",
+    "Dust at dawn | 285.2 | 1",
+    "Impact flash | 286.9 | 1",
+    "Exposed ice | 266.9 | 1",
+    "Fresh crater | 282.3 | 1",
   ]
 
   offered = offers(tab)[0]

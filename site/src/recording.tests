@@ -1,8 +1,7 @@
 // When a shift is written to the logbook, which all of a browser's tabs share.
 import test_tabs { wait }
-import ./steps {
-  answer_to_the_end, click_each, console_after, open_console, press_each, text_of, tries,
-}
+import ./steps { answer_to_the_end, click_each, console_after, open_console, press_each, text_of }
+import ./tables { tries }
 
 with test_tabs
 

@@ -1,19 +1,19 @@
 import test_tabs { css, role, wait }
 import ./steps {
-  answer_or_go_on, answer_to_the_end, console_after, is_within, open_console, row, run_until,
-  text_of,
+  answer_or_go_on, answer_to_the_end, console_after, is_within, open_console, run_until, text_of,
 }
+import ./tables { plans, rows }
 
 with test_tabs
 
 test "the comparison follows the plan as it's made" {
   tab = open_console()
-  expect row(tab, 0) == "Your plan | 353.4 | 14 | 4 | 2"
-  expect row(tab, 1) == "Always accept | 161.2 | 18 | 0 | 0"
-  expect row(tab, 2) == "Never fire | 353.4 | 14 | 4 | 2"
+  expect plans(tab)[0] == "Your plan | 353.4 | 14 | 4 | 2"
+  expect plans(tab)[1] == "Always accept | 161.2 | 18 | 0 | 0"
+  expect plans(tab)[2] == "Never fire | 353.4 | 14 | 4 | 2"
   for _ in 0..3 { tab.click("Accept") }
-  expect row(tab, 0) == "Your plan | 161.2 | 18 | 0 | 0"
-  nudge = tab.texts(css(".comparison td"))[5]
+  expect plans(tab)[0] == "Your plan | 161.2 | 18 | 0 | 0"
+  nudge = rows(tab, ".comparison", only: ["Nudge, m"])[0]
   tab.click("Next decision")
   expect text_of(tab, ".nudge") == "Orbit nudged {nudge} m"
 }
@@ -27,7 +27,7 @@ test "the dots are where the table's figures put them" {
 
 test "the other plans don't get the benefit of what the trainee unprotects" {
   tab = console_after(["The long stare", "Protect Rising plume"])
-  expect row(tab, 1) == "Always accept | 303.3 | 14 | 2 | 2"
+  expect plans(tab)[1] == "Always accept | 303.3 | 14 | 2 | 2"
   answer_to_the_end(tab, "Accept")
   expect text_of(tab, ".headline") == "You beat the console"
 }
@@ -35,10 +35,10 @@ test "the other plans don't get the benefit of what the trainee unprotects" {
 test "the other plans suffer the same failure" {
   tab = console_after(["Next decision", "Fail wheel C"])
   expect tab.is_visible("Always accept and Never fire also lose wheel C at 01:42.")
-  expect row(tab, 1) != "Always accept | 161.2 | 18 | 0 | 0"
+  expect plans(tab)[1] != "Always accept | 161.2 | 18 | 0 | 0"
 
   // The trainee hasn't accepted anything yet, so those two plans are the same.
-  expect row(tab, 2) == row(tab, 0).replace("Your plan", "Never fire")
+  expect plans(tab)[2] == plans(tab)[0].replace("Your plan", "Never fire")
   answer_to_the_end(tab, "Accept")
   expect text_of(tab, ".headline") == "Level with the console"
 }
@@ -55,18 +55,19 @@ test "the planner's row, dot and words come at 12:00, and not before" {
 
   expect text_of(tab, ".headline") == "Level with the console"
   expect not text_of(tab, ".advice").contains("help")
-  expect row(tab, 2).starts_with("Never fire") and row(tab, 3) == "Planner | 198.3 | 23 | 1 | 0"
+  expect plans(tab)[2].starts_with("Never fire") and plans(tab)[3] == "Planner | 198.3 | 23 | 1 | 0"
   expect text_of(tab, ".by-planner") == "Planner" and text_of(tab, ".planner-note") == planner_note
   expect text_of(tab, ".planners-result")
     == "The planner keeps 23 pictures on 198.3 g. It fires at 00:51, 03:22, 06:39 and 09:18."
   tab.click("Fly it again")
-  expect tab.count(css(".by-planner")) == 0 and row(tab, 3).starts_with("Try 1 |")
+  expect tab.count(css(".by-planner")) == 0 and plans(tab)[3].starts_with("Try 1 |")
 }
 
 test "the planner's row may fire over what the trainee kept protected" {
   tab = console_after(["The long stare", "Plan the rest", "Adopt"])
   answer_to_the_end(tab, "Skip")
-  expect row(tab, 0) == "You | 280.5 | 15 | 1 | 1" and row(tab, 3) == "Planner | 208.0 | 15 | 1 | 1"
+  expect plans(tab)[0] == "You | 280.5 | 15 | 1 | 1"
+    and plans(tab)[3] == "Planner | 208.0 | 15 | 1 | 1"
   expect text_of(tab, ".planners-result")
     == "The planner keeps 15 pictures on 208.0 g, and loses 1 protected picture. "
       + "It fires at 01:14, 04:38, 07:32 and 09:10."
@@ -74,7 +75,8 @@ test "the planner's row may fire over what the trainee kept protected" {
 
 test "a failure surprises the planner's row, which can then do worse than the trainee" {
   tab = console_after(["Next decision", "Fail wheel C", "Plan the rest", "Adopt", "Next decision"])
-  expect row(tab, 0) == "You | 177.2 | 18 | 0 | 0" and row(tab, 3) == "Planner | 187.5 | 18 | 0 | 0"
+  expect plans(tab)[0] == "You | 177.2 | 18 | 0 | 0"
+    and plans(tab)[3] == "Planner | 187.5 | 18 | 0 | 0"
   expect text_of(tab, ".planners-result").ends_with("at 00:06, 03:06, 04:18, 07:12 and 09:14.")
   expect text_of(tab, ".planner-note")
     == "{planner_note} The failure surprises it too: it loses wheel C at 01:42, and plans again."
@@ -98,23 +100,23 @@ test "a finished shift is kept for comparison, once, even after a reload" {
   expect tab.count(css(".dot")) == 3
   tab.click("First watch")
   tab.reload()
-  expect tab.count(css(".dot")) == 4 and row(tab, 3) == "Try 1 | 162.6 | 17 | 1 | 0"
+  expect tab.count(css(".dot")) == 4 and plans(tab)[3] == "Try 1 | 162.6 | 17 | 1 | 0"
 }
 
 test "each plan has its own count of protected losses" {
   tab = console_after(["The long stare", "Accept", "Accept"])
   expect text_of(tab, ".comparison th")
     == "Plan | Fuel, g | Kept | Lost | Protected lost | Nudge, m"
-  expect row(tab, 0) == "Your plan | 320.8 | 12 | 4 | 2"
-  expect row(tab, 1) == "Always accept | 303.3 | 14 | 2 | 2"
-  expect row(tab, 2) == "Never fire | 371.0 | 11 | 5 | 3"
+  expect plans(tab)[0] == "Your plan | 320.8 | 12 | 4 | 2"
+  expect plans(tab)[1] == "Always accept | 303.3 | 14 | 2 | 2"
+  expect plans(tab)[2] == "Never fire | 371.0 | 11 | 5 | 3"
 }
 
 test "protecting one lost picture, or unprotecting another, doesn't change the count" {
   tab = open_console()
   for label in ["Protect Clavius", "Protect Cabeus"] {
     tab.click(label)
-    expect row(tab, 0) == "Your plan | 353.4 | 14 | 4 | 2"
+    expect plans(tab)[0] == "Your plan | 353.4 | 14 | 4 | 2"
   }
 }
 
@@ -131,11 +133,12 @@ test "a try from before protected losses were counted still shows, and isn't rep
   tab.reload()
   tab.click("Earlier")
   answer_to_the_end(tab, "Accept")
-  expect row(tab, 0) == "You | 162.6 | 17 | 1 | 0" and row(tab, 4) == "Try 1 | 162.6 | 17 | 1 | –"
+  expect plans(tab)[0] == "You | 162.6 | 17 | 1 | 0"
+    and plans(tab)[4] == "Try 1 | 162.6 | 17 | 1 | –"
   tab.reload()
-  expect row(tab, 3) == "Try 1 | 162.6 | 17 | 1 | –"
-  expect row(tab, 4) == "Try 2, no D from 00:00 | 196.8 | 18 | 0 | –"
-  expect row(tab, 5) == "Try 3 | 162.6 | 17 | 1 | 0"
+  expect plans(tab)[3] == "Try 1 | 162.6 | 17 | 1 | –"
+  expect plans(tab)[4] == "Try 2, no D from 00:00 | 196.8 | 18 | 0 | –"
+  expect plans(tab)[5] == "Try 3 | 162.6 | 17 | 1 | 0"
 }
 
 // The panel is at its narrowest on a phone, and just where it moves up beside the pictures.
@@ -163,16 +166,16 @@ test "a logbook that can't be read is ignored" {
 
 test "the list of unloadings has what was flown, and what the plan leads to" {
   tab = console_after(["Accept", "Next decision"])
-  cells = tab.texts(css(".unloadings td"))
-  expect cells[..6] == ["01:42–01:52", "Firing", "5,362", "48.6", "144", "No pictures"]
-  expect cells[6..9] == ["06:01–06:46", "Safe mode, unless you act", "6,000"]
-  expect cells[11] == "Hadley Rille" and cells[17] == "Orion, Peary" and cells.size == 18
+  [flown, coming, _] = rows(tab, ".unloadings") else panic("not three unloadings")
+  expect flown == "01:42–01:52 | Firing | 5,362 | 48.6 | 144 | No pictures"
+  expect coming.starts_with("06:01–06:46 | Safe mode, unless you act | 6,000 |")
+  expect rows(tab, ".unloadings", only: ["Spoils"])[1..] == ["Hadley Rille", "Orion, Peary"]
 }
 
 test "a safe mode that has just begun isn't listed as one to act on" {
   tab = console_after(["Skip", "Skip", "Next decision"])
   expect text_of(tab, ".time") == "02:35" and text_of(tab, ".doing") == "Safe mode"
-  expect tab.texts(css(".unloadings td"))[..2] == ["02:35–03:20", "Safe mode"]
+  expect rows(tab, ".unloadings", only: ["Time", "Event"])[0] == "02:35–03:20 | Safe mode"
 }
 
 test "a safe mode isn't said to last beyond the shift" {
@@ -187,8 +190,8 @@ test "the orbit, the console and the list agree on when each safe mode begins an
   set_time_limit(120s)
   tab = open_console()
   tab.click(each("First watch", "Landing sites"))
-  for index, cells in tab.texts(css(".unloadings td")).chunks(6) {
-    (start, some(end)) = cells[0].cut_text("–") else panic("not a span")
+  for index, span in rows(tab, ".unloadings", only: ["Time"]) {
+    (start, some(end)) = span.cut_text("–") else panic("not a span")
     while not text_of(tab, ".reason").contains("at {start}.")
         or text_of(tab, ".headline") != "No gap before the limit" {
       answer_or_go_on(tab, "Skip")
@@ -196,7 +199,7 @@ test "the orbit, the console and the list agree on when each safe mode begins an
 
     if text_of(tab, ".time") != start { run_until(tab, start) }
     expect text_of(tab, ".doing") == "Safe mode"
-    expect tab.texts(css(".unloadings td"))[index * 6 + 1] == "Safe mode"
+    expect rows(tab, ".unloadings", only: ["Event"])[index] == "Safe mode"
     tab.click("Run")
     wait(300ms)
     tab.click("Pause")

@@ -28,23 +28,6 @@ pub fn press_each_in(tab: BrowserTab, target: Str, keys: [Text]) {
 
 pub fn text_of(tab: BrowserTab, selector: Literal) -> Text { tab.texts(css(selector)).join(" | ") }
 
-// The table's rows, each of which has so many cells.
-pub fn rows_of(tab: BrowserTab, cells: Literal, columns: Int) -> List<Text> {
-  tab.texts(css(cells)).chunks(columns).map(row => row.join(" | "))
-}
-
-// A row of the comparison: the plan's name, its fuel, and its pictures kept, lost and protected
-// lost.
-pub fn row(tab: BrowserTab, index: Int) -> Text {
-  tab.texts(css(".comparison td"))[index * 6..index * 6 + 5].join(" | ")
-}
-
-// Each earlier try's name and fuel.
-pub fn tries(tab: BrowserTab) -> List<Text> {
-  rows = tab.texts(css(".comparison td")).chunks(6).map(cells => "{cells[0]} | {cells[1]}")
-  rows.filter(it => it.starts_with("Try"))
-}
-
 pub fn run_until(tab: BrowserTab, time: Str) {
   tab.click("Run")
   for _ in 0..2000 {
