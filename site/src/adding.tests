@@ -119,3 +119,13 @@ test "Fire takes the first room however far off, and says so unless that's now" 
   expect text_of(tab, ".accepted") == "01:12 | 02:40 | 07:24"
   expect notices(tab) == ["No room now, so the firing is at 07:24."]
 }
+
+test "a click in the row adds a firing, but not in the past" {
+  tab = console_after(["Next decision"])
+  grab_at(tab, 10.0)
+  tab.pointer_up()
+  expect tab.count(css(".accepted")) == 0 and tab.has_text(css("body"), "That time has passed")
+  grab_at(tab, 205.2)
+  tab.pointer_up()
+  expect text_of(tab, ".accepted") == "03:20"
+}

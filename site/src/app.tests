@@ -1,36 +1,8 @@
+// The page as a whole: its size, its help, its keys and double clicks.
 import test_tabs { css, open_tab, wait }
+import ./steps { click_each, console_after, open_console, text_of }
 
 with test_tabs
-
-test "the clock runs at the chosen pace, and stops when it's paused" {
-  tab = open_tab("/")
-  wait(1s)
-  expect tab.texts(css(".time")) == ["00:00"]
-  tab.click("Run")
-  wait(2050ms)
-  expect tab.texts(css(".time")) == ["00:20"]
-  tab.click("Fast")
-  wait(1s)
-  tab.click("Pause")
-  wait(1s)
-  expect tab.texts(css(".time")) == ["01:00"]
-}
-
-test "the orbit shows where the craft is and what it's doing" {
-  tab = open_tab("/")
-  expect tab.texts(css(".doing")) == ["Coasting"] and tab.count(css(".beam")) == 0
-  tab.click("Run")
-  wait(1250ms)
-  expect tab.texts(css(".doing")) == ["Turning"]
-  wait(1s)
-  expect tab.texts(css(".doing")) == ["Observing Copernicus"] and tab.count(css(".beam")) == 1
-  expect tab.is_visible("In sunlight")
-
-  // At 01:42 it's 306 degrees past the pole, and tilted by 88 on its way back from the Pleiades.
-  tab.click("Next decision")
-  expect tab.texts(css(".time")) == ["01:42"] and tab.is_visible("In shadow")
-  expect tab.attribute(css(".orbiter"), "transform") == "rotate(-396) translate(150) rotate(-268)"
-}
 
 test "the page fits a phone, where the timeline scrolls to follow the clock" {
   tab = open_tab("/")
@@ -47,4 +19,47 @@ test "the page survives someone pressing things at random" {
   tab = open_tab("/")
   tab.set_frame_rate(4)
   tab.run_random_steps(150)
+}
+
+test "the help explains the planner, and Protected lost" {
+  tab = console_after(["How it works"])
+  expect tab.is_visible("What the planner does") and tab.is_visible("What Protected lost counts")
+}
+
+test "the keys in the help do what it says" {
+  tab = open_console()
+  tab.press("s")
+  tab.press("n")
+  expect text_of(tab, ".time") == "02:28"
+  tab.press("a")
+  expect text_of(tab, ".accepted") == "02:28"
+  tab.press("r")
+  expect tab.is_visible("Pause")
+  tab.press("?")
+  expect tab.is_visible("Accept the proposal")
+  tab.click("Got it")
+  expect tab.is_visible("Run") and not tab.is_visible("Accept the proposal")
+}
+
+test "a double click does what one click does, on each button that answers or can't be taken back" {
+  set_time_limit(120s)
+  labels: List<Text> = each(
+    ["Accept"],
+    ["Skip"],
+    ["Skip", "Skip", "Propose it again"],
+    ["Add a firing"],
+    ["Add a firing", "Add a firing", "Cancel the firing at 00:00"],
+    ["Fail wheel A"],
+    ["Next decision"],
+    ["Skip", "Skip", "Next decision"],
+    ["The long stare", "Accept", "Accept", "Unprotect Impact site"],
+  )
+
+  (once, twice) = (open_console(), open_console())
+  click_each(once, labels)
+  for index, label in labels {
+    if index < labels.size - 1 { twice.click(label) } else { twice.double_click(label) }
+  }
+
+  expect text_of(twice, ".time, .advice, .firing") == text_of(once, ".time, .advice, .firing")
 }

@@ -1,8 +1,6 @@
 // Flying a mission again from the firings that were just flown.
 import test_tabs { BrowserTab, css, wait }
-import ./steps {
-  answer_to_the_end, are_apart, click_each, console_after, is_within, open_console, text_of,
-}
+import ./steps { answer_to_the_end, are_apart, console_after, is_within, open_console, text_of }
 import ./tables { plans, rows, tries }
 
 with test_tabs
@@ -128,34 +126,6 @@ test "if every firing is left out, the new shift is empty, and is still marked a
   )
   answer_to_the_end(tab, "Accept")
   expect tab.is_visible(help)
-}
-
-test "the planner's help goes with its firings, until they're thrown away" {
-  set_time_limit(120s)
-  tab = console_after(["Landing sites", "Plan the rest", "Adopt"])
-  accept_all_and_keep(tab)
-  expect text_of(tab, ".accepted") == "00:51 | 03:22 | 06:39 | 09:18"
-  tab.click("Next decision")
-  expect text_of(tab, ".reason").contains(" on 198.3 g. ") and tab.is_visible(help)
-  tab.click("Fly it again")
-  expect tab.count(css(".accepted")) == 0
-  answer_to_the_end(tab, "Accept")
-  expect not tab.is_visible(help)
-  tab.click("Fly it again")
-  expect tries(tab) == ["Try 1, with help | 198.3", "Try 2 | 246.0"]
-}
-
-test "the mark of help lasts through a second carrying and a change of mission, until Start over" {
-  set_time_limit(120s)
-  tab = console_after(["Plan the rest", "Close"])
-  accept_all_and_keep(tab)
-  click_each(tab, ["Next decision", keep, "Landing sites", "First watch", "Next decision"])
-  expect tab.is_visible(help)
-  tab.click(keep)
-  expect tries(tab) == ["Try 1, with help | 161.2"]
-  click_each(tab, ["Start over", "Throw them away"])
-  answer_to_the_end(tab, "Accept")
-  expect not tab.is_visible(help)
 }
 
 test "neither a safe mode nor a firing that it called off is carried over" {

@@ -1,3 +1,4 @@
+// The verdict and the hint at 12:00.
 import test_tabs { BrowserTab, css }
 import ./steps { answer_to_the_end, console_after, open_console, text_of }
 import ./tables { plans }
@@ -83,4 +84,14 @@ test "the hint doesn't name protected losses that are no more than the console's
   answer_to_the_end(tab, "Accept")
   expect text_of(tab, ".reason").contains(", and lost 1 protected picture. ")
   expect hint(tab).starts_with("Now fail a wheel")
+}
+
+test "the debrief says when the console did better" {
+  tab = console_after(["Earlier"])
+  answer_to_the_end(tab, "Accept")
+  expect text_of(tab, ".headline") == "The console did better"
+  expect text_of(tab, ".reason")
+    == "You kept 17 pictures on 162.6 g. Accepting every proposal keeps 18 pictures on 161.2 g."
+  tab.click("Fly it again")
+  expect text_of(tab, ".time") == "00:00" and tab.count(css(".accepted")) == 0
 }

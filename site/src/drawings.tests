@@ -1,5 +1,5 @@
 // Reads back where things are drawn. The timeline's 720 minutes are 100% of its width.
-import test_tabs { BrowserTab, css }
+import test_tabs { BrowserTab, css, open_tab, wait }
 import ./steps { console_after, open_console, text_of }
 
 with test_tabs
@@ -52,4 +52,20 @@ test "a wheel's speed turns red past the caution speed" {
   expect tab.count(css(".hot")) == 0
   tab.click("Next decision")
   expect text_of(tab, ".hot .rpm") == "5,362"
+}
+
+test "the orbit shows where the craft is and what it's doing" {
+  tab = open_tab("/")
+  expect tab.texts(css(".doing")) == ["Coasting"] and tab.count(css(".beam")) == 0
+  tab.click("Run")
+  wait(1250ms)
+  expect tab.texts(css(".doing")) == ["Turning"]
+  wait(1s)
+  expect tab.texts(css(".doing")) == ["Observing Copernicus"] and tab.count(css(".beam")) == 1
+  expect tab.is_visible("In sunlight")
+
+  // At 01:42 it's 306 degrees past the pole, and tilted by 88 on its way back from the Pleiades.
+  tab.click("Next decision")
+  expect tab.texts(css(".time")) == ["01:42"] and tab.is_visible("In shadow")
+  expect tab.attribute(css(".orbiter"), "transform") == "rotate(-396) translate(150) rotate(-268)"
 }

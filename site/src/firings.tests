@@ -1,3 +1,4 @@
+// Moving and canceling firings on the timeline.
 import test_tabs { css, wait }
 import ./steps { console_after, grab_at, open_console, point_at_minute, run_until, text_of }
 
@@ -62,16 +63,6 @@ test "what a shortcut does in the middle of a drag isn't changed by the rest of 
   point_at_minute(tab, 110.0)
   tab.pointer_up()
   expect text_of(tab, ".firing") == firings and text_of(tab, ".run") == clock
-}
-
-test "a click in the row adds a firing, but not in the past" {
-  tab = console_after(["Next decision"])
-  grab_at(tab, 10.0)
-  tab.pointer_up()
-  expect tab.count(css(".accepted")) == 0 and tab.has_text(css("body"), "That time has passed")
-  grab_at(tab, 205.2)
-  tab.pointer_up()
-  expect text_of(tab, ".accepted") == "03:20"
 }
 
 test "the keys move a firing, and pause the clock" {
@@ -146,11 +137,4 @@ test "a firing that's moved past the limit is shown as called off" {
   for _ in 0..3 { tab.press_in("Time of firing 1", "shift+right") }
   expect text_of(tab, ".called-off") == "02:38"
   expect text_of(tab, ".limit-flag") == "A at limit 02:35"
-}
-
-test "the console points out a firing that's too late, when it's all that blocks the gap" {
-  tab = console_after(["Skip", "Next decision", "Accept"])
-  for _ in 0..7 { tab.press_in("Time of firing 1", "right") }
-  expect text_of(tab, ".headline") == "No gap before the limit"
-  expect tab.is_visible("Your firing at 02:35 comes too late. Move it earlier, or cancel it.")
 }

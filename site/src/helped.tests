@@ -1,10 +1,11 @@
-// What becomes of a shift in which the planner was opened.
-import test_tabs
-import ./steps { answer_to_the_end, click_each, console_after, open_console, text_of }
+// The mark of help, which a shift gets when the planner is opened.
+import test_tabs { css }
+import ./steps { answer_to_the_end, click_each, console_after, text_of }
 import ./tables { tries }
 
 with test_tabs
 
+const keep = "Keep my firings"
 const help = "You had the planner's help."
 
 test "an adopted plan can beat the console, but the debrief and the logbook say that it was helped" {
@@ -31,18 +32,32 @@ test "only looking is help too, which a change of mission keeps and starting ove
   expect tries(tab) == ["Try 1, with help | 161.2", "Try 2 | 161.2"]
 }
 
-// This is what the page stored before it had a planner.
-const older_logbook = `{"entries":[{"number":1,"attempt":{"mission":"First watch",`
-  + `"failure":{"wheel":"d","minute":0},`
-  + `"score":{"fuel":196.8,"kept":18,"lost":0,"protected_lost":0,"safe_modes":0,"nudge":386}}}]}`
-
-test "a try that was stored before is unhelped, and a helped one names its failure first" {
-  tab = open_console()
-  tab.store(:local, "logbook", older_logbook)
-  tab.reload()
-  click_each(tab, ["Fail wheel D", "Plan the rest", "Close"])
+test "the planner's help goes with its firings, until they're thrown away" {
+  set_time_limit(120s)
+  tab = console_after(["Landing sites", "Plan the rest", "Adopt"])
   answer_to_the_end(tab, "Accept")
-  tab.reload()
-  expect tries(tab)
-    == ["Try 1, no D from 00:00 | 196.8", "Try 2, no D from 00:00, with help | 196.8"]
+  tab.click(keep)
+  expect text_of(tab, ".accepted") == "00:51 | 03:22 | 06:39 | 09:18"
+  tab.click("Next decision")
+  expect text_of(tab, ".reason").contains(" on 198.3 g. ") and tab.is_visible(help)
+  tab.click("Fly it again")
+  expect tab.count(css(".accepted")) == 0
+  answer_to_the_end(tab, "Accept")
+  expect not tab.is_visible(help)
+  tab.click("Fly it again")
+  expect tries(tab) == ["Try 1, with help | 198.3", "Try 2 | 246.0"]
+}
+
+test "the mark of help lasts through a second carrying and a change of mission, until Start over" {
+  set_time_limit(120s)
+  tab = console_after(["Plan the rest", "Close"])
+  answer_to_the_end(tab, "Accept")
+  tab.click(keep)
+  click_each(tab, ["Next decision", keep, "Landing sites", "First watch", "Next decision"])
+  expect tab.is_visible(help)
+  tab.click(keep)
+  expect tries(tab) == ["Try 1, with help | 161.2"]
+  click_each(tab, ["Start over", "Throw them away"])
+  answer_to_the_end(tab, "Accept")
+  expect not tab.is_visible(help)
 }

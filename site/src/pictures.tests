@@ -1,3 +1,4 @@
+// The sheet of pictures.
 import test_tabs { css }
 import ./steps { answer_to_the_end, console_after, open_console, text_of }
 

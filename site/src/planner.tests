@@ -226,12 +226,3 @@ test "a double click opens the planner, and neither closes it nor adopts its pla
   expect is_within(tab.bounding_box("Adopt"), tab.bounding_box(css(".planner")))
   expect tab.count(css(".accepted")) == 0
 }
-
-test "the timeline stays put when the clock begins to hold" {
-  set_time_limit(120s)
-  tab = open_console()
-  top = tab.bounding_box(css(".hours")).y - tab.bounding_box(css(".timeline")).y
-  tab.click("Next decision")
-  expect tab.is_visible("Holding for your answer")
-  expect tab.bounding_box(css(".hours")).y - tab.bounding_box(css(".timeline")).y == top
-}

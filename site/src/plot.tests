@@ -1,4 +1,4 @@
-// Reads back where the names on the plot are drawn.
+// Reads back where the dots and the names on the plot are drawn.
 import random
 import test_tabs { css }
 import ./steps {
@@ -54,4 +54,11 @@ test "the names are apart and on the plot, however a plan is made" {
       tab.press("n")
     }
   }
+}
+
+// The axes run from 0 to 400 g over 34 to 440, and from 13 to 18 pictures over 170 to 24.
+test "the dots are where the table's figures put them" {
+  tab = open_console()
+  expect tab.attribute(css(".by-console"), "transform") == "translate(197.6 24)"
+  expect tab.attribute(css(".by-nobody"), "transform") == "translate(392.7 140.8)"
 }

@@ -69,3 +69,10 @@ pub fn is_within(inner: BoundingBox, outer: BoundingBox) -> Bool {
 pub fn are_apart(boxes: [BoundingBox]) -> Bool {
   boxes.all(box => boxes.count(other => box.overlaps(other)) == 1)
 }
+
+// This is what the page stored before it counted protected losses.
+pub const logbook_without_protected_lost = `{"entries":[`
+  + `{"number":1,"attempt":{"mission":"First watch",`
+  + `"score":{"fuel":162.6,"kept":17,"lost":1,"safe_modes":0,"nudge":424}}},`
+  + `{"number":2,"attempt":{"mission":"First watch","failure":{"wheel":"d","minute":0},`
+  + `"score":{"fuel":196.8,"kept":18,"lost":0,"safe_modes":0,"nudge":386}}}]}`

@@ -1,3 +1,4 @@
+// The timeline's projections, observations and tooltips.
 import test_tabs { BrowserTab, css, role, wait }
 import ./steps { answer_or_go_on, console_after, open_console, press_each, run_until, text_of }
 

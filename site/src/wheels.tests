@@ -1,3 +1,4 @@
+// The wheels' dials, the arrows of their momentum, and failing one.
 import test_tabs { css }
 import ./steps { console_after, open_console, run_until, text_of }
 

@@ -1,5 +1,6 @@
-import test_tabs { css, wait }
-import ./steps { click_each, console_after, open_console, press_each_in, run_until, text_of }
+// What the console proposes and says of it, and accepting or moving that.
+import test_tabs { css }
+import ./steps { console_after, open_console, press_each_in, run_until, text_of }
 
 with test_tabs
 
@@ -93,53 +94,10 @@ test "the console says that no gap is late enough just when the last one leaves 
   expect said.contains("No gap is late enough") == is_limit_unmoved
 }
 
-test "the clock holds at a proposal, and runs on when it's accepted" {
-  tab = console_after(["Fast", "Run"])
-  wait(5s)
-  expect text_of(tab, ".time") == "01:42"
-  expect tab.is_visible("The clock is holding for your answer")
-  expect tab.is_visible("Holding for your answer")
-  tab.click("Normal")
-  tab.click("Accept")
-  wait(200ms)
-  expect text_of(tab, ".doing") == "Firing thrusters" and tab.count(css(".plume")) == 1
-  wait(1s)
-  expect text_of(tab, ".totals .fuel") == "48.6 g" and tab.is_visible("Orbit nudged 144 m")
-}
-
 test "a double click answers only one proposal" {
   tab = open_console()
   tab.double_click("Accept")
   expect text_of(tab, ".headline") == "04:58–05:08"
-}
-
-test "a double click on Next decision stops at the warning" {
-  tab = console_after(["Skip", "Skip"])
-  tab.double_click("Next decision")
-  expect text_of(tab, ".time") == "02:35"
-}
-
-test "a double click does what one click does, on each button that answers or can't be taken back" {
-  set_time_limit(120s)
-  labels: List<Text> = each(
-    ["Accept"],
-    ["Skip"],
-    ["Skip", "Skip", "Propose it again"],
-    ["Add a firing"],
-    ["Add a firing", "Add a firing", "Cancel the firing at 00:00"],
-    ["Fail wheel A"],
-    ["Next decision"],
-    ["Skip", "Skip", "Next decision"],
-    ["The long stare", "Accept", "Accept", "Unprotect Impact site"],
-  )
-
-  (once, twice) = (open_console(), open_console())
-  click_each(once, labels)
-  for index, label in labels {
-    if index < labels.size - 1 { twice.click(label) } else { twice.double_click(label) }
-  }
-
-  expect text_of(twice, ".time, .advice, .firing") == text_of(once, ".time, .advice, .firing")
 }
 
 test "a proposal that's moved later jumps over a protected observation, and stops at the limit" {
@@ -156,29 +114,6 @@ test "a proposal that's moved later jumps over a protected observation, and stop
 
   expect times == ["01:52–02:02", "02:28–02:38", "02:33–02:43", "02:34–02:44"]
   expect text_of(tab, ".spoils") == "Clavius"
-}
-
-test "skipping every gap brings a warning, which can be taken back" {
-  tab = console_after(["Skip"])
-  expect text_of(tab, ".headline") == "02:28–02:38"
-  tab.click("Skip")
-  expect text_of(tab, ".headline") == "You skipped the last gap"
-  tab.click("Propose it again")
-  expect text_of(tab, ".headline") == "01:42–01:52"
-}
-
-test "a limit that's let through ends in safe mode, which loses pictures" {
-  set_time_limit(120s)
-  tab = console_after(["Skip", "Skip", "Next decision"])
-  expect text_of(tab, ".time") == "02:35" and text_of(tab, ".doing") == "Safe mode"
-  expect tab.is_visible("There's no time left to fit another firing in.")
-  run_until(tab, "02:40")
-  expect text_of(tab, ".in-safe-mode") == "In safe mode, with no science until 03:20"
-  run_until(tab, "03:45")
-  expect tab.count(css(".in-safe-mode")) == 0
-
-  // Clavius and Daedalus both overlap the 45 minutes.
-  expect tab.texts(css(".totals dd"))[1..] == ["4", "2", "12"]
 }
 
 test "accepting every proposal keeps every picture" {

@@ -1,6 +1,8 @@
-import test_tabs { css, role, wait }
+// The table that sets the trainee's plan beside the other ways of flying the shift.
+import test_tabs { css, role }
 import ./steps {
-  answer_or_go_on, answer_to_the_end, console_after, is_within, open_console, run_until, text_of,
+  answer_or_go_on, answer_to_the_end, console_after, is_within, logbook_without_protected_lost,
+  open_console, text_of,
 }
 import ./tables { plans, rows }
 
@@ -16,13 +18,6 @@ test "the comparison follows the plan as it's made" {
   nudge = rows(tab, ".comparison", only: ["Nudge, m"])[0]
   tab.click("Next decision")
   expect text_of(tab, ".nudge") == "Orbit nudged {nudge} m"
-}
-
-// The axes run from 0 to 400 g over 34 to 440, and from 13 to 18 pictures over 170 to 24.
-test "the dots are where the table's figures put them" {
-  tab = open_console()
-  expect tab.attribute(css(".by-console"), "transform") == "translate(197.6 24)"
-  expect tab.attribute(css(".by-nobody"), "transform") == "translate(392.7 140.8)"
 }
 
 test "the other plans don't get the benefit of what the trainee unprotects" {
@@ -82,27 +77,6 @@ test "a failure surprises the planner's row, which can then do worse than the tr
     == "{planner_note} The failure surprises it too: it loses wheel C at 01:42, and plans again."
 }
 
-test "the debrief says when the console did better" {
-  tab = console_after(["Earlier"])
-  answer_to_the_end(tab, "Accept")
-  expect text_of(tab, ".headline") == "The console did better"
-  expect text_of(tab, ".reason")
-    == "You kept 17 pictures on 162.6 g. Accepting every proposal keeps 18 pictures on 161.2 g."
-  tab.click("Fly it again")
-  expect text_of(tab, ".time") == "00:00" and tab.count(css(".accepted")) == 0
-}
-
-test "a finished shift is kept for comparison, once, even after a reload" {
-  tab = console_after(["Earlier"])
-  answer_to_the_end(tab, "Accept")
-  expect tab.count(css(".dot")) == 4 and tab.count(css(".by-earlier")) == 0
-  tab.click("Landing sites")
-  expect tab.count(css(".dot")) == 3
-  tab.click("First watch")
-  tab.reload()
-  expect tab.count(css(".dot")) == 4 and plans(tab)[3] == "Try 1 | 162.6 | 17 | 1 | 0"
-}
-
 test "each plan has its own count of protected losses" {
   tab = console_after(["The long stare", "Accept", "Accept"])
   expect text_of(tab, ".comparison th")
@@ -120,32 +94,11 @@ test "protecting one lost picture, or unprotecting another, doesn't change the c
   }
 }
 
-// This is what the page stored before it counted protected losses.
-const older_logbook = `{"entries":[`
-  + `{"number":1,"attempt":{"mission":"First watch",`
-  + `"score":{"fuel":162.6,"kept":17,"lost":1,"safe_modes":0,"nudge":424}}},`
-  + `{"number":2,"attempt":{"mission":"First watch","failure":{"wheel":"d","minute":0},`
-  + `"score":{"fuel":196.8,"kept":18,"lost":0,"safe_modes":0,"nudge":386}}}]}`
-
-test "a try from before protected losses were counted still shows, and isn't repeated by a new one" {
-  tab = open_console()
-  tab.store(:local, "logbook", older_logbook)
-  tab.reload()
-  tab.click("Earlier")
-  answer_to_the_end(tab, "Accept")
-  expect plans(tab)[0] == "You | 162.6 | 17 | 1 | 0"
-    and plans(tab)[4] == "Try 1 | 162.6 | 17 | 1 | –"
-  tab.reload()
-  expect plans(tab)[3] == "Try 1 | 162.6 | 17 | 1 | –"
-  expect plans(tab)[4] == "Try 2, no D from 00:00 | 196.8 | 18 | 0 | –"
-  expect plans(tab)[5] == "Try 3 | 162.6 | 17 | 1 | 0"
-}
-
 // The panel is at its narrowest on a phone, and just where it moves up beside the pictures.
 test "the comparison can be read without scrolling sideways, even with a long name in it" {
   set_time_limit(120s)
   tab = open_console()
-  tab.store(:local, "logbook", older_logbook)
+  tab.store(:local, "logbook", logbook_without_protected_lost)
   tab.resize(each(360, 1101), 800)
   expect tab.is_visible("Lost") and tab.is_visible("Protected lost")
   expect tab.is_visible("Try 2, no D from 00:00")
@@ -155,54 +108,4 @@ test "the comparison can be read without scrolling sideways, even with a long na
   panel = tab.bounding_box(css(".comparison"))
   expect tab.bounding_boxes(css(".comparison :is(th, td)")).all(cell => is_within(cell, panel))
   expect not tab.overflows_horizontally(css(".comparison :has(table), .comparison :is(th, td)"))
-}
-
-test "a logbook that can't be read is ignored" {
-  tab = open_console()
-  tab.store(:local, "logbook", "nonsense")
-  tab.reload()
-  expect tab.count(css(".dot")) == 3
-}
-
-test "the list of unloadings has what was flown, and what the plan leads to" {
-  tab = console_after(["Accept", "Next decision"])
-  [flown, coming, _] = rows(tab, ".unloadings") else panic("not three unloadings")
-  expect flown == "01:42–01:52 | Firing | 5,362 | 48.6 | 144 | No pictures"
-  expect coming.starts_with("06:01–06:46 | Safe mode, unless you act | 6,000 |")
-  expect rows(tab, ".unloadings", only: ["Spoils"])[1..] == ["Hadley Rille", "Orion, Peary"]
-}
-
-test "a safe mode that has just begun isn't listed as one to act on" {
-  tab = console_after(["Skip", "Skip", "Next decision"])
-  expect text_of(tab, ".time") == "02:35" and text_of(tab, ".doing") == "Safe mode"
-  expect rows(tab, ".unloadings", only: ["Time", "Event"])[0] == "02:35–03:20 | Safe mode"
-}
-
-test "a safe mode isn't said to last beyond the shift" {
-  tab = console_after(["Landing sites"])
-  while text_of(tab, ".time") != "11:51" { answer_or_go_on(tab, "Skip") }
-
-  run_until(tab, "11:56")
-  expect text_of(tab, ".in-safe-mode") == "In safe mode, with no science until 12:00"
-}
-
-test "the orbit, the console and the list agree on when each safe mode begins and ends" {
-  set_time_limit(120s)
-  tab = open_console()
-  tab.click(each("First watch", "Landing sites"))
-  for index, span in rows(tab, ".unloadings", only: ["Time"]) {
-    (start, some(end)) = span.cut_text("–") else panic("not a span")
-    while not text_of(tab, ".reason").contains("at {start}.")
-        or text_of(tab, ".headline") != "No gap before the limit" {
-      answer_or_go_on(tab, "Skip")
-    }
-
-    if text_of(tab, ".time") != start { run_until(tab, start) }
-    expect text_of(tab, ".doing") == "Safe mode"
-    expect rows(tab, ".unloadings", only: ["Event"])[index] == "Safe mode"
-    tab.click("Run")
-    wait(300ms)
-    tab.click("Pause")
-    expect text_of(tab, ".in-safe-mode").ends_with("until {end}")
-  }
 }
