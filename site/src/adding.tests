@@ -1,6 +1,8 @@
 // Adding a firing of one's own, by a click in the row or by the Fire button.
 import test_tabs { BrowserTab, css, wait }
-import ./steps { click_each, console_after, grab_at, point_at_minute, run_until, text_of }
+import ./steps {
+  answer_or_go_on, click_each, console_after, grab_at, point_at_minute, run_until, text_of,
+}
 import ./tables { plans }
 
 with test_tabs
@@ -128,4 +130,13 @@ test "a click in the row adds a firing, but not in the past" {
   grab_at(tab, 205.2)
   tab.pointer_up()
   expect text_of(tab, ".accepted") == "03:20"
+}
+
+test "neither Fire nor a click adds a firing once the shift has no room left" {
+  set_time_limit(120s)
+  tab = console_after(["Landing sites"])
+  while text_of(tab, ".time") != "11:51" { answer_or_go_on(tab, "Skip") }
+  if each(false, true) { click_at(tab, 715.0) } else { tab.click("Add a firing") }
+  expect notices(tab) == ["There's no room left for another firing."]
+  expect tab.count(css(".accepted")) == 0
 }

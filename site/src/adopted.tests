@@ -58,6 +58,20 @@ test "the sentence goes with a change to the plan and returns when it's undone, 
   expect plans(tab)[0] == "Your plan | 276.2 | 14 | 2 | 2"
 }
 
+test "the sentence lasts through moving and skipping the proposal, and goes when a wheel fails" {
+  set_time_limit(120s)
+  tab = console_after(["The long stare", "Plan the rest", "Adopt", "Earlier"])
+  expect text_of(tab, ".headline") == "02:35–02:45" and says_to_skip(tab, "04:20")
+  tab.click("Skip")
+  expect text_of(tab, ".headline") == "You skipped the last gap"
+  tab.click("Propose it again")
+  expect text_of(tab, ".headline") == "02:40–02:50" and says_to_skip(tab, "04:20")
+  tab.click("Fail wheel A")
+  expect text_of(tab, ".headline") == "02:33–02:43" and is_plain_proposal(tab)
+  expect text_of(tab, ".reason").contains("reaches its limit at 03:05.")
+  expect plans(tab)[0] == "Your plan | 421.2 | 13 | 3 | 3"
+}
+
 test "the sentence and the answers fit a phone" {
   set_time_limit(120s)
   tab = console_after(["The long stare", "Plan the rest", "Adopt"])

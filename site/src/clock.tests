@@ -18,6 +18,19 @@ test "the clock runs at the chosen pace, and stops when it's paused" {
   expect tab.texts(css(".time")) == ["01:00"]
 }
 
+// Slow is three minutes a second, so these waits end partway through 00:04, 00:05 and 00:10.
+test "at Slow, a firing burns for five minutes and settles for five" {
+  tab = console_after(["Add a firing", "Slow", "Run"])
+  wait(1550ms)
+  expect text_of(tab, ".time") == "00:04" and text_of(tab, ".doing") == "Firing thrusters"
+  expect tab.is_visible("The thrusters are carrying momentum away.")
+  wait(350ms)
+  expect text_of(tab, ".time") == "00:05" and text_of(tab, ".doing") == "Settling after the burn"
+  wait(1650ms)
+  expect text_of(tab, ".time") == "00:10" and text_of(tab, ".doing") == "Turning"
+  expect text_of(tab, ".totals .fuel") == "31.2 g"
+}
+
 test "the clock holds at a proposal, and runs on when it's accepted" {
   tab = console_after(["Fast", "Run"])
   wait(5s)

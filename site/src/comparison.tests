@@ -94,6 +94,19 @@ test "protecting one lost picture, or unprotecting another, doesn't change the c
   }
 }
 
+test "a heading sorts the comparison, and none in the planner's tables is a button" {
+  set_time_limit(120s)
+  tab = console_after(["The long stare", "Accept", "Accept"])
+  by_fuel: List<Text> = ["Always accept | 303.3", "Your plan | 320.8", "Never fire | 371.0"]
+  for expected in [by_fuel, by_fuel.reversed()] {
+    tab.click(css(".comparison th button", text: "Fuel, g"))
+    expect rows(tab, ".comparison", only: ["Plan", "Fuel, g"]) == expected
+  }
+
+  tab.click("Plan the rest")
+  expect tab.count(css(".planner table")) == 4 and tab.count(css(".planner th button")) == 0
+}
+
 // The panel is at its narrowest on a phone, and just where it moves up beside the pictures.
 test "the comparison can be read without scrolling sideways, even with a long name in it" {
   set_time_limit(120s)

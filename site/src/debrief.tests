@@ -1,7 +1,7 @@
 // The verdict and the hint at 12:00.
 import test_tabs { BrowserTab, css }
 import ./steps { answer_to_the_end, console_after, open_console, text_of }
-import ./tables { plans }
+import ./tables { plans, rows }
 
 with test_tabs
 
@@ -94,4 +94,26 @@ test "the debrief says when the console did better" {
     == "You kept 17 pictures on 162.6 g. Accepting every proposal keeps 18 pictures on 161.2 g."
   tab.click("Fly it again")
   expect text_of(tab, ".time") == "00:00" and tab.count(css(".accepted")) == 0
+}
+
+test "the hint gives credit for beating the console on three wheels" {
+  set_time_limit(120s)
+  tab = console_after(["Fail wheel C", "Plan the rest", "Adopt"])
+  expect text_of(tab, ".accepted") == "00:05 | 03:06 | 04:18 | 07:12 | 09:14"
+  tab.click("Next decision")
+  expect text_of(tab, ".headline") == "You beat the console"
+  expect rows(tab, ".comparison", only: ["Plan", "Fuel, g"])[..2]
+    == ["You | 187.3", "Always accept | 195.9"]
+  expect hint(tab) == "And you did it after losing a wheel."
+}
+
+test "whoever accepts ahead and then fails a wheel can lose to accepting every proposal" {
+  set_time_limit(120s)
+  tab = console_after(["Accept", "Accept", "Accept", "Fail wheel C"])
+  answer_to_the_end(tab, "Accept")
+  expect rows(tab, ".unloadings", only: ["Event"]) == List.filled(7, "Firing")
+  expect text_of(tab, ".headline") == "The console did better"
+  expect rows(tab, ".comparison", only: ["Plan", "Fuel, g"])[..2]
+    == ["You | 248.4", "Always accept | 195.9"]
+  expect hint(tab).starts_with("Try running the wheels closer to their limit")
 }

@@ -74,6 +74,16 @@ test "the keys move a firing, and pause the clock" {
   expect tab.attribute(proposed, "aria-valuetext") == "02:34–02:44"
 }
 
+test "Up moves a proposal later, and Backspace and Delete skip it" {
+  tab = open_console()
+  tab.press_in(proposed, "up")
+  expect text_of(tab, ".headline") == "01:43–01:53"
+  tab.press("backspace")
+  expect text_of(tab, ".headline") == "02:28–02:38"
+  tab.press("delete")
+  expect text_of(tab, ".headline") == "You skipped the last gap"
+}
+
 test "canceling a firing brings its proposal back, and leaves the later one" {
   tab = console_after(["Accept", "Accept", "Cancel the firing at 01:42"])
   expect text_of(tab, ".accepted") == "04:58" and text_of(tab, ".headline") == "01:42–01:52"

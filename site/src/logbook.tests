@@ -69,6 +69,16 @@ test "a finished shift is kept for comparison, once, even after a reload" {
   expect tab.count(css(".dot")) == 4 and plans(tab)[3] == "Try 1 | 162.6 | 17 | 1 | 0"
 }
 
+test "a try is stored under the names that earlier tries have" {
+  tab = console_after(["Fail wheel D"])
+  answer_to_the_end(tab, "Accept")
+  expect tab.stored(:local, "logbook")
+    == `{"entries":[{"number":1,"attempt":{"mission":"First watch",`
+      + `"failure":{"wheel":"d","minute":0},`
+      + `"score":{"fuel":196.8,"kept":18,"lost":0,"protected_lost":0,"safe_modes":0,"nudge":386},`
+      + `"is_helped":false}}]}`
+}
+
 test "a logbook that can't be read is ignored" {
   tab = open_console()
   tab.store(:local, "logbook", "nonsense")
