@@ -1,6 +1,9 @@
 // Opens the planner during a shift. Figures are fuel, Kept, Lost and Protected lost.
 import test_tabs { BrowserTab, css, wait }
-import ./steps { answer_to_the_end, click_each, console_after, is_within, open_console, press_each, run_until, text_of }
+import ./steps {
+  answer_to_the_end, click_each, console_after, is_within, open_console, press_each, run_until,
+  text_of,
+}
 import ./tables { rows }
 
 with test_tabs

@@ -1,7 +1,9 @@
 // Reads back where the dots and the names on the plot are drawn.
 import random
 import test_tabs { css }
-import ./steps { answer_to_the_end, are_apart, click_each, console_after, is_within, open_console, text_of }
+import ./steps {
+  answer_to_the_end, are_apart, click_each, console_after, is_within, open_console, text_of,
+}
 
 with test_tabs
 

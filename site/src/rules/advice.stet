@@ -1,5 +1,5 @@
 // The console's advice: when to fire before the next limit, or that there's no time to.
-import ./flight { Flight, fly_with_firing }
+import ./flight { Flight, fly_with_firing, is_steady }
 import ./mission { Observation }
 import ./plan { Plan, firing_minutes, firing_span }
 import ./timing { shift_minutes }
@@ -22,10 +22,6 @@ pub type Advice =
 // either, since that one leaves the wheels empty anyway.
 pub spec fn is_gap(plan: Plan, flight: Flight, now: Int, limit: Int, start: Int) -> Bool {
   now <= start < limit and plan.has_room(start) and is_steady(flight, start, limit)
-}
-
-spec fn is_steady(flight: Flight, start: Int, end: Int) -> Bool {
-  every minute in start..end { flight.samples[minute].mode == :steady }
 }
 
 pub spec fn has_no_gap(plan: Plan, flight: Flight, now: Int, limit: Int) -> Bool {

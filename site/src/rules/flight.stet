@@ -1,11 +1,11 @@
 // Flies a plan from the start of the shift to its end. The console's projection and what then
 // happens are both read from this one flight, so they can't disagree.
-import ./craft { Craft, Pose }
+import ./craft { Craft }
 import ./plan { Failure, Plan, differs_only_in_firings, differs_only_in_protection, firing_minutes }
 import ./thrusters { Burn, Grams, burn_minutes, warm_up }
 import ./timing { Span, shift_minutes }
 import ./vector { Vector }
-import ./wheels { Wheel, limit_rpm }
+import ./wheels { limit_rpm }
 
 part proofs/flight
 
@@ -93,6 +93,65 @@ pub fn fly(plan: Plan) -> Flight {
   Flight { samples }
 }
 
+pub fn first_sample(plan: Plan) -> Sample {
+  craft = Craft(plan.mission.heading_at(0), plan.mission.momentum)
+  Sample { craft, mode: next_mode(plan, :steady, craft, 0) }
+}
+
+fn step(plan: Plan, before: Sample, minute: Int) -> Sample {
+  claim is_conserved(before, result, plan.mission.sunlight_at(minute))
+  claim makes_its_turn(plan, before.craft, result.craft, minute)
+  claim does_its_burn(before, result, minute, plan.mission.sunlight_at(minute))
+  claim if plan.failed_wheel(minute) is some(wheel) {
+    result.craft.has_coasted(wheel, before.craft)
+  }
+
+  claim if is_planned(plan, before.mode, minute) { is_planned(plan, result.mode, minute + 1) }
+  claim if heeds_limit(before, minute) and is_planned(plan, before.mode, minute) {
+    heeds_limit(result, minute + 1)
+  }
+
+  burn = burn_in(before.mode, before.craft, minute)
+  next = minute + 1
+  var craft = before.craft
+  craft.push(plan.mission.sunlight_at(minute).plus(burn.impulse))
+  craft.turn(
+    plan.mission.heading_at(next),
+    plan.mission.turn_rate_at(next),
+    plan.failed_wheel(minute),
+  )
+
+  Sample {
+    craft,
+    mode: next_mode(plan, before.mode, craft, next),
+    fuel: before.fuel + burn.fuel,
+    nudge: before.nudge.plus(burn.nudge),
+  }
+}
+
+pub fn burn_in(mode: Mode, craft: Craft, minute: Int) -> Burn {
+  match mode {
+    :steady => Burn {}
+    :firing(since) => thrusters.burn(craft, minute - since)
+    :safe(since) => {
+      burn = thrusters.burn(craft, minute - since)
+      Burn { ..burn, fuel: burn.fuel * safe_fuel_factor }
+    }
+  }
+}
+
+// A firing that's under way saves a wheel from its limit. One that's due in safe mode is called
+// off.
+fn next_mode(plan: Plan, mode: Mode, craft: Craft, minute: Int) -> Mode {
+  match mode {
+    :firing(since) if minute < since + firing_minutes => mode
+    :safe(since) if minute < since + safe_minutes => mode
+    _ if craft.is_at_limit() => :safe(minute)
+    _ if plan.firings.has(minute) => :firing(minute)
+    else => :steady
+  }
+}
+
 // What would happen if a firing were added, where the plan has room for it.
 pub fn fly_with_firing(plan: Plan, start: Int) -> Flight {
   require plan.has_room(start)
@@ -107,6 +166,8 @@ pub fn fly_with_firing(plan: Plan, start: Int) -> Flight {
   fly(changed)
 }
 
+// The planner's claims range over every plan, and `fly` could overflow for some, so this also says
+// that it returns. It's opaque so that the prover doesn't take in all of `fly` for each rival plan.
 pub spec fn is_flight_of(plan: Plan, flight: Flight) -> Bool {
   opaque
   fly(plan) returns _ and flight == fly(plan)
@@ -170,7 +231,7 @@ pub spec fn follows(plan: Plan, flight: Flight) -> Bool {
     }
 }
 
-spec fn leads_to(plan: Plan, before: Sample, minute: Int, after: Sample) -> Bool {
+pub spec fn leads_to(plan: Plan, before: Sample, minute: Int, after: Sample) -> Bool {
   require 0 <= minute < shift_minutes
 
   step(plan, before, minute) returns _ and after == step(plan, before, minute)
@@ -224,186 +285,16 @@ pub spec fn lasts(samples: [Sample], mode: Mode, start: Int, minutes: Int) -> Bo
   }
 }
 
+// The craft isn't unloading in any minute from `start` up to `end`.
+pub spec fn is_steady(flight: Flight, start: Int, end: Int) -> Bool {
+  every minute in start..end { flight.samples[minute].mode == :steady }
+}
+
 spec fn heeds_limit(sample: Sample, minute: Int) -> Bool {
   match sample.mode {
     :steady => sample.craft.speeds.peak() < limit_rpm
     :firing(since) => since < minute or sample.craft.speeds.peak() < limit_rpm
     :safe(since) => since < minute or (since == minute and sample.craft.speeds.peak() == limit_rpm)
-  }
-}
-
-fn first_sample(plan: Plan) -> Sample {
-  craft = Craft(plan.mission.heading_at(0), plan.mission.momentum)
-  Sample { craft, mode: next_mode(plan, :steady, craft, 0) }
-}
-
-fn step(plan: Plan, before: Sample, minute: Int) -> Sample {
-  claim is_conserved(before, result, plan.mission.sunlight_at(minute))
-  claim makes_its_turn(plan, before.craft, result.craft, minute)
-  claim does_its_burn(before, result, minute, plan.mission.sunlight_at(minute))
-  claim if plan.failed_wheel(minute) is some(wheel) {
-    result.craft.has_coasted(wheel, before.craft)
-  }
-
-  claim if is_planned(plan, before.mode, minute) { is_planned(plan, result.mode, minute + 1) }
-  claim if heeds_limit(before, minute) and is_planned(plan, before.mode, minute) {
-    heeds_limit(result, minute + 1)
-  }
-
-  burn = burn_in(before.mode, before.craft, minute)
-  next = minute + 1
-  var craft = before.craft
-  craft.push(plan.mission.sunlight_at(minute).plus(burn.impulse))
-  craft.turn(
-    plan.mission.heading_at(next),
-    plan.mission.turn_rate_at(next),
-    plan.failed_wheel(minute),
-  )
-
-  Sample {
-    craft,
-    mode: next_mode(plan, before.mode, craft, next),
-    fuel: before.fuel + burn.fuel,
-    nudge: before.nudge.plus(burn.nudge),
-  }
-}
-
-fn burn_in(mode: Mode, craft: Craft, minute: Int) -> Burn {
-  match mode {
-    :steady => Burn {}
-    :firing(since) => thrusters.burn(craft, minute - since)
-    :safe(since) => {
-      burn = thrusters.burn(craft, minute - since)
-      Burn { ..burn, fuel: burn.fuel * safe_fuel_factor }
-    }
-  }
-}
-
-// A firing that's under way saves a wheel from its limit. One that's due in safe mode is called
-// off.
-fn next_mode(plan: Plan, mode: Mode, craft: Craft, minute: Int) -> Mode {
-  match mode {
-    :firing(since) if minute < since + firing_minutes => mode
-    :safe(since) if minute < since + safe_minutes => mode
-    _ if craft.is_at_limit() => :safe(minute)
-    _ if plan.firings.has(minute) => :firing(minute)
-    else => :steady
-  }
-}
-
-// What a minute holds for the craft, whatever is fired: its pose at the start, and the Sun's push.
-pub data Conditions { pose: Pose, sunlight: Vector }
-
-// `flight` is the plan's own, and says how far a failed wheel has run down.
-pub fn conditions_at(plan: Plan, flight: Flight, minute: Int) -> Conditions {
-  require 0 <= minute < shift_minutes
-  claim result.fits(plan, flight.samples[minute].craft, minute)
-
-  var pose = Pose { heading: plan.mission.heading_at(minute) }
-  if minute > 0 {
-    pose.rate = plan.mission.turn_rate_at(minute)
-    pose.failed = plan.failed_wheel(minute - 1)
-  }
-
-  if pose.failed is some(wheel) {
-    pose.failed_rpm = flight.samples[minute].craft.speeds.of(wheel)
-  }
-
-  Conditions { pose, sunlight: plan.mission.sunlight_at(minute) }
-}
-
-pub spec fn Conditions.fits(self, plan: Plan, craft: Craft, minute: Int) -> Bool {
-  opaque
-
-  require 0 <= minute < shift_minutes
-
-  plan.mission.heading_at(minute) returns _
-    and (minute == 0 or plan.mission.turn_rate_at(minute) returns _)
-    and @sunlight == plan.mission.sunlight_at(minute)
-    and @pose.heading == plan.mission.heading_at(minute)
-    and @pose.rate == (if minute == 0 { 0 } else { plan.mission.turn_rate_at(minute) })
-    and @pose.failed == (if minute == 0 { none } else { plan.failed_wheel(minute - 1) })
-    and @pose.failed_rpm == (if @pose.failed is some(wheel) { craft.speeds.of(wheel) } else { 0 })
-}
-
-// The course has the conditions in each minute of the shift, and the flight goes by them.
-pub spec fn keeps_to(course: [Conditions], flight: Flight) -> Bool {
-  opaque
-  course.size == shift_minutes
-    and is_ready(flight.samples[0], 0)
-    and every minute in 0..shift_minutes {
-      goes_by(course[minute], flight.samples[minute], minute, flight.samples[minute + 1])
-    }
-}
-
-pub spec fn goes_by(conditions: Conditions, before: Sample, minute: Int, after: Sample) -> Bool {
-  opaque
-
-  require 0 <= minute < shift_minutes
-
-  before.craft.holds(conditions.pose)
-    and burn_in(before.mode, before.craft, minute) returns _
-    and is_sum(
-      after.craft.momentum,
-      before.craft.momentum,
-      conditions.sunlight,
-      burn_in(before.mode, before.craft, minute).impulse,
-    )
-    and after.fuel.units
-      == before.fuel.units + burn_in(before.mode, before.craft, minute).fuel.units
-    and match before.mode {
-      :firing(since) if minute + 1 < since + firing_minutes => after.mode == before.mode
-      :safe(since) if minute + 1 < since + safe_minutes => after.mode == before.mode
-      else => is_ready(after, minute + 1)
-    }
-}
-
-pub spec fn is_sum(total: Vector, a: Vector, b: Vector, c: Vector) -> Bool {
-  total.x == a.x + b.x + c.x and total.y == a.y + b.y + c.y and total.z == a.z + b.z + c.z
-}
-
-// No earlier unloading is still under way, so one can begin, and at a limit one has to.
-pub spec fn is_ready(sample: Sample, minute: Int) -> Bool {
-  match sample.mode {
-    :steady => not sample.craft.speeds.reach_limit()
-    :firing(since) => since == minute and not sample.craft.speeds.reach_limit()
-    :safe(since) => since == minute and sample.craft.speeds.reach_limit()
-  }
-}
-
-// The two make the same turns, and any wheel that fails does so at the same time and speed.
-pub spec fn share_a_course(a: Plan, b: Plan) -> Bool {
-  steer_alike(a, b)
-    and a.failure == b.failure
-    and if a.failure is some(failure) {
-      every minute in 0..failure.minute { a.firings.has(minute) == b.firings.has(minute) }
-    } else {
-      true
-    }
-}
-
-// Whatever else is fired or protected, the conditions stay the same.
-pub proof fn keeps_to_the_course(
-  course: [Conditions],
-  a: Plan,
-  b: Plan,
-  one: Flight,
-  other: Flight,
-) {
-  require course.size == shift_minutes and share_a_course(a, b)
-  require follows(a, one) and follows(b, other)
-  require every minute in 0..shift_minutes {
-    course[minute].fits(a, one.samples[minute].craft, minute)
-  }
-
-  claim keeps_to(course, other) and other.samples[0].craft.momentum == a.mission.momentum
-
-  starts_ready(b)
-  prove every minute in 0..shift_minutes {
-    goes_by(course[minute], other.samples[minute], minute, other.samples[minute + 1])
-  } by {
-    fits_alike(course[minute], a, b, one, other, minute)
-    goes_by_what_fits(course[minute], b, other, minute)
   }
 }
 

@@ -1,9 +1,10 @@
 // What would follow each unloading that a shift could have. A burn empties the wheels, so until the
 // next one it doesn't matter what came before. That's what lets the planner weigh every plan.
-import ./flight {
-  Conditions, Flight, conditions_at, fly, follows, goes_by, is_ready, is_sum, keeps_to,
-  safe_fuel_factor, safe_minutes, share_a_course,
+import ./course {
+  Conditions, conditions_at, goes_by, is_ready, is_sum, keeps_to, keeps_to_the_course,
+  share_a_course,
 }
+import ./flight { Flight, fly, follows, is_steady, safe_fuel_factor, safe_minutes }
 import ./plan { Plan, firing_minutes }
 import ./thrusters { Grams, burn_minutes, decigrams_for, impulse_for, warm_up }
 import ./timing { Span, shift_minutes }
@@ -33,12 +34,6 @@ pub spec fn begun(flight: Flight, minute: Int) -> Kind? {
     :safe(since) if since == minute => Kind.safe_mode
     else => none
   }
-}
-
-pub spec fn is_steady(flight: Flight, start: Int, end: Int) -> Bool {
-  require 0 <= start and end <= shift_minutes
-
-  every minute in start..end { flight.samples[minute].mode == :steady }
 }
 
 // Something for each unloading that could begin, by its kind and its minute.

@@ -1,7 +1,8 @@
 // Finds the plan that ranks first, of all that could be flown from now on.
 import ./advice { spoiled_by }
-import ./flight { Flight, fly, follows, is_flight_of, share_a_course }
-import ./forecast { ByUnloading, Coast, Forecast, Kind, begun, end_of, goes_as_foretold, is_steady }
+import ./course { share_a_course }
+import ./flight { Flight, fly, follows, is_flight_of, is_steady }
+import ./forecast { ByUnloading, Coast, Forecast, Kind, begun, end_of, goes_as_foretold }
 import ./mission { Mission, Observation }
 import ./plan { Failure, Plan, are_alternatives, firing_minutes }
 import ./rank { Rank, Standing, overlapping, standing, standing_from, with_unloading }

@@ -1,6 +1,6 @@
 // How plans are ranked.
-import ./flight { Flight, is_flight_of }
-import ./forecast { Kind, begun, end_of, goes_as_foretold, is_steady, times }
+import ./flight { Flight, is_flight_of, is_steady }
+import ./forecast { Kind, begun, end_of, goes_as_foretold, times }
 import ./mission { Mission, Observation }
 import ./plan { Plan }
 import ./science { outcome }

@@ -160,6 +160,6 @@ proof fn is_for_the_plan(forecast: Forecast, course: [Conditions], plan: Plan, f
       if share_a_course(plan, rival) and follows(rival, other) { forecast.foretells(other) }
     }
   } by {
-    flight.keeps_to_the_course(course, plan, rival, flown, other)
+    keeps_to_the_course(course, plan, rival, flown, other)
   }
 }
