@@ -1,8 +1,8 @@
 // The console's advice: when to fire before the next limit, or that there's no time to.
 import ./flight { Flight, fly_with_firing, is_steady }
-import ./mission { Observation }
 import ./plan { Plan, firing_minutes, firing_span }
 import ./timing { shift_minutes }
+import ./unloading { spoiled_by }
 import ./wheels { limit_rpm }
 
 // The console aims to fire as the fastest wheel passes this speed.
@@ -165,15 +165,7 @@ fn caution_minute(flight: Flight, limit: Int) -> Int {
 // Being late counts double, since it eats into the margin.
 fn cost(plan: Plan, start: Int, aim: Int) -> Int {
   distance = if start > aim { 2 * (start - aim) } else { aim - start }
-  distance + minutes_for_a_picture * spoiled_by(plan, start).size
-}
-
-pub fn spoiled_by(plan: Plan, start: Int) -> List<Observation> {
-  claim result == plan.mission.observations.filter(
-    it => start < it.span.end and it.span.start < start + firing_minutes
-  )
-
-  plan.mission.observations.filter(it => it.span.overlaps(firing_span(start)))
+  distance + minutes_for_a_picture * spoiled_by(firing_span(start), plan.mission.observations).size
 }
 
 // The ways to open a gap before the limit, each of which has the indexes of the observations to

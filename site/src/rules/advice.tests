@@ -1,6 +1,6 @@
 import ./flight { fly }
 import ./helpers { look, plan_with, steady_climb }
-import ./mission { Mission }
+import ./mission { Mission, Observation }
 import ./vector { Vector }
 
 // In these missions the wheels pass the caution speed at minute 48, and reach their limit at 60.

@@ -2,11 +2,11 @@
 // forecast works from that, and `keeps_to_the_course` is why it doesn't have to fly every plan.
 import ./craft { Craft, Pose }
 import ./flight {
-  Flight, Sample, burn_in, first_sample, fly_alike, follows, leads_to, safe_minutes, steer_alike,
-  tilt_alike,
+  Flight, Sample, burn_in, first_sample, fly_alike, follows, leads_to, steer_alike, tilt_alike,
 }
 import ./plan { Plan, firing_minutes }
 import ./timing { shift_minutes }
+import ./unloading { safe_minutes }
 import ./vector { Vector }
 import ./wheels { Wheel }
 

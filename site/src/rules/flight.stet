@@ -3,15 +3,12 @@
 import ./craft { Craft }
 import ./plan { Failure, Plan, differs_only_in_firings, differs_only_in_protection, firing_minutes }
 import ./thrusters { Burn, Grams, burn_minutes, warm_up }
-import ./timing { Span, shift_minutes }
+import ./timing { shift_minutes }
+import ./unloading { Kind, Unloading, safe_fuel_factor, safe_minutes }
 import ./vector { Vector }
 import ./wheels { limit_rpm }
 
 part proofs/flight
-
-// When a wheel reaches its limit, the craft stops all science and unloads by itself, wastefully.
-pub const safe_minutes = 45
-pub const safe_fuel_factor = 2
 
 // A case holds the minute at which it began.
 pub type Mode = steady | firing(since: Int) | safe(since: Int)
@@ -339,14 +336,6 @@ pub fn Flight.next_touch(self, now: Int) -> Int? {
   none
 }
 
-// A firing or a stay in safe mode, as it's flown. `nudge` is in meters.
-pub data Unloading { span: Span, is_safe_mode: Bool, peak_rpm: Int, fuel: Grams, nudge: Int }
-
-// A firing can still be canceled in the minute that it's due, but a limit has been reached by then.
-pub fn Unloading.has_begun(self, now: Int) -> Bool {
-  @span.start < now or (@is_safe_mode and @span.start == now)
-}
-
 pub fn Flight.unloadings(self) -> List<Unloading> {
   // Each firing and each safe mode that begins in the shift is listed, and nothing else is.
   claim every minute in 0..shift_minutes {
@@ -358,14 +347,14 @@ pub fn Flight.unloadings(self) -> List<Unloading> {
   claim every it in result {
     0 <= it.span.start < shift_minutes
       and @samples[it.span.start].mode
-        == if it.is_safe_mode { Mode.safe(it.span.start) } else { Mode.firing(it.span.start) }
+        == if it.kind == :safe_mode { Mode.safe(it.span.start) } else { Mode.firing(it.span.start) }
   }
 
   var found = List<Unloading>()
   for minute in 0..shift_minutes {
     match @samples[minute].mode {
-      :firing(since) if since == minute => found.push(@unloading(minute, firing_minutes))
-      :safe(since) if since == minute => found.push(@unloading(minute, safe_minutes))
+      :firing(since) if since == minute => found.push(@unloading(:firing, minute))
+      :safe(since) if since == minute => found.push(@unloading(:safe_mode, minute))
       else => continue
     }
   }
@@ -373,12 +362,12 @@ pub fn Flight.unloadings(self) -> List<Unloading> {
   found
 }
 
-pub fn Flight.unloading(self, start: Int, minutes: Int) -> Unloading {
-  span = Span { start, end: min(start + minutes, shift_minutes) }
+pub fn Flight.unloading(self, kind: Kind, start: Int) -> Unloading {
+  span = kind.span(start)
   (first, last) = (@samples[span.start], @samples[span.end])
   Unloading {
+    kind,
     span,
-    is_safe_mode: first.mode is :safe(_),
     peak_rpm: first.craft.speeds.peak(),
     fuel: last.fuel - first.fuel,
     nudge: last.nudge.minus(first.nudge).length().round().to_int_clamped(),

@@ -1,6 +1,7 @@
 import ./helpers { look, plan_with, steady_climb }
 import ./mission { Mission }
 import ./missions
+import ./timing { Span }
 import ./wheels { Speeds, Wheel }
 
 test "left alone, the wheels climb to their limit and the craft goes into safe mode" {
@@ -27,7 +28,7 @@ test "a firing that starts a minute before the limit is in time, and one at the 
   expect fly(plan_with(steady_climb([]), [59])).next_limit(0) != 60
   late = fly(plan_with(steady_climb([]), [60]))
   expect late.next_limit(0) == 60
-  expect late.unloadings().all(it => it.is_safe_mode)
+  expect late.unloadings().all(it => it.kind == :safe_mode)
 }
 
 test "a wheel that reaches its limit as the shift ends is a touch, though it's not a coming limit" {

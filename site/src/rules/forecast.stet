@@ -4,26 +4,15 @@ import ./course {
   Conditions, conditions_at, goes_by, is_ready, is_sum, keeps_to, keeps_to_the_course,
   share_a_course,
 }
-import ./flight { Flight, fly, follows, is_steady, safe_fuel_factor, safe_minutes }
-import ./plan { Plan, firing_minutes }
+import ./flight { Flight, fly, follows, is_steady }
+import ./plan { Plan }
 import ./thrusters { Grams, burn_minutes, decigrams_for, impulse_for, warm_up }
 import ./timing { Span, shift_minutes }
+import ./unloading { Kind, end_of, safe_fuel_factor }
 import ./vector { Vector }
 import ./wheels { limit_rpm }
 
 part proofs/forecast
-
-pub table Kind | minutes: Int   | fuel_factor: Int {
-  firing       | firing_minutes | 1
-  safe_mode    | safe_minutes   | safe_fuel_factor
-}
-
-pub fn Kind.span(self, start: Int) -> Span {
-  Span { start, end: min(start + @minutes, shift_minutes) }
-}
-
-// The end of `Kind.span`, for claims.
-pub spec fn end_of(kind: Kind, start: Int) -> Int { min(start + kind.minutes, shift_minutes) }
 
 // The unloading that begins in this minute.
 pub spec fn begun(flight: Flight, minute: Int) -> Kind? {

@@ -30,8 +30,7 @@ test "a forecast has each limit and the fuel for each unloading, whatever is fir
   for start in starts[2..] { _ = plan.add(start, now) }
   var ahead = forecast.first
   for unloading in fly(plan).unloadings() {
-    (kind, start) =
-      (if unloading.is_safe_mode { Kind.safe_mode } else { Kind.firing }, unloading.span.start)
+    (kind, start) = (unloading.kind, unloading.span.start)
     expect if kind == :safe_mode { ahead.span.end == start } else { ahead.span.has(start) }
     expect ahead.fuel(kind, start) == unloading.fuel
     ahead = if kind == :firing {

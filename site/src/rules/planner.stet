@@ -1,13 +1,13 @@
 // Finds the plan that ranks first, of all that could be flown from now on.
-import ./advice { spoiled_by }
 import ./course { share_a_course }
 import ./flight { Flight, fly, follows, is_flight_of, is_steady }
-import ./forecast { ByUnloading, Coast, Forecast, Kind, begun, end_of, goes_as_foretold }
+import ./forecast { ByUnloading, Coast, Forecast, begun, goes_as_foretold }
 import ./mission { Mission, Observation }
-import ./plan { Failure, Plan, are_alternatives, firing_minutes }
+import ./plan { Failure, Plan, are_alternatives, firing_minutes, firing_span }
 import ./rank { Rank, Standing, overlapping, standing, standing_from, with_unloading }
 import ./thrusters { Grams }
 import ./timing { shift_minutes }
+import ./unloading { Kind, end_of, spoiled_by }
 
 part proofs/planner
 
@@ -130,7 +130,7 @@ fn opening(kept: Plan, now: Int, start: Int) -> Opening {
     Freedom.cannot_fire
   }
 
-  Opening { freedom, spoiled: spoiled_by(kept, start) }
+  Opening { freedom, spoiled: spoiled_by(firing_span(start), kept.mission.observations) }
 }
 
 fn search(forecast: Forecast, plan: Plan, now: Int) -> Rank {
@@ -204,7 +204,7 @@ fn best_way(coast: Coast, schedule: Schedule, best: ByUnloading<Rank>) -> Rank {
   limit = coast.span.end
   var way = Rank {}
   if limit < shift_minutes {
-    spoiled = schedule.observations.filter(it => it.span.overlaps(Kind.safe_mode.span(limit)))
+    spoiled = spoiled_by(Kind.safe_mode.span(limit), schedule.observations)
     prove spoiled == overlapping(schedule.observations, limit, end_of(:safe_mode, limit))
     way = by_way_of(coast, :safe_mode, limit, spoiled, best.safe_modes[limit])
   }

@@ -133,7 +133,7 @@ test "left to itself, the planner flies every firing that it lists, whichever wh
   set_time_limit(120s)
   failure = Failure { wheel: each(Wheel.all), minute: each(0, 250, 719) }
   plan = flown_alone(missions.all[each(0..3)], failure)
-  flown = fly(plan).unloadings().filter(it => not it.is_safe_mode).map(it => it.span.start)
+  flown = fly(plan).unloadings().filter(it => it.kind == :firing).map(it => it.span.start)
   expect plan.failure == failure and plan.firings == flown and not flown.is_empty()
 }
 

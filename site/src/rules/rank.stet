@@ -1,12 +1,13 @@
 // How plans are ranked.
 import ./flight { Flight, is_flight_of, is_steady }
-import ./forecast { Kind, begun, end_of, goes_as_foretold, times }
+import ./forecast { begun, goes_as_foretold, times }
 import ./mission { Mission, Observation }
 import ./plan { Plan }
 import ./science { outcome }
 import ./score { score }
 import ./thrusters { Grams }
 import ./timing { shift_minutes }
+import ./unloading { Kind, end_of }
 
 part proofs/rank
 

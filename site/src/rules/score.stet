@@ -32,7 +32,7 @@ pub fn score(mission: Mission, flight: Flight) -> Score {
     kept: tally.kept,
     lost: tally.lost,
     protected_lost: mission.observations.count(it => is_protected_loss(it, flight)),
-    safe_modes: flight.unloadings().count(it => it.is_safe_mode),
+    safe_modes: flight.unloadings().count(it => it.kind == :safe_mode),
     nudge: last.nudge_meters(),
   }
 }

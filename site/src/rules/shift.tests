@@ -242,7 +242,7 @@ test "carrying firings over is the same as adding the flown ones to a new shift 
 
   var by_hand = Shift(mission)
   for unloading in shift.flight.unloadings() {
-    if not unloading.is_safe_mode { _ = by_hand.add_firing(unloading.span.start) }
+    if unloading.kind == :firing { _ = by_hand.add_firing(unloading.span.start) }
   }
 
   expect Shift.carried_over(shift, mission) == by_hand

@@ -92,7 +92,7 @@ view SafeModes() {
     start = unloading.span.start
     is_certain =
       unloading.has_begun(session.now) or (start == session.limit and session.proposal is none)
-    if unloading.is_safe_mode and is_certain {
+    if unloading.kind == :safe_mode and is_certain {
       <Stretch class="safe-mode" span={unloading.span}>"Safe mode"</Stretch>
     }
   }

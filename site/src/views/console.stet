@@ -1,7 +1,7 @@
 // What the console has to say, above the running totals.
 import icons { Icon }
-import ../rules/flight { safe_fuel_factor, safe_minutes }
 import ../rules/timing { clock_text, shift_minutes }
+import ../rules/unloading { Kind, safe_fuel_factor, safe_minutes }
 import ../session
 import ./answer { Answer }
 import ./debrief { Debrief }
@@ -34,7 +34,7 @@ const safe_mode_cost =
 // In its first minute, the warning below is still about this same limit.
 view SafeModeNotice() {
   if session.sample.mode is :safe(since) and since < session.now and not session.is_over {
-    end = session.flight.unloading(since, safe_minutes).span.end
+    end = Kind.safe_mode.span(since).end
     <p class="in-safe-mode">"In safe mode, with no science until {clock_text(end)}"</p>
   }
 }

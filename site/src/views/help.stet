@@ -1,9 +1,9 @@
 // Explains the console to someone who has never heard of a reaction wheel.
 import widgets/dialog
 import ../rules/advice { caution_rpm }
-import ../rules/flight { safe_fuel_factor, safe_minutes }
 import ../rules/plan { firing_minutes }
 import ../rules/thrusters { warm_up }
+import ../rules/unloading { safe_fuel_factor, safe_minutes }
 import ../rules/wheels { limit_rpm }
 
 pub view Help(children: view(), on.close) {

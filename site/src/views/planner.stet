@@ -4,22 +4,23 @@ import icons { Icon }
 import extra/data_table { column }
 import widgets/dialog
 import ../results
-import ../rules/flight { Unloading, fly }
+import ../rules/flight { fly }
 import ../rules/planner { Offer, outlook }
 import ../rules/rank { Rank }
 import ../rules/score { Score, score }
 import ../rules/thrusters { Grams }
 import ../rules/timing { clock_text }
+import ../rules/unloading { Unloading }
 import ../session
 import ./answer { Answer }
-import ./unloadings { what_it_spoils }
+import ./wording { what_it_spoils }
 
 pub view Planner() {
   live found = outlook(session.plan, session.now)
   live flight = fly(@found.plan)
   live to_come = @flight.unloadings().filter(it => not it.has_begun(session.now))
-  live firings = @to_come.filter(it => not it.is_safe_mode)
-  live safe_modes = @to_come.filter(it => it.is_safe_mode)
+  live firings = @to_come.filter(it => it.kind == :firing)
+  live safe_modes = @to_come.filter(it => it.kind == :safe_mode)
 
   <dialog.Dialog class="planner" aria-labelledby="planner-title" on.close={session.close_planner()}>
     <h2 id="planner-title" tabindex="-1" autofocus>

@@ -1,12 +1,14 @@
 // The proposed firing, what it would cost, and the buttons that answer it.
 import icons { Icon }
-import ../rules/advice { can_be_put_off, relief, spoiled_by }
+import ../rules/advice { can_be_put_off, relief }
 import ../rules/choices { stepped }
 import ../rules/flight { Flight }
-import ../rules/plan { firing_minutes, firing_span }
+import ../rules/plan { firing_span }
 import ../rules/timing { clock_text }
+import ../rules/unloading { spoiled_by }
 import ../session
 import ./answer { Answer }
+import ./wording { picture_names }
 
 const step_minutes = 5
 
@@ -62,8 +64,8 @@ fn reason(preview: Flight, start: Int, limit: Int) -> Text {
 }
 
 view Costs(start: Int, preview: Flight) {
-  live firing = preview.unloading(start, firing_minutes)
-  live spoiled = spoiled_by(session.plan, start).map(observation => observation.name)
+  live firing = preview.unloading(:firing, start)
+  live spoiled = spoiled_by(@firing.span, session.mission.observations)
   live next_limit = preview.next_limit(start).map(minute => clock_text(minute))
 
   <dl class="costs">
@@ -71,9 +73,7 @@ view Costs(start: Int, preview: Flight) {
     <div><dt>"Orbit nudge"</dt><dd>"{@firing.nudge} m"</dd></div>
     <div>
       <dt>"Spoils"</dt>
-      <dd class.spoils={not @spoiled.is_empty()}>
-        if @spoiled.is_empty() { "No pictures" } else { {@spoiled.join(", ")} }
-      </dd>
+      <dd class.spoils={not @spoiled.is_empty()}>{picture_names(@spoiled)}</dd>
     </div>
     <div><dt>"Next limit"</dt><dd>{@next_limit else "None this shift"}</dd></div>
   </dl>

@@ -1,9 +1,10 @@
 // Where the fuel goes: a row for each firing, and for each stay in safe mode.
 import fields
 import extra/data_table { column }
-import ../rules/flight { Unloading }
 import ../rules/thrusters { Grams }
+import ../rules/unloading { Kind, Unloading }
 import ../session
+import ./wording { what_it_spoils }
 
 data Row { time: Text, event: Text, peak_rpm: Int, fuel: Grams, nudge: Int, overlaps: Text }
 Row is fields.Fields
@@ -11,7 +12,7 @@ Row is fields.Fields
 fn row_of(unloading: Unloading) -> Row {
   Row {
     time: unloading.span.text(),
-    event: event_name(unloading.is_safe_mode, unloading.has_begun(session.now)),
+    event: event_name(unloading.kind, unloading.has_begun(session.now)),
     peak_rpm: unloading.peak_rpm,
     fuel: unloading.fuel,
     nudge: unloading.nudge,
@@ -19,16 +20,11 @@ fn row_of(unloading: Unloading) -> Row {
   }
 }
 
-pub fn what_it_spoils(unloading: Unloading) -> Text {
-  overlapped = session.mission.observations.filter(it => it.span.overlaps(unloading.span))
-  if overlapped.is_empty() { "No pictures" } else { overlapped.map(it => it.name).join(", ") }
-}
-
-table event_name(is_safe_mode: Bool, has_begun: Bool) -> Str {
-  false | true  => "Firing"
-  false | false => "Planned firing"
-  true  | true  => "Safe mode"
-  true  | false => "Safe mode, unless you act"
+table event_name(kind: Kind, has_begun: Bool) -> Str {
+  :firing    | true  => "Firing"
+  :firing    | false => "Planned firing"
+  :safe_mode | true  => "Safe mode"
+  :safe_mode | false => "Safe mode, unless you act"
 }
 
 pub view Unloadings() {
