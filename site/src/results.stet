@@ -1,4 +1,5 @@
 // How the trainee's plan comes out, beside the other ways of flying the same shift.
+import fields
 import ./rules/flight { fly }
 import ./rules/logbook { Entry, Figures }
 import ./rules/missions
@@ -10,7 +11,8 @@ import ./session
 pub type Pilot = trainee | console | nobody | planner | earlier
 
 // `label` is what's written by its dot on the plot.
-pub data Contender { name: Text, label: Text, pilot: Pilot, score: Figures }
+pub data Contender { name: Text, label: Text, pilot: Pilot, figures: Figures }
+pub Contender is fields.Fields
 
 // The others fly the mission as it was handed over, and suffer the same failure at the same time.
 live original = missions.all[session.mission_index]
@@ -37,7 +39,7 @@ pub live contenders: List<Contender> = [
   + @earlier.map(entry => from_logbook(entry))
 
 fn named(name: Str, pilot: Pilot, result: Score) -> Contender {
-  Contender { name, label: name, pilot, score: Figures.of(result) }
+  Contender { name, label: name, pilot, figures: Figures.of(result) }
 }
 
 fn from_logbook(entry: Entry) -> Contender {
@@ -47,6 +49,6 @@ fn from_logbook(entry: Entry) -> Contender {
     name: "Try {entry.number}{handicap else ""}{help}",
     label: "{entry.number}",
     pilot: :earlier,
-    score: entry.attempt.score,
+    figures: entry.attempt.figures,
   }
 }

@@ -62,7 +62,7 @@ pub live tries = @logbook.value.entries_for(@mission.title)
 pub live attempt = Attempt {
   mission: @mission.title,
   failure: @plan.failure,
-  score: Figures.of(score(@mission, @flight)),
+  figures: Figures.of(score(@mission, @flight)),
   is_helped: @is_helped,
 }
 

@@ -6,8 +6,8 @@ import ./thrusters { Grams }
 
 const most_for_a_mission = 5
 
-// A score as the logbook has it. One that was stored before protected losses were counted has none
-// there, so it's never equal to a new one.
+// A score as it's stored, and as it's compared with the stored ones. One that was stored before
+// protected losses were counted has none there, so it's never equal to a new one.
 pub data Figures {
   fuel: Grams,
   kept: Int,
@@ -25,7 +25,9 @@ pub fn Figures.of(score: Score) -> Figures {
 }
 
 // `mission` is the mission's title, and `is_helped` says that the shift had the planner's help.
-pub data Attempt { mission: Text, failure: Failure?, score: Figures, is_helped: Bool = false }
+pub data Attempt { mission: Text, failure: Failure?, figures: Figures, is_helped: Bool = false }
+Attempt is Json { figures as "score" }
+
 pub data Entry { number: Int, attempt: Attempt }
 
 pub data Logbook { entries: List<Entry> = [] }

@@ -1,6 +1,6 @@
 fn attempt_at(mission: Str, kept: Int, protected_lost: Int? = 0) -> Attempt {
-  score = Figures { fuel: 1.0, kept, lost: 2, protected_lost, safe_modes: 0, nudge: 0 }
-  Attempt { mission, failure: none, score }
+  figures = Figures { fuel: 1.0, kept, lost: 2, protected_lost, safe_modes: 0, nudge: 0 }
+  Attempt { mission, failure: none, figures }
 }
 
 test "a mission keeps its last five different attempts, and leaves the others' alone" {
@@ -27,7 +27,7 @@ test "results that differ only in protected losses are different, and so is one 
   }
 
   for count in [0, 1, 0] { logbook.record(attempt_at("A", 9, protected_lost: count)) }
-  expect logbook.entries.map(it => (it.number, it.attempt.score.protected_lost))
+  expect logbook.entries.map(it => (it.number, it.attempt.figures.protected_lost))
     == [(1, none), (3, some(1)), (2, some(0))]
 }
 

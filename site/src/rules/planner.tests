@@ -47,9 +47,9 @@ test "a firing that safe mode called off keeps its ten minutes" {
 }
 
 // The six rules of ranking, read off a whole flight.
-type Figures = (Int, Int, Int, Grams, Int, List<Int>)
+type Ranking = (Int, Int, Int, Grams, Int, List<Int>)
 
-fn figures(plan: Plan) -> Figures {
+fn ranking(plan: Plan) -> Ranking {
   it = score(plan.mission, fly(plan))
   (it.safe_modes, it.protected_lost, it.lost, it.fuel, plan.firings.size, plan.firings.sorted())
 }
@@ -61,7 +61,7 @@ fn best_of_all(plan: Plan, from: Int) -> Plan {
     var more = copy plan
     if not more.add(start, 0) { continue }
     rival = best_of_all(more, start)
-    if figures(rival) < figures(best) { best = rival }
+    if ranking(rival) < ranking(best) { best = rival }
   }
 
   best
@@ -109,20 +109,20 @@ test "the offers are just the observations that would save a safe mode, in rank 
   plan = narrow_plan(edit rng)
   now = each(0, 200, 400)
   best = best_plan(plan, now)
-  var expected = List<(Figures, Int)>()
+  var expected = List<(Ranking, Int)>()
   for index, _ in plan.mission.observations {
     var freed = copy plan
     if not freed.set_protected(index, false, now) { continue }
-    result = figures(best_plan(freed, now))
-    if result.0 < figures(best).0 { expected.push((result, index)) }
+    result = ranking(best_plan(freed, now))
+    if result.0 < ranking(best).0 { expected.push((result, index)) }
   }
 
   found = outlook(plan, now)
   expect found.plan == best
-  expect found.offers.map(it => (figures_of(it.rank), it.index)) == expected.sorted()
+  expect found.offers.map(it => (ranking_of(it.rank), it.index)) == expected.sorted()
 }
 
-fn figures_of(rank: Rank) -> Figures {
+fn ranking_of(rank: Rank) -> Ranking {
   (rank.safe_modes, rank.protected_lost, rank.lost, rank.fuel, rank.firings, rank.starts)
 }
 
@@ -146,15 +146,15 @@ test "in a real mission, no firing is better moved, added or left out" (
   var plan = Plan(missions.all[index])
   if failed is some(wheel) { _ = plan.fail_wheel(wheel, now / 2) }
   best = best_plan(plan, now)
-  to_beat = figures(best)
+  to_beat = ranking(best)
   for at, start in best.firings {
     for distance in [-30, -2, -1, 1, 2, 30] {
       var moved = copy best, added = copy best
-      if moved.move(at, start + distance, now) { expect figures(moved) > to_beat }
-      if added.add(start + distance, now) { expect figures(added) > to_beat }
+      if moved.move(at, start + distance, now) { expect ranking(moved) > to_beat }
+      if added.add(start + distance, now) { expect ranking(added) > to_beat }
     }
 
     var fewer = copy best
-    expect fewer.cancel(at, now) and figures(fewer) > to_beat
+    expect fewer.cancel(at, now) and ranking(fewer) > to_beat
   }
 }

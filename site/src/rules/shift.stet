@@ -186,7 +186,7 @@ pub fn Shift.alarm(self) -> Int? {
 }
 
 // The ways to open a gap by unprotecting, while there's none.
-pub fn Shift.offers(self) -> List<List<Int>> {
+pub fn Shift.ways_to_make_room(self) -> List<List<Int>> {
   limit = @alarm() else return []
   advice.ways_to_make_room(@plan, @flight, @now, limit)
 }
@@ -210,7 +210,9 @@ pub fn Shift.obstacle(self) -> Obstacle? {
       after.flight.next_limit(@now) == limit
         and (result == :too_late(start)) == has_gap
         and (result == :in_the_way(start))
-          == (not has_gap and @offers().is_empty() and not after.offers().is_empty())
+          == (not has_gap
+            and @ways_to_make_room().is_empty()
+            and not after.ways_to_make_room().is_empty())
     }
   }
 
@@ -220,7 +222,11 @@ pub fn Shift.obstacle(self) -> Obstacle? {
   after = @canceling(index)
   proof flight.keeps_the_past(@plan, after.plan, limit)
   if after.alarm() is none { return :too_late(start) }
-  if @offers().is_empty() and not after.offers().is_empty() { :in_the_way(start) } else { none }
+  if @ways_to_make_room().is_empty() and not after.ways_to_make_room().is_empty() {
+    :in_the_way(start)
+  } else {
+    none
+  }
 }
 
 fn Shift.canceling(self, index: Int) -> Shift {

@@ -1,44 +1,23 @@
 // Sets the trainee's fuel and pictures beside the alternatives.
-import fields
 import extra/data_table { column }
-import ../results { Contender }
-import ../rules/thrusters { Grams }
+import ../results
 import ../rules/timing { clock_text }
 import ../session
+import ./columns { figure_columns }
 import ./plot { Plot }
 
-data Row { name: Text, fuel: Grams, kept: Int, lost: Int, protected_lost: Int?, nudge: Int }
-Row is fields.Fields
-
-fn row_of(contender: Contender) -> Row {
-  score = contender.score
-  Row {
-    name: contender.name,
-    fuel: score.fuel,
-    kept: score.kept,
-    lost: score.lost,
-    protected_lost: score.protected_lost,
-    nudge: score.nudge,
-  }
-}
-
 pub view Comparison() {
-  live columns = [
-    column("name", "Plan"),
-    column("fuel", "Fuel, g"),
-    column("kept", "Kept"),
-    column("lost", "Lost"),
-    column("protected_lost", "Protected lost"),
-    column("nudge", "Nudge, m", cell_class: "wide-only"),
-  ]
-  live table = data_table.table(results.contenders.map(it => row_of(it)), row => row.name, @columns)
+  live columns = [column("name", "Plan")]
+    + figure_columns(it => "figures.{it}")
+    + [column("figures.nudge", "Nudge, m", cell_class: "wide-only")]
+  live table = data_table.table(results.contenders, row => row.name, @columns)
 
   <section class="comparison panel" aria-label="Fuel against pictures">
     <h2 class="eyebrow">"Fuel against pictures, by the end of the shift"</h2>
     <Plot/>
     <data_table.Table table={@table} label="Plans compared" cards={false}>
       view cell(row, field) {
-        if field == "protected_lost" and row.protected_lost is none {
+        if field == "figures.protected_lost" and row.figures.protected_lost is none {
           "–"
         } else {
           {@table.cell_text(row, field)}

@@ -67,7 +67,7 @@ view AllSkipped(limit: Int) {
 }
 
 view NoGap(limit: Int) {
-  live ways = session.shift.offers()
+  live ways = session.shift.ways_to_make_room()
   live obstacle = session.shift.obstacle()
 
   <h2 class="eyebrow">"Warning"</h2>

@@ -6,13 +6,13 @@ import widgets/dialog
 import ../results
 import ../rules/flight { fly }
 import ../rules/planner { Offer, outlook }
-import ../rules/rank { Rank }
 import ../rules/score { Score, score }
 import ../rules/thrusters { Grams }
 import ../rules/timing { clock_text }
 import ../rules/unloading { Unloading }
 import ../session
 import ./answer { Answer }
+import ./columns { figure_columns }
 import ./wording { what_it_spoils }
 
 pub view Planner() {
@@ -42,7 +42,7 @@ pub view Planner() {
     }
     <section class="figures">
       <h3 class="eyebrow">"The whole shift"</h3>
-      <Figures planned={score(session.mission, @flight)}/>
+      <WholeShift planned={score(session.mission, @flight)}/>
     </section>
     if not @safe_modes.is_empty() {
       <section class="offers">
@@ -81,54 +81,34 @@ view Events(label: Str, unloadings: [Unloading]) {
   <data_table.Table table={@table} label={label} cards={false}/>
 }
 
-data FiguresRow { name: Text, fuel: Grams, kept: Int, lost: Int, protected_lost: Int }
-FiguresRow is fields.Fields
+data PlanRow { name: Text, score: Score }
+PlanRow is fields.Fields
 
-fn figures_row(name: Str, result: Score) -> FiguresRow {
-  Score { fuel, kept, lost, protected_lost, .. } = result
-  FiguresRow { name, fuel, kept, lost, protected_lost }
-}
-
-fn figure_columns(first: Str) -> List<data_table.Column> {
-  [
-    column("name", first, sortable: false, cell_class: "wrap"),
-    column("fuel", "Fuel, g", sortable: false),
-    column("kept", "Kept", sortable: false),
-    column("lost", "Lost", sortable: false),
-    column("protected_lost", "Protected lost", sortable: false),
+view WholeShift(planned: Score) {
+  live columns = [name_column("Plan")] + figure_columns(it => "score.{it}", sortable: false)
+  live rows = [
+    PlanRow { name: "This plan", score: planned },
+    PlanRow { name: "Your present plan", score: results.trainee },
   ]
-}
-
-view Figures(planned: Score) {
-  live rows = [figures_row("This plan", planned), figures_row("Your present plan", results.trainee)]
-  live table = data_table.table(@rows, row => row.name, figure_columns("Plan"))
+  live table = data_table.table(@rows, row => row.name, @columns)
 
   <data_table.Table table={@table} label="The whole shift" cards={false}/>
 }
 
-data OfferRow {
-  index: Int,
-  name: Text,
-  fuel: Grams,
-  kept: Int,
-  lost: Int,
-  protected_lost: Int,
-  safe_modes: Int,
+fn name_column(label: Str) -> data_table.Column {
+  column("name", label, sortable: false, cell_class: "wrap")
 }
 
+// An offer's rank has every figure but the pictures kept.
+data OfferRow { name: Text, offer: Offer, kept: Int }
 OfferRow is fields.Fields
 
 fn offer_row(offer: Offer) -> OfferRow {
-  Rank { fuel, lost, protected_lost, safe_modes, .. } = offer.rank
   observations = session.mission.observations
   OfferRow {
-    index: offer.index,
     name: observations[offer.index].name,
-    fuel,
-    kept: observations.size - lost,
-    lost,
-    protected_lost,
-    safe_modes,
+    offer,
+    kept: observations.size - offer.rank.lost,
   }
 }
 
@@ -139,13 +119,19 @@ fn unprotect(index: Int) {
 }
 
 view Offers(offers: [Offer]) {
-  live columns = figure_columns("Unprotect") + [column("safe_modes", "Safe modes", sortable: false)]
+  live columns = [name_column("Unprotect")]
+    + figure_columns(it => if it == "kept" { "kept" } else { "offer.rank.{it}" }, sortable: false)
+    + [column("offer.rank.safe_modes", "Safe modes", sortable: false)]
   live table = data_table.table(offers.map(it => offer_row(it)), row => row.name, @columns)
 
   <data_table.Table table={@table} label="Observations to unprotect" cards={false}>
     view cell(row, field) {
       if field == "name" {
-        <Answer class="small" aria-label="Unprotect {row.name}" on.answer={unprotect(row.index)}>
+        <Answer
+          class="small"
+          aria-label="Unprotect {row.name}"
+          on.answer={unprotect(row.offer.index)}
+        >
           <Icon name={icons.lock_open}/>{row.name}
         </Answer>
       } else {

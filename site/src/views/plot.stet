@@ -8,10 +8,10 @@ const right = 440.0
 const top = 24.0
 const bottom = 170.0
 
-live scores = results.contenders.map(contender => contender.score)
-live most_grams = ((@scores.map(it => it.fuel.units).max() else 0) / 1000 + 1) * 100
+live figures = results.contenders.map(contender => contender.figures)
+live most_grams = ((@figures.map(it => it.fuel.units).max() else 0) / 1000 + 1) * 100
 live most_kept = session.mission.observations.size
-live fewest_kept = @scores.map(it => it.kept).min() else 0
+live fewest_kept = @figures.map(it => it.kept).min() else 0
 
 // This leaves room for a name under the lowest dot.
 live least_kept = @fewest_kept - max((@most_kept - @fewest_kept).ceil_div(4), 1)
@@ -68,19 +68,22 @@ view Axes() {
 fn spot_of(contender: Contender) -> Spot {
   Spot {
     x: x_of(grams_of(contender)).round().to_int_clamped(),
-    y: y_of(contender.score.kept).round().to_int_clamped(),
+    y: y_of(contender.figures.kept).round().to_int_clamped(),
     letters: contender.label.char_count(),
     prefers_above: contender.pilot == :trainee,
   }
 }
 
-fn grams_of(contender: Contender) -> F64 { F64(contender.score.fuel.units) / 10.0 }
+fn grams_of(contender: Contender) -> F64 { F64(contender.figures.fuel.units) / 10.0 }
 
 // The trainee's is a ring. `offset` is how far down its label goes.
 view Dot(contender: Contender, offset: Int) {
   live x = x_of(grams_of(contender))
 
-  <g class="dot by-{contender.pilot.name}" transform="translate({@x} {y_of(contender.score.kept)})">
+  <g
+    class="dot by-{contender.pilot.name}"
+    transform="translate({@x} {y_of(contender.figures.kept)})"
+  >
     <circle r={if contender.pilot is :trainee | :earlier { 8 } else { 5 }}/>
     <text y={offset}>{contender.label}</text>
   </g>
