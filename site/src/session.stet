@@ -6,7 +6,7 @@ import ./rules/logbook { Attempt, Figures, Logbook }
 import ./rules/missions
 import ./rules/plan { Plan }
 import ./rules/score { score }
-import ./rules/shift { Shift }
+import ./rules/sitting { Sitting }
 import ./rules/timing { shift_minutes }
 import ./rules/wheels { Wheel }
 
@@ -17,14 +17,10 @@ pub table Pace | label: Str | minutes_a_second: F64 {
 }
 
 pub var mission_index = 0
-pub var shift = Shift(missions.all[0])
+pub var sitting = Sitting(missions.all[0])
 
-// The other missions' shifts wait here, so that switching between them loses nothing.
-var parked = Map<Int, Shift>()
-
-// The missions whose present shift has had the planner's help, or began from one that had.
-var helped = Set<Int>()
-pub live is_helped = @helped.has(@mission_index)
+// The other missions' sittings wait here, so that switching between them loses nothing.
+var parked = Map<Int, Sitting>()
 
 pub var is_running = false
 pub var pace = Pace.normal
@@ -32,6 +28,9 @@ pub var shows_planner = false
 
 // How much of the current minute has gone. Only the drawings use it, to move smoothly.
 pub var fraction = 0.0
+
+pub live shift = @sitting.shift
+pub live is_helped = @sitting.is_helped
 
 // The shift changes every minute, so views read these parts of it, which mostly don't.
 pub live now = @shift.now
@@ -87,14 +86,14 @@ live alarm = @shift.alarm()
 task stop_for_alarm {
   restart on @alarm
 
-  if @alarm is not none { @is_running = false }
+  if @alarm is not none { pause() }
 }
 
 fn run_for(minutes: Int) {
   was_over = @is_over
-  @shift.run(minutes)
+  @sitting.shift.run(minutes)
   if @is_holding or @is_over { @fraction = 0.0 }
-  if @is_over { @is_running = false }
+  if @is_over { pause() }
   if @is_over and not was_over { record_attempt() }
 }
 
@@ -103,6 +102,7 @@ fn record_attempt() {
   @logbook.change(it => it.record(finished))
 }
 
+pub fn pause() { @is_running = false }
 pub fn toggle_clock() { @is_running = not @is_running and not @is_over }
 pub fn set_pace(chosen: Pace) { @pace = chosen }
 
@@ -112,63 +112,57 @@ pub fn jump_ahead() {
   run_for(shift_minutes)
 }
 
-pub fn fail_wheel(wheel: Wheel) { @shift.fail_wheel(wheel) }
+pub fn fail_wheel(wheel: Wheel) { @sitting.shift.fail_wheel(wheel) }
 
 // Returns false if a firing is in the way.
 pub fn set_protected(index: Int, is_protected: Bool) -> Bool {
-  @shift.set_protected(index, is_protected)
+  @sitting.shift.set_protected(index, is_protected)
 }
 
-pub fn accept() { @shift.accept() }
-pub fn skip() { @shift.skip() }
-pub fn unskip() { @shift.unskip() }
+pub fn accept() { @sitting.shift.accept() }
+pub fn skip() { @sitting.shift.skip() }
+pub fn unskip() { @sitting.shift.unskip() }
 
 // Changing a time pauses the clock, so that it doesn't run off while the trainee is choosing.
 pub fn move_proposal(start: Int) {
-  @is_running = false
-  @shift.move_proposal(start)
+  pause()
+  @sitting.shift.move_proposal(start)
 }
 
 // Returns false if there's no room for one.
 pub fn add_firing(start: Int) -> Bool {
-  @is_running = false
-  @shift.add_firing(start)
+  pause()
+  @sitting.shift.add_firing(start)
 }
 
 pub fn move_firing(index: Int, start: Int) {
-  @is_running = false
-  @shift.move_firing(index, start)
+  pause()
+  @sitting.shift.move_firing(index, start)
 }
 
-pub fn cancel_firing(index: Int) { @shift.cancel_firing(index) }
-pub fn pause() { @is_running = false }
+pub fn cancel_firing(index: Int) { @sitting.shift.cancel_firing(index) }
 
 pub fn open_planner() {
-  @is_running = false
+  pause()
   @shows_planner = true
-  @helped.add(@mission_index)
+  @sitting.mark_as_helped()
 }
 
 pub fn close_planner() { @shows_planner = false }
 
 pub fn adopt(chosen: Plan) {
-  @shift.adopt(chosen)
+  @sitting.adopt(chosen)
   close_planner()
 }
 
 pub fn open_mission(index: Int) {
-  @parked[@mission_index] = @shift
+  @parked[@mission_index] = @sitting
   @mission_index = index
-  take_over(@parked.swap_remove(index) else Shift(missions.all[index]))
+  take_over(@parked.swap_remove(index) else Sitting(missions.all[index]))
 }
 
-// A shift that's over is in the logbook.
-fn has_work_to_lose(flown: Shift, index: Int) -> Bool {
-  not flown.is_over() and not flown.is_untouched(missions.all[index])
-}
-
-pub live has_work = has_work_to_lose(@shift, @mission_index)
-live has_parked_work = @parked.any((index, waiting) => has_work_to_lose(waiting, index))
+pub live has_work = @sitting.has_work_to_lose()
+live has_parked_work = @parked.any((_, waiting) => waiting.has_work_to_lose())
 
 task ask_before_leaving {
   run while @has_work or @has_parked_work
@@ -176,20 +170,18 @@ task ask_before_leaving {
   await router.ask_before_leaving("Leave, and throw away the shifts in progress?")
 }
 
-pub fn start_over() {
-  _ = @helped.swap_remove(@mission_index)
-  take_over(Shift(missions.all[@mission_index]))
-}
+pub fn start_over() { take_over(Sitting(@sitting.handed_over)) }
 
-// The firings may be the planner's, so any mark of help stays.
 pub fn keep_firings() {
-  claim @helped == old @helped and @mission_index == old @mission_index
+  // No mission's mark of help changes.
+  claim @sitting.is_helped == old @sitting.is_helped and identical(@parked, old @parked)
+  claim @mission_index == old @mission_index
 
-  take_over(Shift.carried_over(@shift, missions.all[@mission_index]))
+  take_over(@sitting.carried_over())
 }
 
-fn take_over(take next: Shift) {
-  @shift = next
-  @is_running = false
+fn take_over(take next: Sitting) {
+  @sitting = next
+  pause()
   @fraction = 0.0
 }

@@ -11,14 +11,13 @@ import ./timing { shift_minutes }
 import ./wheels { Wheel, limit_rpm }
 
 // `skipped` has the starts that the trainee has turned down, and `moved_to` is where they've put
-// the proposal, if it's been moved. `adopted` is the plan as Adopt last left it.
+// the proposal, if it's been moved.
 pub type Shift {
   pub readonly plan: Plan,
   pub readonly flight: Flight,
   pub readonly now: Int = 0,
   skipped: Set<Int> = Set(),
   moved_to: Int? = none,
-  adopted: Plan? = none,
 }
   claim 0 <= @now <= shift_minutes
 
@@ -27,7 +26,6 @@ pub type Shift {
 
 pub fn Shift.new(mission: Mission) -> Shift {
   claim result.plan == Plan(mission) and result.now == 0 and not result.has_answers()
-  claim result.adopted is none
 
   plan = Plan(mission)
   Shift { plan, flight: fly(plan) }
@@ -36,7 +34,7 @@ pub fn Shift.new(mission: Mission) -> Shift {
 // Starts `mission` afresh, with the firings that `finished` flew already planned.
 pub fn Shift.carried_over(finished: Shift, mission: Mission) -> Shift {
   claim result.plan.mission == mission and result.plan.failure is none
-  claim result.now == 0 and not result.has_answers() and result.adopted is none
+  claim result.now == 0 and not result.has_answers()
 
   // Each firing that was flown is carried over, unless a protected observation is in its way.
   claim every start: Int {
@@ -88,25 +86,6 @@ pub fn Shift.flown_firings(self) -> List<Int> {
 }
 
 pub fn Shift.is_over(self) -> Bool { @now == shift_minutes }
-
-// Whether the firings, the protections and the failed wheel are as Adopt last left them. A firing
-// that's canceled and added again is the same one, though it's then last in the list.
-pub fn Shift.is_as_adopted(self) -> Bool {
-  claim result
-    == (@adopted is some(adopted)
-      and differs_only_in_firings(@plan, adopted)
-      and every start: Int { @plan.firings.has(start) == adopted.firings.has(start) })
-
-  @adopted is some(adopted) and @plan.is_alternative_to(adopted, shift_minutes)
-}
-
-// The limit that a proposal is for is then one at which the adopted plan does let safe mode begin.
-pub proof fn adopted_plan_has_the_limit(shift: Shift, adopted: Plan) {
-  require shift.is_as_adopted() and shift.adopted == adopted
-  claim shift.advice().limit() == fly(adopted).next_limit(shift.now)
-
-  flight.keeps_the_past(shift.plan, adopted, shift_minutes)
-}
 
 // Whether the clock, the plan and the answers are all as they were when `mission` was handed over.
 pub fn Shift.is_untouched(self, mission: Mission) -> Bool {
@@ -294,7 +273,6 @@ pub fn Shift.accept(edit self) {
   claim if old @proposal() is some(start) { @plan.firings == old @plan.firings + [start] }
   claim if old @proposal() is none { self == old self }
   claim differs_only_in_firings(@plan, old @plan) and @keeps_past_of(old self)
-  claim @adopted == old @adopted
 
   // The firing is flown in full, nothing before it changes, and no safe mode begins until it's
   // over.
@@ -340,7 +318,7 @@ pub fn Shift.skip(edit self) {
   }
 
   claim if old @proposal() is some(proposed) { (@proposal() else shift_minutes) > proposed }
-  claim @plan == old @plan and @now == old @now and @adopted == old @adopted
+  claim @plan == old @plan and @now == old @now
 
   proposed = @proposal() else return
   later = @plan.mission.observations.filter(it => it.is_protected and it.span.start > proposed)
@@ -351,7 +329,7 @@ pub fn Shift.skip(edit self) {
 
 pub fn Shift.unskip(edit self) {
   claim @advice() is not :all_skipped(_)
-  claim @plan == old @plan and @now == old @now and @adopted == old @adopted
+  claim @plan == old @plan and @now == old @now
 
   @skipped.clear()
 }
@@ -375,7 +353,6 @@ pub fn Shift.move_proposal(edit self, start: Int) {
   }
 
   claim @plan == old @plan and @now == old @now and @skipped == old @skipped
-  claim @adopted == old @adopted
 
   if @proposal_choices().has(start) { @moved_to = start }
 }
@@ -398,7 +375,7 @@ pub fn Shift.add_firing(edit self, start: Int) -> Bool {
   claim result == (start >= old @now and old @plan.has_room(start))
   claim if result { @plan.firings == old @plan.firings + [start] } else { self == old self }
   claim differs_only_in_firings(@plan, old @plan) and @keeps_past_of(old self)
-  claim @keeps_answers_of(old self) and @adopted == old @adopted
+  claim @keeps_answers_of(old self)
 
   var plan = @plan
   if not plan.add(start, @now) { return false }
@@ -418,7 +395,7 @@ pub fn Shift.move_firing(edit self, index: Int, start: Int) {
   }
 
   claim differs_only_in_firings(@plan, old @plan) and @keeps_past_of(old self)
-  claim @keeps_answers_of(old self) and @adopted == old @adopted
+  claim @keeps_answers_of(old self)
 
   var plan = @plan
   if plan.move(index, start, @now) { @replan(plan) }
@@ -432,25 +409,21 @@ pub fn Shift.cancel_firing(edit self, index: Int) {
   }
 
   claim differs_only_in_firings(@plan, old @plan) and @keeps_past_of(old self)
-  claim @keeps_answers_of(old self) and @adopted == old @adopted
+  claim @keeps_answers_of(old self)
 
   var plan = @plan
   if plan.cancel(index, @now) { @replan(plan) }
 }
 
 // Takes another plan's firings in place of all that could still be canceled, as one change.
-pub fn Shift.adopt(edit self, plan: Plan) {
-  claim if are_alternatives(plan, old @plan, old @now) {
-    @plan == plan and @flight == fly(plan) and @adopted == plan
-  } else {
-    self == old self
-  }
-
+pub fn Shift.adopt(edit self, plan: Plan) -> Bool {
+  claim result == are_alternatives(plan, old @plan, old @now)
+  claim if result { @plan == plan and @flight == fly(plan) } else { self == old self }
   claim @keeps_past_of(old self) and @keeps_answers_of(old self)
 
-  if not plan.is_alternative_to(@plan, @now) { return }
+  if not plan.is_alternative_to(@plan, @now) { return false }
   @replan(plan)
-  @adopted = plan
+  true
 }
 
 pub fn Shift.fail_wheel(edit self, wheel: Wheel) {
@@ -461,7 +434,7 @@ pub fn Shift.fail_wheel(edit self, wheel: Wheel) {
   }
 
   claim @plan.mission == old @plan.mission and @plan.firings == old @plan.firings
-  claim @keeps_past_of(old self) and @keeps_answers_of(old self) and @adopted == old @adopted
+  claim @keeps_past_of(old self) and @keeps_answers_of(old self)
 
   var plan = @plan
   if not @is_over() and plan.fail_wheel(wheel, @now) { @replan(plan) }
@@ -478,7 +451,7 @@ pub fn Shift.set_protected(edit self, index: Int, is_protected: Bool) -> Bool {
     self == old self
   }
 
-  claim @keeps_answers_of(old self) and @adopted == old @adopted
+  claim @keeps_answers_of(old self)
 
   // It never changes which pictures count as protected losses.
   claim every i, it in old @plan.mission.observations {
@@ -497,9 +470,8 @@ fn Shift.replan(edit self, take plan: Plan) {
   proved require plan.mission == @plan.mission
   proved require every minute in 0..@now { decide_alike(plan, @plan, minute) }
   claim @plan == old plan and @keeps_past_of(old self) and @keeps_answers_of(old self)
-  claim @adopted == old @adopted
 
-  replanned = Shift { plan, flight: fly(plan), now: @now, adopted: @adopted }
+  replanned = Shift { plan, flight: fly(plan), now: @now }
   self = if replanned.flight.next_limit(@now) == @flight.next_limit(@now) {
     Shift { ..replanned, skipped: @skipped, moved_to: @moved_to }
   } else {

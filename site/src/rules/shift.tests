@@ -1,5 +1,5 @@
 import ./advice { Relief }
-import ./helpers { look, plan_with, steady_climb }
+import ./helpers { look, steady_climb }
 import ./missions
 import ./planner
 
@@ -102,52 +102,8 @@ test "adopting a plan is one change, so a skip stands if the limit does" {
   var other = copy shift.plan
   other.cancel_from(0)
   expect other.add(600, 0) and other.add(40, 0)
-  shift.adopt(other)
+  expect shift.adopt(other)
   expect shift.plan.firings == [600, 40] and shift.advice() == :all_skipped(136)
-}
-
-test "a plan isn't adopted if it has another past, other protections or another failure" {
-  var shift = two_gaps()
-  expect shift.add_firing(0)
-  shift.run(1)
-  var other = copy shift.plan
-  match each(0..3) {
-    0 => other.cancel_from(0)
-    1 => expect other.set_protected(0, false, 1)
-    else => expect other.fail_wheel(:a, 1)
-  }
-
-  before = copy shift
-  shift.adopt(other)
-  expect shift == before
-}
-
-test "a shift is as adopted whatever the order of its firings, until another plan is adopted" {
-  var shift = two_gaps()
-  expect shift.add_firing(40) and shift.add_firing(600) and not shift.is_as_adopted()
-  shift.adopt(copy shift.plan)
-  shift.cancel_firing(0)
-  expect not shift.is_as_adopted()
-  expect shift.add_firing(40) and shift.plan.firings == [600, 40] and shift.is_as_adopted()
-
-  shift.cancel_firing(0)
-  shift.adopt(copy shift.plan)
-  expect shift.is_as_adopted() and shift.add_firing(600) and not shift.is_as_adopted()
-  shift.cancel_firing(1)
-  shift.skip()
-  shift.run(5)
-  expect shift.is_as_adopted()
-  shift.fail_wheel(:a)
-  expect not shift.is_as_adopted()
-}
-
-test "an adopted plan whose firings have all been canceled leaves nothing to lose" {
-  var shift = two_gaps()
-  mission = copy shift.plan.mission
-  shift.adopt(plan_with(mission, [40]))
-  expect not shift.is_untouched(mission)
-  shift.cancel_firing(0)
-  expect shift.is_untouched(mission)
 }
 
 fn skip_to_the_end(edit shift: Shift) {
@@ -213,7 +169,7 @@ fn take_step(edit shift: Shift, step: Step) {
     :cancel(index) => shift.cancel_firing(index % 3)
     :protect(index, is_protected) => _ = shift.set_protected(index, is_protected)
     :fail_wheel(wheel) => shift.fail_wheel(wheel)
-    :adopt => shift.adopt(planner.best_plan(shift.plan, shift.now))
+    :adopt => expect shift.adopt(planner.best_plan(shift.plan, shift.now))
   }
 }
 

@@ -13,7 +13,7 @@ import ./wording { picture_names }
 const step_minutes = 5
 
 pub view Proposal() {
-  live is_as_adopted = session.shift.is_as_adopted()
+  live is_as_adopted = session.sitting.is_as_adopted()
 
   start = session.proposal else return
   preview = session.preview else return
