@@ -17,10 +17,10 @@ pub table Pace | label: Str | minutes_a_second: F64 {
 }
 
 pub var mission_index = 0
-pub var sitting = Sitting(missions.all[0])
 
-// The other missions' sittings wait here, so that switching between them loses nothing.
-var parked = Map<Int, Sitting>()
+// Each mission that has been opened keeps its sitting, so that switching between them loses
+// nothing.
+var sittings = Map.of([0], index => (index, Sitting(missions.all[index])))
 
 pub var is_running = false
 pub var pace = Pace.normal
@@ -29,6 +29,7 @@ pub var shows_planner = false
 // How much of the current minute has gone. Only the drawings use it, to move smoothly.
 pub var fraction = 0.0
 
+pub live sitting = @sittings[@mission_index]
 pub live shift = @sitting.shift
 pub live is_helped = @sitting.is_helped
 
@@ -91,7 +92,7 @@ task stop_for_alarm {
 
 fn run_for(minutes: Int) {
   was_over = @is_over
-  @sitting.shift.run(minutes)
+  @sittings[@mission_index].shift.run(minutes)
   if @is_holding or @is_over { @fraction = 0.0 }
   if @is_over { pause() }
   if @is_over and not was_over { record_attempt() }
@@ -112,76 +113,80 @@ pub fn jump_ahead() {
   run_for(shift_minutes)
 }
 
-pub fn fail_wheel(wheel: Wheel) { @sitting.shift.fail_wheel(wheel) }
+pub fn fail_wheel(wheel: Wheel) { @sittings[@mission_index].shift.fail_wheel(wheel) }
 
 // Returns false if a firing is in the way.
 pub fn set_protected(index: Int, is_protected: Bool) -> Bool {
-  @sitting.shift.set_protected(index, is_protected)
+  @sittings[@mission_index].shift.set_protected(index, is_protected)
 }
 
-pub fn accept() { @sitting.shift.accept() }
-pub fn skip() { @sitting.shift.skip() }
-pub fn unskip() { @sitting.shift.unskip() }
+pub fn accept() { @sittings[@mission_index].shift.accept() }
+pub fn skip() { @sittings[@mission_index].shift.skip() }
+pub fn unskip() { @sittings[@mission_index].shift.unskip() }
 
 // Changing a time pauses the clock, so that it doesn't run off while the trainee is choosing.
 pub fn move_proposal(start: Int) {
   pause()
-  @sitting.shift.move_proposal(start)
+  @sittings[@mission_index].shift.move_proposal(start)
 }
 
 // Returns false if there's no room for one.
 pub fn add_firing(start: Int) -> Bool {
   pause()
-  @sitting.shift.add_firing(start)
+  @sittings[@mission_index].shift.add_firing(start)
 }
 
 pub fn move_firing(index: Int, start: Int) {
   pause()
-  @sitting.shift.move_firing(index, start)
+  @sittings[@mission_index].shift.move_firing(index, start)
 }
 
-pub fn cancel_firing(index: Int) { @sitting.shift.cancel_firing(index) }
+pub fn cancel_firing(index: Int) { @sittings[@mission_index].shift.cancel_firing(index) }
 
 pub fn open_planner() {
   pause()
   @shows_planner = true
-  @sitting.mark_as_helped()
+  @sittings[@mission_index].mark_as_helped()
 }
 
 pub fn close_planner() { @shows_planner = false }
 
 pub fn adopt(chosen: Plan) {
-  @sitting.adopt(chosen)
+  @sittings[@mission_index].adopt(chosen)
   close_planner()
 }
 
 pub fn open_mission(index: Int) {
-  @parked[@mission_index] = @sitting
+  if not @sittings.has(index) { @sittings[index] = Sitting(missions.all[index]) }
   @mission_index = index
-  take_over(@parked.swap_remove(index) else Sitting(missions.all[index]))
+  stop_on_the_minute()
 }
 
 pub live has_work = @sitting.has_work_to_lose()
-live has_parked_work = @parked.any((_, waiting) => waiting.has_work_to_lose())
+live has_any_work = @sittings.any((_, it) => it.has_work_to_lose())
 
 task ask_before_leaving {
-  run while @has_work or @has_parked_work
+  run while @has_any_work
 
   await router.ask_before_leaving("Leave, and throw away the shifts in progress?")
 }
 
-pub fn start_over() { take_over(Sitting(@sitting.handed_over)) }
-
-pub fn keep_firings() {
-  // No mission's mark of help changes.
-  claim @sitting.is_helped == old @sitting.is_helped and identical(@parked, old @parked)
-  claim @mission_index == old @mission_index
-
-  take_over(@sitting.carried_over())
+pub fn start_over() {
+  @sittings[@mission_index] = Sitting(missions.all[@mission_index])
+  stop_on_the_minute()
 }
 
-fn take_over(take next: Sitting) {
-  @sitting = next
+pub fn keep_firings() {
+  claim @mission_index == old @mission_index
+  claim every index: Int {
+    @sittings.get(index)?.is_helped == (old @sittings).get(index)?.is_helped
+  }
+
+  @sittings[@mission_index] = @sittings[@mission_index].carried_over()
+  stop_on_the_minute()
+}
+
+fn stop_on_the_minute() {
   pause()
   @fraction = 0.0
 }

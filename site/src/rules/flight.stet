@@ -194,7 +194,7 @@ pub spec fn have_same_past(a: Flight, b: Flight, now: Int) -> Bool {
 
 // What's planned from now on makes no difference to what has been flown.
 pub proof fn keeps_the_past(a: Plan, b: Plan, now: Int) {
-  require 0 <= now <= shift_minutes and a.mission == b.mission
+  require 0 <= now <= shift_minutes and steer_alike(a, b)
   require every minute in 0..now { decide_alike(a, b, minute) }
   claim have_same_past(fly(a), fly(b), now)
 

@@ -1,6 +1,6 @@
 // A shift in progress: the plan, the clock, and the trainee's answer to the console so far.
 import ./advice { Advice, has_no_gap, is_gap }
-import ./flight { Flight, decide_alike, fly, fly_with_firing, have_same_past, lasts }
+import ./flight { Flight, decide_alike, fly, fly_with_firing, have_same_past, lasts, steer_alike }
 import ./mission { Mission }
 import ./plan {
   Failure, Plan, are_alternatives, differs_only_in_firings, differs_only_in_protection,
@@ -461,21 +461,23 @@ pub fn Shift.set_protected(edit self, index: Int, is_protected: Bool) -> Bool {
   var plan = @plan
   if not plan.set_protected(index, is_protected, @now) { return false }
   spec before = @plan
-  self = Shift { ..self, plan, flight: fly(plan) }
+  @replan(plan)
   proof flight.ignores_protection(@plan, before, index, is_protected)
   true
 }
 
+// Every change to the plan comes through here.
 fn Shift.replan(edit self, take plan: Plan) {
-  proved require plan.mission == @plan.mission
+  proved require steer_alike(plan, @plan)
   proved require every minute in 0..@now { decide_alike(plan, @plan, minute) }
   claim @plan == old plan and @keeps_past_of(old self) and @keeps_answers_of(old self)
 
-  replanned = Shift { plan, flight: fly(plan), now: @now }
-  self = if replanned.flight.next_limit(@now) == @flight.next_limit(@now) {
-    Shift { ..replanned, skipped: @skipped, moved_to: @moved_to }
-  } else {
-    replanned
+  limit = @flight.next_limit(@now)
+  @flight = fly(plan)
+  @plan = plan
+  if @flight.next_limit(@now) != limit {
+    @skipped.clear()
+    @moved_to = none
   }
 
   proof flight.keeps_the_past(@plan, old @plan, @now)
