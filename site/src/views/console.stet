@@ -5,7 +5,8 @@ import ../rules/unloading { Kind, safe_fuel_factor, safe_minutes }
 import ../session
 import ./answer { Answer }
 import ./debrief { Debrief }
-import ./proposal { Proposal, warning }
+import ./proposal { Proposal }
+import ./wording { reaches_limit, touches_limit }
 
 pub view ConsolePanel() {
   <section
@@ -28,9 +29,6 @@ pub view ConsolePanel() {
   </section>
 }
 
-const safe_mode_cost =
-  "Safe mode then stops science for {safe_minutes} minutes, at {safe_fuel_factor}× the fuel."
-
 // In its first minute, the warning below is still about this same limit.
 view SafeModeNotice() {
   if session.sample.mode is :safe(since) and since < session.now and not session.is_over {
@@ -42,10 +40,9 @@ view SafeModeNotice() {
 view AllClear() {
   <h2 class="eyebrow">"Console"</h2>
   if session.flight.next_touch(session.now) is some(minute) {
-    wheel = session.flight.at(minute).craft.speeds.fastest()
     <p class="headline all-clear">"No safe mode ahead"</p>
     <p class="reason">
-      "As planned, wheel {wheel.label} touches its limit at {clock_text(minute)}, but no safe mode "
+      "As planned, wheel {touches_limit(session.flight, minute)}, but no safe mode "
       "begins before {clock_text(shift_minutes)}."
     </p>
   } else {
@@ -57,10 +54,17 @@ view AllClear() {
   </p>
 }
 
-view AllSkipped(limit: Int) {
+view Warning(headline: Str, limit: Int) {
   <h2 class="eyebrow">"Warning"</h2>
-  <p class="headline">"You skipped the last gap"</p>
-  <p class="reason">"{warning(limit)} {safe_mode_cost}"</p>
+  <p class="headline">{headline}</p>
+  <p class="reason">
+    "Wheel {reaches_limit(limit)}. "
+    "Safe mode then stops science for {safe_minutes} minutes, at {safe_fuel_factor}× the fuel."
+  </p>
+}
+
+view AllSkipped(limit: Int) {
+  <Warning headline="You skipped the last gap" limit={limit}/>
   <div class="answers">
     <Answer on.answer={session.unskip()}><Icon name={icons.undo_2}/>"Propose it again"</Answer>
   </div>
@@ -69,35 +73,43 @@ view AllSkipped(limit: Int) {
 view NoGap(limit: Int) {
   live ways = session.shift.ways_to_make_room()
   live obstacle = session.shift.obstacle()
-
-  <h2 class="eyebrow">"Warning"</h2>
-  <p class="headline">"No gap before the limit"</p>
-  <p class="reason">"{warning(limit)} {safe_mode_cost}"</p>
-  if @obstacle is some(:too_late(start)) {
-    <p>"Your firing at {clock_text(start)} comes too late. Move it earlier, or cancel it."</p>
+  live what_is_left = if @ways.is_empty() {
+    "There's no time left to fit another firing in."
+  } else {
+    "Let it happen, or unprotect one of these to make room."
   }
-  if @obstacle is some(:in_the_way(start)) {
-    <p>
+
+  <Warning headline="No gap before the limit" limit={limit}/>
+  match @obstacle {
+    none => <p class="muted">{@what_is_left}</p>
+    some(:too_late(start)) => {
+      <p>"Your firing at {clock_text(start)} comes too late. Move it earlier, or cancel it."</p>
+      <p class="muted">{@what_is_left}</p>
+    }
+    // A firing is only in the way while there are no ways to make room, so no buttons follow this.
+    some(:in_the_way(start)) => <p>
       "Your firing at {clock_text(start)} is in the way. Cancel it, and then unprotect an "
       "observation."
     </p>
-  } else if @ways.is_empty() {
-    <p class="muted">"There's no time left to fit another firing in."</p>
-  } else {
-    <p class="muted">"Let it happen, or unprotect one of these to make room."</p>
+  }
+  if not @ways.is_empty() {
     <div class="answers">
-      for way in @ways key way {
-        names = way.filter_map(index => session.mission.observations.get(index)?.name).join(" and ")
-        <Answer
-          class="small"
-          aria-label="Unprotect {names}"
-          on.answer={for index in way { _ = session.set_protected(index, false) }}
-        >
-          <Icon name={icons.lock_open}/>{names}
-        </Answer>
-      }
+      for way in @ways key way { <Unprotect way={way}/> }
     </div>
   }
+}
+
+// `way` has the indexes of the observations to unprotect.
+view Unprotect(way: [Int]) {
+  live names = way.filter_map(index => session.mission.observations.get(index)?.name).join(" and ")
+
+  <Answer
+    class="small"
+    aria-label="Unprotect {@names}"
+    on.answer={for index in way { _ = session.set_protected(index, false) }}
+  >
+    <Icon name={icons.lock_open}/>{@names}
+  </Answer>
 }
 
 view Totals() {

@@ -1,5 +1,7 @@
 #firings { position: relative; border-radius: 5px; background: #ffa34710; cursor: copy }
 
+.add { position: absolute; right: calc(100% + 4px); gap: 1px; width: 50px; min-height: 28px; padding: 0; color: var(--fire) }
+
 .firing { --band: #ffa34745; --edge: 1px solid var(--fire); top: 0 }
 .proposed { --band: #ffa3471c; --edge: 1px dashed var(--fire) }
 .called-off { --band: #ffffff14; --edge: 1px solid var(--routine) }

@@ -1,4 +1,4 @@
-// The timeline's row of firings: those that were accepted, and the one that's proposed.
+// The timeline's row of firings, accepted and proposed, and the two ways to add one of your own.
 import icons { Icon }
 import widgets/toasts
 import ../rules/choices { placed }
@@ -66,7 +66,21 @@ fn add_at(minute: Int) {
   }
 }
 
-pub fn add_soonest() {
+const fire_tip = "Add a firing of your own now, or click in this row for a later one"
+
+pub view FireButton() {
+  <Answer
+    class="add small ghost"
+    aria-label="Add a firing"
+    data-tip={if session.is_over { none } else { fire_tip }}
+    disabled={session.is_over}
+    on.answer={add_soonest()}
+  >
+    <Icon name={icons.plus}/>"Fire"
+  </Answer>
+}
+
+fn add_soonest() {
   if session.shift.firing_choices().min() is some(start) and session.add_firing(start) {
     if start != session.now {
       toasts.show("No room now, so the firing is at {clock_text(start)}.")

@@ -8,7 +8,7 @@ import ../rules/timing { clock_text }
 import ../rules/unloading { spoiled_by }
 import ../session
 import ./answer { Answer }
-import ./wording { picture_names }
+import ./wording { picture_names, reaches_limit, touches_limit }
 
 const step_minutes = 5
 
@@ -43,23 +43,16 @@ pub view Proposal() {
   </div>
 }
 
-pub fn warning(limit: Int, opening: Str = "Wheel") -> Text {
-  wheel = session.flight.at(limit).craft.speeds.fastest()
-  "{opening} {wheel.label} reaches its limit at {clock_text(limit)}."
-}
-
 fn reason(preview: Flight, start: Int, limit: Int) -> Text {
+  coming = reaches_limit(limit)
   match relief(preview, start, limit) {
-    :heads_off => "{warning(limit)} This heads it off."
-    :touches_limit(minute) => {
-      wheel = preview.at(minute).craft.speeds.fastest()
-      warning(limit, opening: "Without this firing, wheel")
-        + " This heads off safe mode, but wheel {wheel.label} touches its limit at {clock_text(minute)}."
-    }
+    :heads_off => "Wheel {coming}. This heads it off."
+    :touches_limit(minute) => "Without this firing, wheel {coming}. "
+      + "This heads off safe mode, but wheel {touches_limit(preview, minute)}."
     :too_early if can_be_put_off(session.plan, session.flight, session.now, limit) =>
-      "{warning(limit)} This is too early to head it off."
+      "Wheel {coming}. This is too early to head it off."
     :too_early =>
-      "{warning(limit)} No gap is late enough to head it off. Unprotect a later observation."
+      "Wheel {coming}. No gap is late enough to head it off. Unprotect a later observation."
   }
 }
 

@@ -29,8 +29,6 @@ header { display: flex; flex-wrap: wrap; align-items: center; justify-content: s
   pointer-events: none;
 }
 
-.add { position: absolute; right: calc(100% + 4px); gap: 1px; width: 50px; min-height: 28px; padding: 0; color: var(--fire) }
-
 /* It wraps beside the clock if it can, so that the rows don't jump when the clock begins to hold. */
 .legend {
   display: flex;

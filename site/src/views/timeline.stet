@@ -1,12 +1,10 @@
 // The whole shift from left to right: the observations, the wheels' speeds and the firings.
-import icons { Icon }
 import ../rules/timing { clock_text, shift_minutes }
 import ../session
-import ./answer { Answer }
 import ./axis { percent }
 import ./chart { Chart }
 import ./clock { Clock }
-import ./firings { Firings, add_soonest }
+import ./firings { FireButton, Firings }
 import ./schedule { Schedule }
 
 // In pixels. On a narrower screen the timeline scrolls sideways. `tags.tag_minutes` depends on it.
@@ -33,25 +31,11 @@ pub view Timeline() {
         </div>
         <div class="lane"><span class="lane-name">"Science"</span><Schedule/></div>
         <Chart/>
-        <div><AddButton/><Firings/></div>
+        <div><FireButton/><Firings/></div>
         <div class="cursor" style.left="{percent(F64(session.now) + session.fraction)}%"></div>
       </div>
     </div>
   </section>
-}
-
-const add_tip = "Add a firing of your own now, or click in this row for a later one"
-
-view AddButton() {
-  <Answer
-    class="add small ghost"
-    aria-label="Add a firing"
-    data-tip={if session.is_over { none } else { add_tip }}
-    disabled={session.is_over}
-    on.answer={add_soonest()}
-  >
-    <Icon name={icons.plus}/>"Fire"
-  </Answer>
 }
 
 view Legend() {
