@@ -2,6 +2,7 @@
 import fields
 import ./rules/flight { fly }
 import ./rules/logbook { Entry, Figures }
+import ./rules/missions
 import ./rules/planner { flown_alone }
 import ./rules/score { Score, always_accepting, never_firing, score }
 import ./rules/timing { clock_text }
@@ -14,7 +15,7 @@ pub data Contender { name: Text, label: Text, pilot: Pilot, figures: Figures }
 pub Contender is fields.Fields
 
 // The others fly the mission as it was handed over, and suffer the same failure at the same time.
-live original = session.sitting.handed_over
+live original = missions.all[session.mission_index]
 live failure = session.plan.failure
 
 pub live trainee = score(session.mission, session.flight)

@@ -1,4 +1,4 @@
-// The page's state: the shift that's being flown, its clock, and the logbook.
+// The page's state: each mission's sitting, the clock of the one that's open, and the logbook.
 import router
 import storage
 import ./rules/flight { fly_with_firing }
@@ -177,6 +177,7 @@ pub fn start_over() {
 }
 
 pub fn keep_firings() {
+  // It changes no mission's mark of help.
   claim @mission_index == old @mission_index
   claim every index: Int {
     @sittings.get(index)?.is_helped == (old @sittings).get(index)?.is_helped

@@ -1,7 +1,7 @@
 // One sitting at a mission: its shift, and what's remembered of the planner's part in it.
 //
 // Only Adopt changes the adopted plan. It's kept here, where no change to the shift can reach it,
-// and no other file can write it. The same goes for the mark of help.
+// and no other file can write it.
 import ./flight { fly }
 import ./mission { Mission }
 import ./plan { Plan, are_alternatives, differs_only_in_firings }
