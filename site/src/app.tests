@@ -1,8 +1,26 @@
-// The page as a whole: its size, its help, its keys and double clicks.
+// The page as a whole: a first shift, its size, its help, its keys and double clicks.
 import test_tabs { css, open_tab, wait }
 import ./steps { click_each, console_after, open_console, text_of }
 
 with test_tabs
+
+test "the first shift in the README runs as it's shown there" {
+  tab = open_console()
+  expect text_of(tab, ".reason").starts_with("Wheel A reaches its limit at 02:35.")
+  expect text_of(tab, ".headline, .costs dd").starts_with("01:42–01:52 | 48.6 g |")
+  tab.click("Next decision")
+  expect text_of(tab, ".time") == "01:42" and tab.is_visible("Holding for your answer")
+  click_each(tab, ["Accept", "Next decision"])
+  expect text_of(tab, ".time") == "04:58" and text_of(tab, ".totals dd") == "48.6 g | 8 | 0 | 10"
+  tab.click("Accept")
+  expect text_of(tab, ".headline, .costs dd").starts_with("08:43–08:53 | 55.7 g |")
+  click_each(tab, ["Earlier", "Earlier"])
+  expect text_of(tab, ".headline, .costs dd").starts_with("08:00–08:10 | 43.7 g |")
+  click_each(tab, ["Accept", "Next decision"])
+  expect text_of(tab, ".time") == "12:00" and text_of(tab, ".headline") == "You beat the console"
+  expect text_of(tab, ".reason")
+    == "You kept 18 pictures on 149.2 g. Accepting every proposal keeps 18 pictures on 161.2 g."
+}
 
 test "the page fits a phone, where the timeline scrolls to follow the clock" {
   tab = open_tab("/")
